@@ -1,0 +1,29 @@
+// Boxes whose sides run across and down. They measure both the building and the dots on the page.
+
+pub type Axis = across | down
+
+// Both ends are included, so a span whose ends are equal is one point, or one dot.
+pub data Span { low: Int, high: Int } where low <= high
+
+pub fn Span.between(a: Int, b: Int) -> Span { Span { low: min(a, b), high: max(a, b) } }
+
+pub fn Span.is_point(self) -> Bool { @low == @high }
+
+pub fn Span.overlaps(self, other: Span) -> Bool { @low <= other.high and other.low <= @high }
+
+pub data Box { across: Span, down: Span }
+
+pub fn Box.between(x1: Int, y1: Int, x2: Int, y2: Int) -> Box {
+  Box { across: Span.between(x1, x2), down: Span.between(y1, y2) }
+}
+
+pub fn Box.point(x: Int, y: Int) -> Box { Box.between(x, y, x, y) }
+
+pub fn Box.meets(self, other: Box) -> Bool {
+  @across.overlaps(other.across) and @down.overlaps(other.down)
+}
+
+test "boxes meet even if they only share a corner" {
+  expect Box.between(0, 0, 4, 0).meets(Box.between(4, 3, 4, 0))
+  expect not Box.between(0, 0, 4, 0).meets(Box.between(4, 3, 4, 1))
+}

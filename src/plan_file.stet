@@ -1,0 +1,126 @@
+// Reads a plan file, which lists walls, rooms, doors and labels. README.md describes the format.
+import unicode
+import ./geometry { Box, Span }
+
+// A coordinate is kept as a whole number of thousandths, so that walls meet exactly.
+type Coordinate = Decimal(3)
+
+const max_thousandths = 1_000_000_000_000_000
+
+pub type Kind = wall | doorway | label
+
+// A wall or a doorway is a line across or down, and a label is a point. `name` may be empty, except
+// on a label. `line` is where the file gives the feature, for messages.
+pub data Feature { kind: Kind, box: Box, name: Text = "", line: Int = 0 }
+
+pub data Plan { title: Text?, features: List<Feature> }
+
+pub data Mistake { line: Int, message: Text }
+
+// Returns the features as they're written, so walls may overlap and doorways aren't yet open.
+pub fn parse(text: Str) -> Plan {
+  var plan = Plan { title: none, features: [] }
+  for index, written in text.trim_prefix("\u{feff}").lines() {
+    words = unicode.words(written)
+    if words.is_empty() or words[0].starts_with("#") { continue }
+
+    statement = Statement { line: index + 1, arguments: words[1..] }
+    if words.any(word => word.chars.any(c => c.is_unsafe_to_print())) {
+      fail statement.mistake("this line has a control character")
+    }
+
+    match words[0] {
+      "title" if plan.title is none => plan.title = statement.title()
+      "title" => fail statement.mistake("the plan already has a title")
+      "wall" => plan.features += statement.walls()
+      "room" => plan.features += statement.room()
+      "door" => plan.features.push(statement.doorway())
+      "label" => plan.features.push(statement.label())
+      else => fail statement.mistake("expected title, wall, room, door or label, not {words[0]}")
+    }
+  }
+
+  plan
+}
+
+// One line of the file, without its first word.
+type Statement { line: Int, arguments: [Str] }
+
+fn Statement.mistake(self, message: Str) -> Mistake { Mistake { line: @line, message } }
+
+fn Statement.title(self) -> Text {
+  if @arguments.is_empty() { fail @mistake("expected title NAME") }
+  @name_from(0)
+}
+
+fn Statement.walls(self) -> List<Feature> {
+  if @arguments.size < 4 or @arguments.size % 2 != 0 {
+    fail @mistake("expected wall X Y X Y, and an X and a Y for each further corner")
+  }
+
+  var walls = List<Feature>()
+  for at in 0..@arguments.size - 2 by 2 {
+    walls.push(Feature { kind: :wall, box: @straight_line(at), line: @line })
+  }
+
+  walls
+}
+
+fn Statement.room(self) -> List<Feature> {
+  if @arguments.size < 4 { fail @mistake("expected room X Y X Y, and then any name") }
+  room = @box(0)
+  if room.across.is_point() or room.down.is_point() {
+    fail @mistake("a room needs two opposite corners")
+  }
+
+  Span { low: left, high: right } = room.across
+  Span { low: top, high: bottom } = room.down
+  sides = [
+    Box.between(left, top, right, top),
+    Box.between(left, bottom, right, bottom),
+    Box.between(left, top, left, bottom),
+    Box.between(right, top, right, bottom),
+  ]
+  var features = sides.map(box => Feature { kind: :wall, box, line: @line })
+  if @arguments.size > 4 {
+    middle = Box.point((left + right) / 2, (top + bottom) / 2)
+    features.push(Feature { kind: :label, box: middle, name: @name_from(4), line: @line })
+  }
+
+  features
+}
+
+fn Statement.doorway(self) -> Feature {
+  if @arguments.size < 4 { fail @mistake("expected door X Y X Y, and then any name") }
+  Feature { kind: :doorway, box: @straight_line(0), name: @name_from(4), line: @line }
+}
+
+fn Statement.label(self) -> Feature {
+  if @arguments.size < 3 { fail @mistake("expected label X Y NAME") }
+  box = Box.point(@coordinate(0), @coordinate(1))
+  Feature { kind: :label, box, name: @name_from(2), line: @line }
+}
+
+fn Statement.name_from(self, at: Int) -> Text { unicode.nfc(@arguments[at..].join(" ")) }
+
+fn Statement.straight_line(self, at: Int) -> Box {
+  box = @box(at)
+  match (box.across.is_point(), box.down.is_point()) {
+    (true, true) => fail @mistake("both ends are the same point")
+    (false, false) => fail @mistake("walls and doors have to run straight across or straight down")
+    else => box
+  }
+}
+
+fn Statement.box(self, at: Int) -> Box {
+  Box.between(@coordinate(at), @coordinate(at + 1), @coordinate(at + 2), @coordinate(at + 3))
+}
+
+fn Statement.coordinate(self, at: Int) -> Int {
+  word = @arguments[at]
+  if Coordinate.read(word) is some(number) and -max_thousandths <= number.units <= max_thousandths {
+    return number.units
+  }
+
+  fail @mistake("expected a number within a trillion of 0, with at most 3 decimals, not {word}")
+}
