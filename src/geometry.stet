@@ -2,6 +2,10 @@
 
 pub type Axis = across | down
 
+pub fn Axis.other(self) -> Axis {
+  if self is :across { :down } else { :across }
+}
+
 // Both ends are included, so a span whose ends are equal is one point, or one dot.
 pub data Span { low: Int, high: Int } where low <= high
 
@@ -11,6 +15,9 @@ pub fn Span.is_point(self) -> Bool { @low == @high }
 
 pub fn Span.overlaps(self, other: Span) -> Bool { @low <= other.high and other.low <= @high }
 
+// Whether `other` has a point strictly between this span's ends.
+pub fn Span.is_entered_by(self, other: Span) -> Bool { @low < other.high and other.low < @high }
+
 pub data Box { across: Span, down: Span }
 
 pub fn Box.between(x1: Int, y1: Int, x2: Int, y2: Int) -> Box {
@@ -18,6 +25,15 @@ pub fn Box.between(x1: Int, y1: Int, x2: Int, y2: Int) -> Box {
 }
 
 pub fn Box.point(x: Int, y: Int) -> Box { Box.between(x, y, x, y) }
+
+pub fn Box.span(self, axis: Axis) -> Span {
+  if axis is :across { @across } else { @down }
+}
+
+// The way that a line runs.
+pub fn Box.direction(self) -> Axis {
+  if @down.is_point() { :across } else { :down }
+}
 
 pub fn Box.meets(self, other: Box) -> Bool {
   @across.overlaps(other.across) and @down.overlaps(other.down)
