@@ -1,6 +1,10 @@
 // Boxes whose sides run across and down. They measure both the building and the dots on the page.
 
-pub type Axis = across | down
+// `cell_dots` is the size of a braille cell along the axis.
+pub table Axis | cell_dots: Size {
+  across       | 2
+  down         | 3
+}
 
 pub fn Axis.other(self) -> Axis {
   if self is :across { :down } else { :across }
@@ -14,6 +18,9 @@ pub fn Span.between(a: Int, b: Int) -> Span { Span { low: min(a, b), high: max(a
 pub fn Span.is_point(self) -> Bool { @low == @high }
 
 pub fn Span.overlaps(self, other: Span) -> Bool { @low <= other.high and other.low <= @high }
+
+// The number of dots between two spans, which is negative if they overlap.
+pub fn Span.blanks_to(self, other: Span) -> Int { max(other.low - @high, @low - other.high) - 1 }
 
 // Whether `other` has a point strictly between this span's ends.
 pub fn Span.is_entered_by(self, other: Span) -> Bool { @low < other.high and other.low < @high }
@@ -29,6 +36,8 @@ pub fn Box.point(x: Int, y: Int) -> Box { Box.between(x, y, x, y) }
 pub fn Box.span(self, axis: Axis) -> Span {
   if axis is :across { @across } else { @down }
 }
+
+pub fn Box.is_point(self) -> Bool { @across.is_point() and @down.is_point() }
 
 // The way that a line runs.
 pub fn Box.direction(self) -> Axis {

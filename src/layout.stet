@@ -1,0 +1,121 @@
+// Moves each coordinate of the building to a dot, first across and then down.
+import ./geometry { Axis, Box, Span }
+import ./plan_file { Feature, Kind }
+import ./promises
+import ./spacing { Need, Stop }
+
+pub type Dots = Int where 1 <= it <= 1000
+
+// `gap` and `door` are the fewest blank dots between separate things, and in a doorway. `letters`
+// is the length of every label.
+pub data Style { gap: Dots, door: Dots, letters: Dots }
+
+// Returns the dots that each feature takes up, counted from the top left of the whole drawing.
+pub fn arrange(features: [Feature], style: Style) -> List<Box> {
+  require every feature in features { feature.kind is not :label or feature.box.is_point() }
+  claim result.size == features.size
+  tested claim promises.keeps_joints(features, result)
+  tested claim promises.keeps_gaps(features, result, style.gap)
+  tested claim promises.keeps_order(features, result)
+  tested claim promises.keeps_doorways(features, result, style.door)
+  tested claim promises.keeps_labels_on_cells(features, result, style.letters)
+
+  // Things that are level with each other can only be kept apart across. Any that are still too
+  // near after that, such as two corners, are kept apart down.
+  real_rows = features.map(feature => feature.box.down)
+  columns = place(features, :across, Crowding { spans: real_rows, blanks: 0 }, style)
+  rows = place(features, :down, Crowding { spans: columns, blanks: style.gap }, style)
+  List.filled_by(features.size, i => Box { across: columns[i], down: rows[i] })
+}
+
+// Where each feature is on the other axis. Two with fewer than `blanks` between them there have to
+// be kept apart on this one.
+type Crowding { spans: [Span], blanks: Size }
+
+// A feature along one axis. `stops` has the indexes of its two coordinates, and `beside` is where
+// it is on the other axis. A label spreads `before` and `after` dots from its one coordinate.
+data Item { kind: Kind, stops: Span, beside: Span, before: Size, after: Size }
+
+fn place(features: [Feature], axis: Axis, crowding: Crowding, style: Style) -> List<Span> {
+  coordinates = coordinates_of(features, axis)
+  items = List.filled_by(features.size, i => {
+    item_for(features[i], axis, coordinates, crowding.spans[i], style)
+  })
+
+  stops = List.filled_by(coordinates.size, at => stop_at(at, items, axis, crowding.blanks, style))
+  dots = spacing.solve(stops, List.filled(stops.size, Size(0)))
+  items.map(item => {
+    Span { low: dots[item.stops.low] - item.before, high: dots[item.stops.high] + item.after }
+  })
+}
+
+fn coordinates_of(features: [Feature], axis: Axis) -> List<Int> {
+  var coordinates = features.map(feature => feature.box.span(axis).low)
+    + features.map(feature => feature.box.span(axis).high)
+  coordinates.sort()
+  coordinates.dedup()
+  coordinates
+}
+
+fn item_for(feature: Feature, axis: Axis, coordinates: [Int], beside: Span, style: Style) -> Item {
+  real = feature.box.span(axis)
+  stops = Span {
+    low: coordinates.partition_point(coordinate => coordinate < real.low),
+    high: coordinates.partition_point(coordinate => coordinate < real.high),
+  }
+
+  (before, after) = match (feature.kind, axis) {
+    (:label, :across) => (style.letters, style.letters - 1)
+    (:label, :down) => (1, 1)
+    (:wall | :doorway, _) => (0, 0)
+  }
+
+  Item { kind: feature.kind, stops, beside, before, after }
+}
+
+// Collects every constraint on the coordinate whose index is `at`.
+fn stop_at(at: Size, items: [Item], axis: Axis, blanks: Size, style: Style) -> Stop {
+  var stop = Stop {}, is_built = false
+  for item in items {
+    if item.stops.low == at {
+      keep_clear(edit stop, item, items, blanks, style.gap)
+      if item.kind is :label {
+        stop.first = item.before
+        stop.step = axis.cell_dots
+      }
+    }
+
+    if item.kind is :doorway and item.stops.low < at and item.stops.high == at {
+      stop.add(Need { from: item.stops.low, dots: style.door + 1 })
+    }
+
+    if item.kind is not :label and (item.stops.low == at or item.stops.high == at) {
+      is_built = true
+    }
+  }
+
+  // A label's coordinate may share a dot with its neighbors, but those of two walls may not.
+  if is_built and last_built_before(at, items) is some(from) { stop.add(Need { from, dots: 1 }) }
+  stop
+}
+
+// Keeps `item` a gap away from everything that ends before it and is beside it.
+fn keep_clear(edit stop: Stop, item: Item, items: [Item], blanks: Size, gap: Dots) {
+  for other in items {
+    if other.stops.high < item.stops.low and other.beside.blanks_to(item.beside) < blanks {
+      stop.add(Need { from: other.stops.high, dots: other.after + gap + 1 + item.before })
+    }
+  }
+}
+
+// The last stop before `at` where a wall or a doorway begins or ends.
+fn last_built_before(at: Size, items: [Item]) -> Size? {
+  var last = -1
+  for item in items {
+    if item.kind is not :label and item.stops.low < at {
+      last = max(last, if item.stops.high < at { item.stops.high } else { item.stops.low })
+    }
+  }
+
+  Size.of(last)
+}

@@ -1,0 +1,59 @@
+import ./building
+import ./plan_file
+
+const usual = Style { gap: 2, door: 3, letters: 2 }
+
+fn boxes_of(text: Str) -> List<Box> {
+  arrange(building.assemble(plan_file.parse(text).features), usual)
+}
+
+test "a long wall shrinks, and a hairline gap and a tiny door grow" {
+  expect boxes_of("wall 0 0 900 0\nwall 0 0.001 900 0.001\ndoor 450 0 450.001 0") == [
+    Box.between(0, 0, 1, 0),
+    Box.between(5, 0, 6, 0),
+    Box.between(0, 3, 6, 3),
+    Box.between(1, 0, 5, 0),
+  ]
+}
+
+test "walls that only come near at a corner are kept apart too" {
+  expect boxes_of("wall 0 0 1 0\nwall 1.001 0.001 2 0.001")
+    == [Box.between(0, 0, 1, 0), Box.between(2, 3, 3, 3)]
+}
+
+test "walls that are far apart down don't push each other across" {
+  boxes = boxes_of("wall 0 0 0 1\nwall -1 2 2 2\nwall 1 3 1 4")
+  expect boxes[2].across.low - boxes[1].across.low == 1
+}
+
+test "a room grows to hold its label on whole cells" {
+  boxes = boxes_of("room 0 0 0.01 0.01 Cupboard")
+  expect boxes[4] == Box.between(4, 3, 7, 5)
+  expect boxes[1] == Box.between(0, 8, 10, 8)
+}
+
+type Position = Int where 0 <= it <= 7
+type Few = Int where 1 <= it <= 4
+
+data Stroke { kind: Kind, direction: Axis, x: Position, y: Position, end: Position }
+
+fn Stroke.feature(self) -> Feature {
+  box = match (@kind, @direction) {
+    (:label, _) => Box.point(@x, @y)
+    (_, :across) => Box.between(@x, @y, @end, @y)
+    (_, :down) => Box.between(@x, @y, @x, @end)
+  }
+
+  Feature { kind: @kind, box }
+}
+
+// Each call checks the claims of `arrange`.
+test "any jumble of features keeps the promises" (
+  strokes: List<Stroke>,
+  gap: Few,
+  door: Few,
+  letters: Few,
+) {
+  boxes = arrange(strokes.map(stroke => stroke.feature()), Style { gap, door, letters })
+  expect boxes.all(box => box.across.low >= 0 and box.down.low >= 0)
+}

@@ -1,0 +1,76 @@
+// What a drawing promises its reader. `features` is the building, and `boxes` has the dots that
+// each feature takes up. These share no logic with the code that they judge.
+import ./geometry { Box, Span }
+import ./plan_file { Feature }
+
+// Walls and doorways that meet in the building meet in the drawing.
+pub spec fn keeps_joints(features: [Feature], boxes: [Box]) -> Bool {
+  every i in 0..features.size, j in 0..features.size {
+    if is_built(features[i]) and is_built(features[j]) and touch(features[i].box, features[j].box) {
+      touch(boxes[i], boxes[j])
+    }
+  }
+}
+
+// Things that don't meet have `gap` blank columns or `gap` blank rows between them.
+pub spec fn keeps_gaps(features: [Feature], boxes: [Box], gap: Int) -> Bool {
+  every i in 0..features.size, j in 0..features.size {
+    touch(features[i].box, features[j].box)
+      or apart(boxes[i].across, boxes[j].across, gap)
+      or apart(boxes[i].down, boxes[j].down, gap)
+  }
+}
+
+// The ends of walls and doorways compare on the page just as they do in the building.
+pub spec fn keeps_order(features: [Feature], boxes: [Box]) -> Bool {
+  every i in 0..features.size, j in 0..features.size {
+    if is_built(features[i]) and is_built(features[j]) {
+      same_order(features[i].box.across, features[j].box.across, boxes[i].across, boxes[j].across)
+        and same_order(features[i].box.down, features[j].box.down, boxes[i].down, boxes[j].down)
+    }
+  }
+}
+
+// A doorway has `width` dots between its ends.
+pub spec fn keeps_doorways(features: [Feature], boxes: [Box], width: Int) -> Bool {
+  every i in 0..features.size {
+    if features[i].kind is :doorway {
+      is_wide(features[i].box.across, boxes[i].across, width)
+        and is_wide(features[i].box.down, boxes[i].down, width)
+    }
+  }
+}
+
+// A label takes up `letters` whole cells of one line.
+pub spec fn keeps_labels_on_cells(features: [Feature], boxes: [Box], letters: Int) -> Bool {
+  every i in 0..features.size {
+    if features[i].kind is :label {
+      fills_cells(boxes[i].across, 2, letters) and fills_cells(boxes[i].down, 3, 1)
+    }
+  }
+}
+
+pub spec fn is_built(feature: Feature) -> Bool { feature.kind is :wall | :doorway }
+
+pub spec fn touch(a: Box, b: Box) -> Bool {
+  not apart(a.across, b.across, 0) and not apart(a.down, b.down, 0)
+}
+
+pub spec fn apart(a: Span, b: Span, gap: Int) -> Bool {
+  a.high + gap < b.low or b.high + gap < a.low
+}
+
+pub spec fn same_order(a: Span, b: Span, drawn_a: Span, drawn_b: Span) -> Bool {
+  (a.low < b.low) == (drawn_a.low < drawn_b.low)
+    and (a.low < b.high) == (drawn_a.low < drawn_b.high)
+    and (a.high < b.low) == (drawn_a.high < drawn_b.low)
+    and (a.high < b.high) == (drawn_a.high < drawn_b.high)
+}
+
+pub spec fn is_wide(real: Span, drawn: Span, width: Int) -> Bool {
+  real.low == real.high or drawn.high - drawn.low > width
+}
+
+pub spec fn fills_cells(drawn: Span, cell_dots: Int, cells: Int) -> Bool {
+  cell_dots > 0 and drawn.low % cell_dots == 0 and drawn.high - drawn.low + 1 == cell_dots * cells
+}
