@@ -1,0 +1,67 @@
+// Chooses the short label that stands for each name on the map.
+import unicode
+
+// Every code has `letters` letters, and no two names have the same one.
+pub data Codes { letters: Int, by_name: Map<Text, Text> }
+
+const alphabet = "abcdefghijklmnopqrstuvwxyz"
+
+// A name that's given twice gets one code. Codes have two letters, unless those would run out.
+pub fn assign(names: [Text]) -> Codes {
+  distinct_names = Set.of(names)
+  var letters = 2
+  while 26.pow(letters) - 10.pow(letters) < distinct_names.size { letters += 1 }
+
+  var by_name = Map<Text, Text>(), taken = Set<Text>(), serial = 0
+  for name in distinct_names {
+    var code: Text =
+      reminders(name, letters).first_where(each_code => is_free(each_code, taken)) else ""
+    while not is_free(code, taken) {
+      code = spell(serial, letters)
+      serial += 1
+    }
+
+    taken.add(code)
+    by_name[name] = code
+  }
+
+  Codes { letters, by_name }
+}
+
+// The letters a to j have no dot in the bottom row. A code made only of those, such as cc, can feel
+// like a piece of wall, and gives the finger nothing to find the line by.
+fn is_free(code: Str, taken: Set<Text>) -> Bool {
+  code.bytes.any(letter => letter >= 'k') and not taken.has(code)
+}
+
+// Codes that would remind a reader of the name, best first: its initials, its first letters, and
+// then its first letters with another ending.
+fn reminders(name: Str, letters: Int) -> List<Text> {
+  words = unicode.nfd(name).split(' ').map(word => letters_of(word)).filter(word => word != "")
+  initials = words.map(word => Text(word[..1])).join("")
+  spelling = words.join("")
+  var codes = List<Text>()
+  if initials.size >= letters { codes.push(initials[..letters]) }
+  if spelling.size >= letters - 1 {
+    stem = spelling[..letters - 1]
+    for ending in (spelling[letters - 1..] + alphabet).chars { codes.push("{stem}{ending}") }
+  }
+
+  codes
+}
+
+fn letters_of(word: Str) -> Text {
+  var letters = ""
+  for c in word.lower_ascii().chars {
+    if c is 'a'..='z' { letters.push_char(c) }
+  }
+
+  letters
+}
+
+// Counts aa, ab, ac and so on.
+fn spell(serial: Int, letters: Int) -> Text {
+  var code = ""
+  for place in reverse 0..letters { code.push_char(Char(alphabet[serial / 26.pow(place) % 26])) }
+  code
+}
