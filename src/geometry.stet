@@ -19,6 +19,15 @@ pub fn Span.is_point(self) -> Bool { @low == @high }
 
 pub fn Span.overlaps(self, other: Span) -> Bool { @low <= other.high and other.low <= @high }
 
+pub fn Span.contains(self, other: Span) -> Bool { @low <= other.low and other.high <= @high }
+
+pub fn Span.size(self) -> Int { @high - @low + 1 }
+
+// The cells that a span of dots falls in.
+pub fn Span.in_cells(self, axis: Axis) -> Span {
+  Span { low: @low.floor_div(axis.cell_dots), high: @high.floor_div(axis.cell_dots) }
+}
+
 // The number of dots between two spans, which is negative if they overlap.
 pub fn Span.blanks_to(self, other: Span) -> Int { max(other.low - @high, @low - other.high) - 1 }
 
@@ -46,6 +55,15 @@ pub fn Box.direction(self) -> Axis {
 
 pub fn Box.meets(self, other: Box) -> Bool {
   @across.overlaps(other.across) and @down.overlaps(other.down)
+}
+
+pub fn Box.contains(self, other: Box) -> Bool {
+  @across.contains(other.across) and @down.contains(other.down)
+}
+
+// The cells that a box of dots falls in.
+pub fn Box.in_cells(self) -> Box {
+  Box { across: @across.in_cells(:across), down: @down.in_cells(:down) }
 }
 
 test "boxes meet even if they only share a corner" {
