@@ -6,14 +6,20 @@ import ./plan_file { Kind }
 // A feature in its place on the dots. Only a label has a `code`.
 pub data Mark { kind: Kind, dots: Box, name: Text = "", code: Text = "" }
 
-// Returns the lines of cells inside `window`, which is measured in cells. Part of a label would
-// read as some other label, so one that the window cuts is left out.
+// Windows are measured in cells. Part of a label would read as some other label, so one that the
+// window cuts is left out.
+pub fn Mark.shows_in(self, window: Box) -> Bool {
+  if @kind is :label { window.contains(@dots.in_cells()) } else { window.meets(@dots.in_cells()) }
+}
+
+// Returns the lines of cells inside `window`.
 pub fn draw(marks: [Mark], window: Box) -> List<List<Cell>> {
   var lines = List.filled(window.down.size(), List.filled(window.across.size(), Cell(0)))
   for mark in marks {
+    if not mark.shows_in(window) { continue }
     match mark.kind {
       :wall => draw_wall(edit lines, mark.dots, window)
-      :label => if window.contains(mark.dots.in_cells()) { write_label(edit lines, mark, window) }
+      :label => write_label(edit lines, mark, window)
       :doorway => {}
     }
   }

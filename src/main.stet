@@ -2,7 +2,7 @@
 import cli
 import io
 import system
-import ./atlas { Settings }
+import ./atlas { Cells, Lines, Settings }
 import ./building { NoWalls }
 import ./layout { Dots }
 import ./output
@@ -17,19 +17,23 @@ import ./plan_file { Mistake }
 //   label X Y NAME
 data Options {
   file: cli.FileOrDash?,
-  gap: Dots = 2,   // fewest blank dots between separate walls, and around a label
-  door: Dots = 3,  // fewest blank dots in a doorway, which is never narrower than a gap
-}
+  cells: Cells = 40,  // cells on a line of the page
+  lines: Lines = 25,  // lines on the page
+  gap: Dots = 2,      // fewest blank dots between separate walls, and around a label
+  door: Dots = 3,     // fewest blank dots in a doorway, which is never narrower than a gap
+} where atlas.holds_doorway(cells, lines, max(door, gap)), "the page is too small for one doorway"
 
 Options is cli.Cli { file as "FILE" }
 
-fn Options.settings(self) -> Settings { Settings { gap: @gap, door: max(@door, @gap) } }
+fn Options.settings(self) -> Settings {
+  Settings { cells: @cells, lines: @lines, gap: @gap, door: max(@door, @gap) }
+}
 
 data NotText {}
 
 fn convert(input: [u8], options: Options) -> Text {
   text = input.utf8() else fail NotText {}
-  output.as_text(atlas.make(plan_file.parse(text), options.settings()))
+  output.as_text(atlas.make(plan_file.parse(text), options.settings()), options.cells)
 }
 
 fn report(exit_code: u8, message: Str) -> u8 {

@@ -42,6 +42,8 @@ test "a wrong option or a missing file exits with 2" with scenarios {
     expect run_command("x")
       == CommandResult { exit_code: 2, stderr: "touchplan: \"x\": no such file or folder\n" }
     expect run_command("hut --gap 0").exit_code == 2
+    expect run_command("hut --lines 5 --door 5").exit_code == 0
+    expect run_command("hut --lines 5 --door 6").stderr.contains("too small for one doorway")
   })
 }
 

@@ -1,0 +1,36 @@
+import ./plan_file
+
+const small = Settings { cells: 12, lines: 7 }
+
+fn atlas_of(text: Str, settings: Settings) -> Atlas { make(plan_file.parse(text), settings) }
+
+// A row of rooms, each with a door in its bottom wall.
+fn terrace(rooms: Int) -> Text {
+  List.filled_by(rooms, i => "room {i} 0 {i + 1} 1 Room {i}\ndoor {i}.3 1 {i}.6 1").join("\n")
+}
+
+test "a plan gets more pages only when it needs them" {
+  expect atlas_of(terrace(3), Settings {}).sheets.size == 1
+  expect atlas_of(terrace(3), small).sheets.map(sheet => (sheet.row, sheet.column))
+    == [(0, 0), (0, 1)]
+}
+
+test "every doorway and label is whole on some page" {
+  maps = atlas_of(terrace(each(1..30)), small)
+  for mark in maps.marks {
+    expect mark.kind is :wall
+      or maps.sheets.any(sheet => sheet.window.contains(mark.dots.in_cells()))
+  }
+}
+
+test "a page with nothing on it is left out" {
+  ticks = List.filled_by(12, i => "wall {i + 1} 0 {i + 1} 0.5\nwall 0 {i + 1} 0.5 {i + 1}")
+  maps = atlas_of(ticks.join("\n"), small)
+  expect maps.sheets.map(sheet => (sheet.row, sheet.column)) == [(0, 0), (0, 1), (1, 0), (2, 0)]
+}
+
+test "a heading gives the number of maps if there's room" {
+  heading = braille.from_ascii("map #b of #b")
+  expect atlas_of(terrace(3), small).page(1, 12)[..2] == [heading, []]
+  expect atlas_of(terrace(30), small).page(1, 12)[0] == heading[..6]
+}
