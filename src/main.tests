@@ -18,7 +18,7 @@ fn with_tool(scene: fn()) {
 test "reads a file, or standard input" with scenarios {
   with_tool(() => {
     from_file = run_command("hut")
-    expect from_file.exit_code == 0 and from_file.stdout.contains("br: Bunk room\n")
+    expect from_file.exit_code == 0 and from_file.stdout.contains("br: Bunk room, ")
     expect from_file.stdout.contains("⠃⠗")
     expect run_command(each("", "-"), input: hut) == from_file
   })

@@ -1,0 +1,95 @@
+// Words the key, which tells the reader how the maps join and where each label and doorway is.
+import ./atlas { Atlas, Sheet, heading_lines }
+import ./drawing { Mark }
+import ./geometry { Axis, Span }
+
+// Returns a line for each entry, and an empty one between sections.
+pub fn entries(maps: Atlas) -> List<Text> {
+  labels = maps.marks.filter(mark => mark.kind is :label).sorted_by(label => label.code[..])
+  doorways = maps.marks
+    .filter(mark => mark.kind is :doorway)
+    .sorted_by(doorway => (doorway.dots.down.low, doorway.dots.across.low))
+
+  var lines: List<Text> = [
+    maps.title else "Floor plan",
+    "{maps.sheets.size.with_noun("map", "maps")}, {doorways.size.with_noun("doorway", "doorways")}. Not to scale.",
+    "Raised lines are walls. Doorways are breaks in them.",
+    "Count lines from the map's heading, which is line 1.",
+  ]
+  if maps.sheets.size > 1 { lines += section("Maps", joins(maps.sheets)) }
+  lines += section("Labels", labels.map(label => {
+    "{label.code}: {label.name}, {places(label, maps.sheets)}."
+  }))
+
+  lines + section("Doorways", doorways.map(doorway => {
+    name = if doorway.name == "" { "Doorway" } else { doorway.name[..] }
+    "{name}: {places(doorway, maps.sheets)}."
+  }))
+}
+
+fn section(heading: Str, lines: [Text]) -> List<Text> {
+  if lines.is_empty() { [] } else { ["", heading] + lines }
+}
+
+table Side | rows: Int | columns: Int | title: Str | axis: Axis {
+  left     | 0         | -1           | "Left"     | :across
+  right    | 0         | 1            | "Right"    | :across
+  above    | -1        | 0            | "Above"    | :down
+  below    | 1         | 0            | "Below"    | :down
+}
+
+// Describes each sheet's place and its neighbors.
+fn joins(sheets: [Sheet]) -> List<Text> {
+  indexes = Map.of_pairs(List.filled_by(sheets.size, i => ((sheets[i].row, sheets[i].column), i)))
+  List.filled_by(sheets.size, index => {
+    sheet = sheets[index]
+    var line = "Map {index + 1}: row {sheet.row + 1}, column {sheet.column + 1}."
+    for side in Side.all {
+      next = indexes.get((sheet.row + side.rows, sheet.column + side.columns)) else continue
+      line += " {side.title}: map {next + 1}{overlap(sheet, sheets[next], side.axis)}."
+    }
+
+    line
+  })
+}
+
+fn overlap(a: Sheet, b: Sheet, axis: Axis) -> Text {
+  shared = -a.window.span(axis).blanks_to(b.window.span(axis))
+  if shared == 0 { return "" }
+  amount = match axis {
+    :across => shared.with_noun("cell", "cells")
+    :down => shared.with_noun("line", "lines")
+  }
+
+  ", overlapping by {amount}"
+}
+
+// Names the first map that has the whole mark. If none has, it names each part.
+fn places(mark: Mark, sheets: [Sheet]) -> Text {
+  cells = mark.dots.in_cells()
+  if sheets.find_where(sheet => sheet.window.contains(cells)) is some(index) {
+    return place(mark, sheets, index)
+  }
+
+  var parts = List<Text>()
+  for index, sheet in sheets {
+    if mark.shows_in(sheet.window) { parts.push(place(mark, sheets, index)) }
+  }
+
+  parts.join("; continues on ")
+}
+
+fn place(mark: Mark, sheets: [Sheet], index: Size) -> Text {
+  cells = mark.dots.in_cells()
+  window = sheets[index].window
+  lines = numbered("line", cells.down, window.down, heading_lines + 1)
+  position = "{lines}, {numbered("cell", cells.across, window.across, 1)}"
+  if sheets.size == 1 { position } else { "map {index + 1}, {position}" }
+}
+
+// Numbers the part of `span` that's in `window`, whose own start has the number `first`.
+fn numbered(noun: Str, span: Span, window: Span, first: Int) -> Text {
+  from = max(span.low, window.low) - window.low + first
+  to = min(span.high, window.high) - window.low + first
+  if from == to { "{noun} {from}" } else { "{noun}s {from} to {to}" }
+}

@@ -1,0 +1,42 @@
+import ./atlas { Settings }
+import ./geometry { Box }
+import ./plan_file
+
+fn sheet(row: Int, column: Int, window: Box) -> Sheet { Sheet { row, column, window } }
+
+test "the key of a single map" {
+  plan = plan_file.parse("title Shed\nroom 0 0 4 3 Tools\ndoor 1 3 2 3 Way in")
+  expect entries(atlas.make(plan, Settings { cells: 12, lines: 5 })) == [
+    "Shed",
+    "1 map, 1 doorway. Not to scale.",
+    "Raised lines are walls. Doorways are breaks in them.",
+    "Count lines from the map's heading, which is line 1.",
+    "",
+    "Labels",
+    "to: Tools, line 4, cells 4 to 5.",
+    "",
+    "Doorways",
+    "Way in: line 5, cells 2 to 5.",
+  ]
+}
+
+test "each map names its neighbors, and what it shares with them" {
+  sheets = [
+    sheet(0, 0, Box.between(0, 0, 11, 4)),
+    sheet(0, 1, Box.between(10, 0, 15, 4)),
+    sheet(1, 0, Box.between(0, 5, 11, 6)),
+  ]
+  expect joins(sheets) == [
+    "Map 1: row 1, column 1. Right: map 2, overlapping by 2 cells. Below: map 3.",
+    "Map 2: row 1, column 2. Left: map 1, overlapping by 2 cells.",
+    "Map 3: row 2, column 1. Above: map 1.",
+  ]
+}
+
+test "a doorway is listed where it's whole, or else on every map that it crosses" {
+  sheets = [sheet(0, 0, Box.between(0, 0, 11, 4)), sheet(0, 1, Box.between(10, 0, 21, 4))]
+  expect places(Mark { kind: :doorway, dots: Box.between(21, 3, 25, 3) }, sheets)
+    == "map 2, line 4, cells 1 to 3"
+  expect places(Mark { kind: :doorway, dots: Box.between(2, 0, 40, 0) }, sheets)
+    == "map 1, line 3, cells 2 to 12; continues on map 2, line 3, cells 1 to 11"
+}
