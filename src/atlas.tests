@@ -34,3 +34,17 @@ test "a heading gives the number of maps if there's room" {
   expect atlas_of(terrace(3), small).page(1, 12)[..2] == [heading, []]
   expect atlas_of(terrace(30), small).page(1, 12)[0] == heading[..6]
 }
+
+test "a small plan fills the page, and keeps its shape" {
+  expect atlas_of("room 0 0 10 5", Settings {}).sheets[0].window == Box.between(0, 0, 39, 13)
+  expect atlas_of("room 0 0 5 10", Settings {}).sheets[0].window == Box.between(0, 0, 17, 22)
+  expect atlas_of("wall 0 0 0 5", Settings {}).sheets[0].window == Box.between(0, 0, 0, 22)
+}
+
+test "spreading out never makes a doorway too wide for a page" {
+  maps = atlas_of("{terrace(5)}\nroom 0 1 1000 200\ndoor 10 200 990 200", small)
+  expect maps.sheets.size > 1
+  for doorway in maps.marks.filter(mark => mark.kind is :doorway) {
+    expect maps.sheets.any(sheet => sheet.window.contains(doorway.dots.in_cells()))
+  }
+}

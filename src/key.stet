@@ -1,6 +1,7 @@
 // Words the key, which tells the reader how the maps join and where each label and doorway is.
-import ./atlas { Atlas, Sheet, heading_lines }
+import ./atlas { Atlas }
 import ./drawing { Mark }
+import ./fitting { Sheet, heading_lines }
 import ./geometry { Axis, Span }
 
 // Returns a line for each entry, and an empty one between sections.

@@ -1,4 +1,4 @@
-import ./atlas { Settings }
+import ./fitting { Settings }
 import ./geometry { Box }
 import ./plan_file
 

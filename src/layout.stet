@@ -11,7 +11,8 @@ pub type Dots = Int where 1 <= it <= 1000
 pub data Style { gap: Dots, door: Dots, letters: Dots }
 
 // Returns the dots that each feature takes up, counted from the top left of the whole drawing.
-pub fn arrange(features: [Feature], style: Style) -> List<Box> {
+// `choose_length` picks each axis's scale, and can try as many as it likes on the Ruler.
+pub fn arrange(features: [Feature], style: Style, choose_length: fn(Ruler) -> Size) -> List<Box> {
   require every feature in features { feature.kind is not :label or feature.box.is_point() }
   claim result.size == features.size
   tested claim promises.keeps_joints(features, result)
@@ -23,8 +24,9 @@ pub fn arrange(features: [Feature], style: Style) -> List<Box> {
   // Things that are level with each other can only be kept apart across. Any that are still too
   // near after that, such as two corners, are kept apart down.
   real_rows = features.map(feature => feature.box.down)
-  columns = place(features, :across, Crowding { spans: real_rows, blanks: 0 }, style)
-  rows = place(features, :down, Crowding { spans: columns, blanks: style.gap }, style)
+  columns = place(features, :across, Crowding { spans: real_rows, blanks: 0 }, style, choose_length)
+  rows =
+    place(features, :down, Crowding { spans: columns, blanks: style.gap }, style, choose_length)
   List.filled_by(features.size, i => Box { across: columns[i], down: rows[i] })
 }
 
@@ -36,17 +38,52 @@ type Crowding { spans: [Span], blanks: Size }
 // it is on the other axis. A label spreads `before` and `after` dots from its one coordinate.
 data Item { kind: Kind, stops: Span, beside: Span, before: Size, after: Size }
 
-fn place(features: [Feature], axis: Axis, crowding: Crowding, style: Style) -> List<Span> {
+fn place(
+  features: [Feature],
+  axis: Axis,
+  crowding: Crowding,
+  style: Style,
+  choose_length: fn(Ruler) -> Size,
+) -> List<Span> {
   coordinates = coordinates_of(features, axis)
   items = List.filled_by(features.size, i => {
     item_for(features[i], axis, coordinates, crowding.spans[i], style)
   })
 
   stops = List.filled_by(coordinates.size, at => stop_at(at, items, axis, crowding.blanks, style))
-  dots = spacing.solve(stops, List.filled(stops.size, Size(0)))
-  items.map(item => {
+  ruler = Ruler { axis, coordinates, items, stops }
+  ruler.spans(choose_length(ruler))
+}
+
+// One axis with its constraints, ready to be solved at any scale.
+pub type Ruler {
+  pub readonly axis: Axis,
+  coordinates: List<Int>,
+  items: List<Item>,
+  stops: List<Stop>,
+}
+
+// Scales the building to `length` dots, and then widens whatever the constraints find too narrow.
+// A length of 0 gives the tightest drawing.
+pub fn Ruler.spans(self, length: Size) -> List<Span> {
+  dots = spacing.solve(@stops, strides(@coordinates, length))
+  @items.map(item => {
     Span { low: dots[item.stops.low] - item.before, high: dots[item.stops.high] + item.after }
   })
+}
+
+// The distance from each coordinate's predecessor, to scale. Positions are rounded, and not the
+// distances, so that the errors don't add up.
+fn strides(coordinates: [Int], length: Size) -> List<Size> {
+  List.filled_by(coordinates.size, at => {
+    if at == 0 { return 0 }
+    Size(to_scale(coordinates, at, length) - to_scale(coordinates, at - 1, length))
+  })
+}
+
+fn to_scale(coordinates: [Int], at: Int, length: Size) -> Int {
+  whole = coordinates[coordinates.size - 1] - coordinates[0]
+  length.mul_div(coordinates[at] - coordinates[0], whole, :half_even) else panic("coordinates rise")
 }
 
 fn coordinates_of(features: [Feature], axis: Axis) -> List<Int> {

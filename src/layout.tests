@@ -3,8 +3,8 @@ import ./plan_file
 
 const usual = Style { gap: 2, door: 3, letters: 2 }
 
-fn boxes_of(text: Str) -> List<Box> {
-  arrange(building.assemble(plan_file.parse(text).features), usual)
+fn boxes_of(text: Str, length: Size = 0) -> List<Box> {
+  arrange(building.assemble(plan_file.parse(text).features), usual, _ => length)
 }
 
 test "a long wall shrinks, and a hairline gap and a tiny door grow" {
@@ -32,6 +32,11 @@ test "a room grows to hold its label on whole cells" {
   expect boxes[1] == Box.between(0, 8, 10, 8)
 }
 
+test "a drawing is to scale, apart from what has to be wider" {
+  boxes = boxes_of("wall 0 0 0 1\nwall 3 0 3 1\nwall 3.001 0 3.001 1\nwall 4 0 4 1", 40)
+  expect boxes.map(box => box.across.low) == [0, 30, 33, 43]
+}
+
 type Position = Int where 0 <= it <= 7
 type Few = Int where 1 <= it <= 4
 
@@ -53,7 +58,9 @@ test "any jumble of features keeps the promises" (
   gap: Few,
   door: Few,
   letters: Few,
+  length: u8,
 ) {
-  boxes = arrange(strokes.map(stroke => stroke.feature()), Style { gap, door, letters })
+  boxes =
+    arrange(strokes.map(stroke => stroke.feature()), Style { gap, door, letters }, _ => length)
   expect boxes.all(box => box.across.low >= 0 and box.down.low >= 0)
 }

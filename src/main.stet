@@ -2,8 +2,9 @@
 import cli
 import io
 import system
-import ./atlas { Cells, Lines, Settings }
+import ./atlas
 import ./building { NoWalls }
+import ./fitting { Cells, Lines, Settings }
 import ./layout { Dots }
 import ./output
 import ./plan_file { Mistake }
@@ -21,7 +22,7 @@ data Options {
   lines: Lines = 25,  // lines on the page
   gap: Dots = 2,      // fewest blank dots between separate walls, and around a label
   door: Dots = 3,     // fewest blank dots in a doorway, which is never narrower than a gap
-} where atlas.holds_doorway(cells, lines, max(door, gap)), "the page is too small for one doorway"
+} where fitting.holds_doorway(cells, lines, max(door, gap)), "the page is too small for one doorway"
 
 Options is cli.Cli { file as "FILE" }
 

@@ -1,6 +1,7 @@
 // Writes an atlas out, with a form feed between its pages.
-import ./atlas { Atlas, Cells }
+import ./atlas { Atlas }
 import ./braille
+import ./fitting { Cells }
 import ./key
 
 // The key is ordinary text, and the maps are Unicode braille.

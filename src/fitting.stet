@@ -1,0 +1,148 @@
+// Fits a building to the paper. The tightest layout decides how many pages it takes, and it's then
+// spread out, as near to scale as those pages allow.
+import ./drawing { Mark }
+import ./geometry { Axis, Box, Span }
+import ./layout { Dots, Ruler, Style }
+import ./pages
+import ./plan_file { Feature }
+
+// Each map begins with its number and a blank line.
+pub const heading_lines = 2
+
+// This much wall is kept on the page beside a doorway, since a lone dot at the edge is easy to
+// miss.
+const doorpost_dots = 2
+
+pub type Cells = Int where 12 <= it <= 1000
+pub type Lines = Int where 5 <= it <= 1000
+
+pub data Settings { cells: Cells = 40, lines: Lines = 25, gap: Dots = 2, door: Dots = 3 }
+
+// The cells that a page has for its map.
+fn Settings.room(self, axis: Axis) -> Size {
+  if axis is :across { @cells } else { @lines - heading_lines }
+}
+
+// Whether a page can hold a doorway and its two posts, wherever in a cell the first post falls.
+pub fn holds_doorway(cells: Cells, lines: Lines, door: Dots) -> Bool {
+  door + 3 <= 2 * cells and door + 4 <= 3 * (lines - heading_lines)
+}
+
+// One map. `row` and `column` are its place among the others, from 0, and `window` is the cells of
+// the whole drawing that it shows.
+pub data Sheet { row: Int, column: Int, window: Box }
+
+// `boxes` has each feature's dots.
+pub data Draft { boxes: List<Box>, columns: Division, rows: Division, sheets: List<Sheet> }
+
+// The pages along one axis, and the indexes of the doorways that are too long for them.
+pub data Division { pages: List<Span>, cut_doorways: Set<Int> }
+
+pub fn fit(features: [Feature], style: Style, settings: Settings) -> Draft {
+  tight = draft(features, layout.arrange(features, style, _ => 0), settings)
+  boxes = layout.arrange(features, style, ruler => best_length(ruler, features, tight, settings))
+  spread = draft(features, boxes, settings)
+
+  // Each axis was spread by itself. Together they can still cost a page, as by filling a blank one.
+  is_free = spread.sheets.size <= tight.sheets.size
+    and spread.columns.is_as_good_as(tight.columns)
+    and spread.rows.is_as_good_as(tight.rows)
+  if is_free { spread } else { tight }
+}
+
+fn Draft.division(self, axis: Axis) -> read Division {
+  if axis is :across { @columns } else { @rows }
+}
+
+fn Division.is_as_good_as(self, other: Division) -> Bool {
+  @pages.size <= other.pages.size and other.cut_doorways.has_all(@cut_doorways)
+}
+
+// Searches for the largest scale that costs the reader nothing over the tightest one.
+fn best_length(ruler: Ruler, features: [Feature], tight: Draft, settings: Settings) -> Size {
+  var fits = 0, too_long = full_length(ruler.axis, features, tight, settings) + 1
+  while too_long - fits > 1 {
+    length = (fits + too_long) / 2
+    division = divide(features, ruler.spans(length), ruler.axis, settings)
+    if division.is_as_good_as(tight.division(ruler.axis)) {
+      fits = length
+    } else {
+      too_long = length
+    }
+  }
+
+  fits
+}
+
+// The building's length along `axis` if it were simply shrunk, in proportion, to fill the pages.
+fn full_length(axis: Axis, features: [Feature], tight: Draft, settings: Settings) -> Int {
+  own = paper_length(axis, tight, settings)
+  other = paper_length(axis.other(), tight, settings)
+
+  // This is none if the building is so thin that the other axis sets no limit.
+  in_proportion =
+    other.mul_div(real_length(features, axis), real_length(features, axis.other()), :floor)
+  if in_proportion is some(length) { min(own, length) } else { own }
+}
+
+fn paper_length(axis: Axis, tight: Draft, settings: Settings) -> Int {
+  tight.division(axis).pages.size * settings.room(axis) * axis.cell_dots - 1
+}
+
+fn real_length(features: [Feature], axis: Axis) -> Int {
+  whole = enclosing(features.map(feature => feature.box.span(axis)))
+  whole.high - whole.low
+}
+
+fn enclosing(spans: [Span]) -> Span {
+  Span {
+    low: spans.map(span => span.low).min() else panic("a building has a wall"),
+    high: spans.map(span => span.high).max() else panic("a building has a wall"),
+  }
+}
+
+fn draft(features: [Feature], take boxes: List<Box>, settings: Settings) -> Draft {
+  columns = divide(features, boxes.map(box => box.across), :across, settings)
+  rows = divide(features, boxes.map(box => box.down), :down, settings)
+  marks = List.filled_by(features.size, i => Mark { kind: features[i].kind, dots: boxes[i] })
+  sheets = sheets_for(marks, columns.pages, rows.pages)
+  Draft { boxes, columns, rows, sheets }
+}
+
+// Splits one axis into pages, given each feature's span of `dots` along it.
+fn divide(features: [Feature], dots: [Span], axis: Axis, settings: Settings) -> Division {
+  last = enclosing(dots).high
+  var keep = List<Span>(), cut_doorways = Set<Int>()
+  for index, span in dots {
+    if features[index].kind is not :wall { keep.push(span.in_cells(axis)) }
+    if features[index].kind is :doorway {
+      with_posts = Span {
+        low: max(span.low - doorpost_dots, 0),
+        high: min(span.high + doorpost_dots, last),
+      }
+
+      keep.push(with_posts.in_cells(axis))
+      if span.in_cells(axis).size() > settings.room(axis) { cut_doorways.add(index) }
+    }
+  }
+
+  Division {
+    pages: pages.split(last / axis.cell_dots + 1, settings.room(axis), keep),
+    cut_doorways,
+  }
+}
+
+// Lists the sheets in reading order. One with nothing on it, as beside an L-shaped building, is
+// left out.
+fn sheets_for(marks: [Mark], columns: [Span], rows: [Span]) -> List<Sheet> {
+  var sheets = List<Sheet>()
+  for row, down in rows {
+    level = marks.filter(mark => mark.dots.in_cells().down.overlaps(down))
+    for column, across in columns {
+      window = Box { across, down }
+      if level.any(mark => mark.shows_in(window)) { sheets.push(Sheet { row, column, window }) }
+    }
+  }
+
+  sheets
+}
