@@ -7,6 +7,7 @@ import ./fitting { Cells, Settings, Sheet }
 import ./geometry { Box }
 import ./layout { Dots, Style }
 import ./plan_file { Feature, Plan }
+import ./spelling
 
 pub data Atlas { title: Text?, marks: List<Mark>, sheets: List<Sheet> }
 
@@ -22,10 +23,14 @@ pub fn make(plan: Plan, settings: Settings) -> Atlas {
 
 // Returns the lines of the page for the sheet at `index`.
 pub fn Atlas.page(self, index: Size, cells: Cells) -> List<List<Cell>> {
-  number = braille.from_ascii("map ") + braille.number(index + 1)
-  in_full = number + braille.from_ascii(" of ") + braille.number(@sheets.size)
+  number = braille.from_ascii("map ") + spell_number(index + 1)
+  in_full = number + braille.from_ascii(" of ") + spell_number(@sheets.size)
   heading = if in_full.size <= cells { in_full } else { number }
   [heading, []] + drawing.draw(@marks, @sheets[index].window)
+}
+
+fn spell_number(number: Int) -> List<Cell> {
+  spelling.spell_word("{number}") catch _ { panic("digits have signs") }
 }
 
 fn mark_for(feature: Feature, dots: Box, codes: Codes) -> Mark {

@@ -17,12 +17,6 @@ pub fn from_ascii(text: Str) -> List<Cell> {
   text.bytes.map(byte => Cell(ascii.find(byte.upper_ascii()) else panic("not Braille ASCII")))
 }
 
-// A number sign, and then a to i for the digits 1 to 9, and j for 0.
-pub fn number(value: Size) -> List<Cell> {
-  from_ascii("#")
-    + "{value}".bytes.flat_map(digit => from_ascii("{Char("jabcdefghi"[digit - '0'])}"))
-}
-
 // The cell that has just one dot raised.
 pub fn dot(column: Int, row: Int) -> Cell {
   require 0 <= column < 2, 0 <= row < 3
@@ -33,8 +27,6 @@ pub fn dot(column: Int, row: Int) -> Cell {
 test "the alphabet" {
   expect to_unicode(from_ascii("abcdefghijklmnopqrstuvwxyz")) == "⠁⠃⠉⠙⠑⠋⠛⠓⠊⠚⠅⠇⠍⠝⠕⠏⠟⠗⠎⠞⠥⠧⠺⠭⠽⠵"
 }
-
-expect to_unicode(number(1290)) == "⠼⠁⠃⠊⠚"
 
 test "dots are numbered down each column" {
   expect to_unicode([dot(0, 0), dot(0, 2), dot(1, 0), dot(1, 2)]) == "⠁⠄⠈⠠"

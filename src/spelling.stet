@@ -1,0 +1,103 @@
+// Spells text in uncontracted Unified English Braille. The signs here are written in Braille ASCII.
+import unicode
+import ./braille { Cell }
+
+pub data NoSign { character: Char }
+
+// A word begins afresh, so a line may break between any two.
+pub fn spell_word(word: Str) -> List<Cell> {
+  var cells = List<Cell>(), is_in_number = false
+  for character in word.chars {
+    var sign = ""
+    if character.to_digit(10) is some(digit) {
+      if not is_in_number { sign = "#" }
+      sign.push_char(Char("jabcdefghi"[digit]))
+      is_in_number = true
+    } else {
+      // Without this indicator, the a of 12a would be read as another digit.
+      if is_in_number and character is 'a'..='j' { sign = ";" }
+      sign += symbol(character) else letter(character) else fail NoSign { character }
+      is_in_number = is_in_number and character is '.' | ','
+    }
+
+    cells += braille.from_ascii(sign)
+  }
+
+  cells
+}
+
+// A capital's indicator comes first, then any accents, and then the letter.
+fn letter(character: Char) -> Text? {
+  parts = unicode.nfd("{character}").char_list()
+  if parts[0] is not 'a'..='z' | 'A'..='Z' { return none }
+  var sign: Text = if parts[0] is 'A'..='Z' { "," } else { "" }
+  for mark in parts[1..] { sign += try accent(mark) }
+  "{sign}{parts[0]}"
+}
+
+table accent(mark: Char) -> Str? {
+  '\u{300}' => "^*"  // grave
+  '\u{301}' => "^/"  // acute
+  '\u{302}' => "^%"  // circumflex
+  '\u{303}' => "^]"  // tilde
+  '\u{304}' => "@-"  // macron
+  '\u{308}' => "^3"  // diaeresis
+  '\u{30a}' => "^$"  // ring
+  '\u{30c}' => "^+"  // caron
+  '\u{327}' => "^&"  // cedilla
+  else      => none
+}
+
+table symbol(character: Char) -> Str? {
+  ','                      => "1"
+  ';'                      => "2"
+  ':'                      => "3"
+  '.'                      => "4"
+  '!'                      => "6"
+  '?'                      => "8"
+  '\'' or '\u{2019}'       => "'"
+  '"'                      => ",7"
+  '\u{201c}'               => "8"
+  '\u{201d}'               => "0"
+  '-'                      => "-"
+  '\u{2013}' or '\u{2014}' => ",-"
+  '('                      => `"<`
+  ')'                      => `">`
+  '['                      => ".<"
+  ']'                      => ".>"
+  '{'                      => "_<"
+  '}'                      => "_>"
+  '<'                      => "@<"
+  '>'                      => "@>"
+  '/'                      => "_/"
+  '\\'                     => "_*"
+  '|'                      => `_\`
+  '&'                      => "@&"
+  '@'                      => "@a"
+  '$'                      => "@s"
+  '#'                      => "_?"
+  '%'                      => ".0"
+  '+'                      => `"6`
+  '='                      => `"7`
+  '*'                      => `"9`
+  '_'                      => ".-"
+  '~'                      => "@9"
+  '^'                      => "@5"
+  '`'                      => ".*"
+  else                     => none
+}
+
+fn spelled(word: Str) -> Text { braille.to_unicode(spell_word(word)) }
+
+expect spelled("Men's") == "⠠⠍⠑⠝⠄⠎"
+expect spelled("(Café)") == "⠐⠣⠠⠉⠁⠋⠘⠌⠑⠐⠜"
+expect spelled("1290") == "⠼⠁⠃⠊⠚"
+expect spelled("12a") == "⠼⠁⠃⠰⠁"
+expect spelled("1.5m") == "⠼⠁⠲⠑⠍"
+expect spelled("1-2") == "⠼⠁⠤⠼⠃"
+expect spelled("a門") fails NoSign { character: '門' }
+
+test "every printable ASCII character has its own sign" {
+  signs = List.filled_by(94, index => spelled("{Char(u8(33 + index))}"))
+  expect Set.of(signs).size == 94
+}
