@@ -12,6 +12,12 @@ pub fn to_unicode(cells: [Cell]) -> Text {
   text
 }
 
+pub fn to_ascii(cells: [Cell]) -> Text {
+  var text = ""
+  for cell in cells { text.push_char(Char(ascii[cell])) }
+  text
+}
+
 // Reads Braille ASCII, in which a letter of either case is that letter's cell.
 pub fn from_ascii(text: Str) -> List<Cell> {
   text.bytes.map(byte => Cell(ascii.find(byte.upper_ascii()) else panic("not Braille ASCII")))

@@ -8,6 +8,7 @@ import ./fitting { Cells, Lines, Settings }
 import ./layout { Dots }
 import ./output
 import ./plan_file { Mistake }
+import ./spelling { NoSign }
 
 // Draws a right-angled floor plan in braille dots, with a key. Reads standard input if there's no
 // FILE. Each line of the plan is one of these, where X grows to the right and Y downward:
@@ -22,6 +23,7 @@ data Options {
   lines: Lines = 25,  // lines on the page
   gap: Dots = 2,      // fewest blank dots between separate walls, and around a label
   door: Dots = 3,     // fewest blank dots in a doorway, which is never narrower than a gap
+  brf: Bool,          // write a Braille Ready File for an embosser, with the key in braille too
 } where fitting.holds_doorway(cells, lines, max(door, gap)), "the page is too small for one doorway"
 
 Options is cli.Cli { file as "FILE" }
@@ -34,7 +36,9 @@ data NotText {}
 
 fn convert(input: [u8], options: Options) -> Text {
   text = input.utf8() else fail NotText {}
-  output.as_text(atlas.make(plan_file.parse(text), options.settings()), options.cells)
+  settings = options.settings()
+  maps = atlas.make(plan_file.parse(text), settings)
+  if options.brf { output.as_brf(maps, settings) } else { output.as_text(maps, settings.cells) }
 }
 
 fn report(exit_code: u8, message: Str) -> u8 {
@@ -48,6 +52,7 @@ fn main() -> u8 {
     return match e {
       NotText(_) => report(1, "the plan isn't UTF-8 text")
       NoWalls(_) => report(1, "the plan has no walls")
+      NoSign(sign) => report(1, "--brf has no braille for {sign.character}, so respell that name")
       Mistake(mistake) => report(1, "line {mistake.line}: {mistake.message}")
     }
   }

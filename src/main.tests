@@ -1,6 +1,7 @@
 // These tests run the real main on a simulated machine.
 import tasks
 import server/scenarios { CommandResult, run_command, start_command }
+import ./braille
 
 const hut = """
   title Hut
@@ -21,6 +22,31 @@ test "reads a file, or standard input" with scenarios {
     expect from_file.exit_code == 0 and from_file.stdout.contains("br: Bunk room, ")
     expect from_file.stdout.contains("⠃⠗")
     expect run_command(each("", "-"), input: hut) == from_file
+  })
+}
+
+test "--brf has the same maps, after a key in braille, and keeps to the page" with scenarios {
+  with_tool(() => {
+    brf = run_command("hut --brf --cells 12 --lines 6").stdout
+    expect brf.starts_with(",HUT\r\n") and brf.ends_with("\r\n\u{c}")
+    pages = brf.trim_suffix("\u{c}").split('\u{c}').map(page => page.lines())
+    expect pages.all(page => page.size <= 6 and page.all(line => line.size <= 12))
+
+    text = run_command("hut --cells 12 --lines 6").stdout
+    maps = text.split('\u{c}').map(page => page.lines().join("\n"))[1..]
+    expect maps == pages.last_items(maps.size).map(page => {
+      page.map(line => braille.to_unicode(braille.from_ascii(line))).join("\n")
+    })
+  })
+}
+
+test "a name in another script is fine as text, and is refused by --brf" with scenarios {
+  with_tool(() => {
+    expect run_command("", input: "room 0 0 1 1 門").stdout.contains("ak: 門")
+    expect run_command("--brf", input: "room 0 0 1 1 門") == CommandResult {
+      exit_code: 1,
+      stderr: "touchplan: --brf has no braille for 門, so respell that name\n",
+    }
   })
 }
 
@@ -53,7 +79,7 @@ test "damaged input doesn't hang or crash the program" (position: u16, new_byte:
   index = Int(position) % input.size
   if new_byte is some(byte) { input[index] = byte } else { input.truncate(index) }
   _ = tasks.isolated(limits: tasks.Limits { cpu: :total(1s), memory: 1 << 28 }, () => {
-    convert(input, Options { file: none }).size catch _ { 0 }
+    convert(input, Options { file: none, brf: true }).size catch _ { 0 }
   })
 }
 
