@@ -1,8 +1,10 @@
 // Moves each coordinate of the building to a dot, first across and then down.
+part layout_proof
+
 import ./geometry { Axis, Box, Span }
 import ./plan_file { Feature, Kind }
 import ./promises
-import ./spacing { Need, Stop }
+import ./spacing { Need, Stop, asks, asks_as_much }
 
 pub type Dots = Int where 1 <= it <= 1000
 
@@ -15,11 +17,14 @@ pub data Style { gap: Dots, door: Dots, letters: Dots }
 pub fn arrange(features: [Feature], style: Style, choose_length: fn(Ruler) -> Size) -> List<Box> {
   require every feature in features { feature.kind is not :label or feature.box.is_point() }
   claim result.size == features.size
-  tested claim promises.keeps_joints(features, result)
-  tested claim promises.keeps_gaps(features, result, style.gap)
-  tested claim promises.keeps_order(features, result)
-  tested claim promises.keeps_doorways(features, result, style.door)
-  tested claim promises.keeps_labels_on_cells(features, result, style.letters)
+  claim every box in result { box.across.low >= 0 and box.down.low >= 0 }
+  claim promises.keeps_joints(features, result)
+  claim promises.keeps_gaps(features, result, style.gap)
+  claim promises.keeps_order(features, result)
+  claim promises.never_reverses(features, result)
+  claim promises.keeps_doorways(features, result, style.door)
+  claim promises.keeps_doorways_open(features, result)
+  claim promises.keeps_labels_on_cells(features, result, style.letters)
 
   // Things that are level with each other can only be kept apart across. Any that are still too
   // near after that, such as two corners, are kept apart down.
@@ -45,6 +50,10 @@ fn place(
   style: Style,
   choose_length: fn(Ruler) -> Size,
 ) -> List<Span> {
+  proved require crowding.spans.size == features.size
+  proved require labels_are_points(features, axis)
+  claim is_placed(features, result, axis, crowding.spans, crowding.blanks, style)
+
   coordinates = coordinates_of(features, axis)
   items = List.filled_by(features.size, i => {
     item_for(features[i], axis, coordinates, crowding.spans[i], style)
@@ -52,7 +61,14 @@ fn place(
 
   stops = List.filled_by(coordinates.size, at => stop_at(at, items, axis, crowding.blanks, style))
   ruler = Ruler { axis, coordinates, items, stops }
-  ruler.spans(choose_length(ruler))
+  dots = spacing.solve(ruler.stops, strides(ruler.coordinates, choose_length(ruler)))
+  spans = spans_at(ruler.items, dots)
+  proof constraints_space_items(ruler.items, ruler.stops, dots, axis, crowding.blanks, style)
+  proof spacing_places_features(
+    features, ruler.coordinates, ruler.items, dots, spans, axis, crowding.spans, crowding.blanks,
+    style,
+  )
+  spans
 }
 
 // One axis with its constraints, ready to be solved at any scale.
@@ -66,8 +82,14 @@ pub type Ruler {
 // Scales the building to `length` dots, and then widens whatever the constraints find too narrow.
 // A length of 0 gives the tightest drawing.
 pub fn Ruler.spans(self, length: Size) -> List<Span> {
-  dots = spacing.solve(@stops, strides(@coordinates, length))
-  @items.map(item => {
+  spans_at(@items, spacing.solve(@stops, strides(@coordinates, length)))
+}
+
+fn spans_at(items: [Item], dots: [Int]) -> List<Span> {
+  claim result.size == items.size
+  claim every i in 0..items.size { is_at(result[i], items[i], dots) }
+
+  items.map(item => {
     Span { low: dots[item.stops.low] - item.before, high: dots[item.stops.high] + item.after }
   })
 }
@@ -87,6 +109,11 @@ fn to_scale(coordinates: [Int], at: Int, length: Size) -> Int {
 }
 
 fn coordinates_of(features: [Feature], axis: Axis) -> List<Int> {
+  claim rises(result)
+  claim every feature in features {
+    result.has(feature.box.span(axis).low) and result.has(feature.box.span(axis).high)
+  }
+
   var coordinates = features.map(feature => feature.box.span(axis).low)
     + features.map(feature => feature.box.span(axis).high)
   coordinates.sort()
@@ -95,29 +122,39 @@ fn coordinates_of(features: [Feature], axis: Axis) -> List<Int> {
 }
 
 fn item_for(feature: Feature, axis: Axis, coordinates: [Int], beside: Span, style: Style) -> Item {
+  proved require rises(coordinates)
+  proved require coordinates.has(feature.box.span(axis).low),
+    coordinates.has(feature.box.span(axis).high)
+  claim describes(result, feature, coordinates, axis, beside, style)
+
   real = feature.box.span(axis)
   stops = Span {
     low: coordinates.partition_point(coordinate => coordinate < real.low),
     high: coordinates.partition_point(coordinate => coordinate < real.high),
   }
 
-  (before, after) = match (feature.kind, axis) {
-    (:label, :across) => (style.letters, style.letters - 1)
-    (:label, :down) => (1, 1)
-    (:wall | :doorway, _) => (0, 0)
-  }
-
+  (before, after) = if feature.kind is :label { label_margins(axis, style) } else { (0, 0) }
   Item { kind: feature.kind, stops, beside, before, after }
+}
+
+// The dots of a label before and after its middle one.
+fn label_margins(axis: Axis, style: Style) -> (Size, Size) {
+  if axis is :across { (style.letters, style.letters - 1) } else { (1, 1) }
 }
 
 // Collects every constraint on the coordinate whose index is `at`.
 fn stop_at(at: Size, items: [Item], axis: Axis, blanks: Size, style: Style) -> Stop {
+  claim is_constrained(result, at, items, axis, blanks, style)
+
   var stop = Stop {}, is_built = false
-  for item in items {
+  for done, item in items {
+    invariant every i in 0..done { constrains(items[i], stop, at, items, axis, blanks, style) }
+    invariant is_built == any i in 0..done { is_built_at(items[i], at) }
+
     if item.stops.low == at {
       keep_clear(edit stop, item, items, blanks, style.gap)
       if item.kind is :label {
-        stop.first = item.before
+        stop.first = label_margins(axis, style).0
         stop.step = axis.cell_dots
       }
     }
@@ -138,7 +175,15 @@ fn stop_at(at: Size, items: [Item], axis: Axis, blanks: Size, style: Style) -> S
 
 // Keeps `item` a gap away from everything that ends before it and is beside it.
 fn keep_clear(edit stop: Stop, item: Item, items: [Item], blanks: Size, gap: Dots) {
-  for other in items {
+  claim clears(stop, item, items, blanks, gap)
+  claim asks_as_much(stop, old stop) and stop.first == old stop.first and stop.step == old stop.step
+
+  for done, other in items {
+    invariant every i in 0..done { clears_one(stop, item, items[i], blanks, gap) }
+    invariant asks_as_much(stop, old stop)
+      and stop.first == old stop.first
+      and stop.step == old stop.step
+
     if other.stops.high < item.stops.low and other.beside.blanks_to(item.beside) < blanks {
       stop.add(Need { from: other.stops.high, dots: other.after + gap + 1 + item.before })
     }
@@ -147,6 +192,13 @@ fn keep_clear(edit stop: Stop, item: Item, items: [Item], blanks: Size, gap: Dot
 
 // The last stop before `at` where a wall or a doorway begins or ends.
 fn last_built_before(at: Size, items: [Item]) -> Size? {
+  claim every item in items {
+    if item.kind is not :label {
+      (item.stops.low >= at or item.stops.low <= (result else -1))
+        and (item.stops.high >= at or item.stops.high <= (result else -1))
+    }
+  }
+
   var last = -1
   for item in items {
     if item.kind is not :label and item.stops.low < at {

@@ -31,12 +31,31 @@ pub spec fn keeps_order(features: [Feature], boxes: [Box]) -> Bool {
   }
 }
 
+// Nothing, not even a label, ends up wholly on the wrong side of anything else.
+pub spec fn never_reverses(features: [Feature], boxes: [Box]) -> Bool {
+  every i in 0..features.size, j in 0..features.size {
+    not_reversed(features[i].box.across, features[j].box.across, boxes[i].across, boxes[j].across)
+      and not_reversed(features[i].box.down, features[j].box.down, boxes[i].down, boxes[j].down)
+  }
+}
+
 // A doorway has `width` dots between its ends.
 pub spec fn keeps_doorways(features: [Feature], boxes: [Box], width: Int) -> Bool {
   every i in 0..features.size {
     if features[i].kind is :doorway {
       is_wide(features[i].box.across, boxes[i].across, width)
         and is_wide(features[i].box.down, boxes[i].down, width)
+    }
+  }
+}
+
+// A wall that leaves a doorway open in the building has no dot in the opening.
+pub spec fn keeps_doorways_open(features: [Feature], boxes: [Box]) -> Bool {
+  every i in 0..features.size, j in 0..features.size {
+    if features[i].kind is :doorway
+        and features[j].kind is :wall
+        and obstructs(boxes[j], boxes[i]) {
+      obstructs(features[j].box, features[i].box)
     }
   }
 }
@@ -65,6 +84,18 @@ pub spec fn same_order(a: Span, b: Span, drawn_a: Span, drawn_b: Span) -> Bool {
     and (a.low < b.high) == (drawn_a.low < drawn_b.high)
     and (a.high < b.low) == (drawn_a.high < drawn_b.low)
     and (a.high < b.high) == (drawn_a.high < drawn_b.high)
+}
+
+pub spec fn not_reversed(a: Span, b: Span, drawn_a: Span, drawn_b: Span) -> Bool {
+  if a.high <= b.low { drawn_a.low <= drawn_b.high }
+}
+
+pub spec fn obstructs(wall: Box, doorway: Box) -> Bool {
+  touch(wall, doorway) and (enters(wall.across, doorway.across) or enters(wall.down, doorway.down))
+}
+
+spec fn enters(wall: Span, doorway: Span) -> Bool {
+  doorway.low < doorway.high and doorway.low < wall.high and wall.low < doorway.high
 }
 
 pub spec fn is_wide(real: Span, drawn: Span, width: Int) -> Bool {

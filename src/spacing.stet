@@ -12,6 +12,10 @@ pub fn Need.covers(self, other: Need) -> Bool { @from >= other.from and @dots >=
 
 // Keeps only the needs that no other covers. A stop then has a handful, however large the plan is.
 pub fn Stop.add(edit self, need: Need) {
+  claim asks(self, need.from, need.dots)
+  claim asks_as_much(self, old self)
+  claim @first == old @first and @step == old @step
+
   if @needs.any(kept => kept.covers(need)) { return }
   @needs.retain(kept => not need.covers(kept))
   @needs.push(need)
@@ -37,6 +41,17 @@ pub fn solve(stops: [Stop], strides: [Size]) -> List<Int> {
   }
 
   dots
+}
+
+// Whether `stop` has to be at least `dots` past the stop whose index is `from`.
+pub spec fn asks(stop: Stop, from: Int, dots: Int) -> Bool {
+  any need in stop.needs { need.from >= from and need.dots >= dots }
+}
+
+pub spec fn asks_as_much(stop: Stop, earlier: Stop) -> Bool {
+  every from: Int, dots: Int {
+    if asks(earlier, from, dots) { asks(stop, from, dots) }
+  }
 }
 
 // Whether `stop` may be at `dot`, when the stops are at `dots`.

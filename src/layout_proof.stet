@@ -1,0 +1,298 @@
+// Why a layout keeps its promises. Each stop's constraints (`is_constrained`) space the items out
+// (`is_spaced`), and that places the features along the axis (`is_placed`).
+part of layout
+
+spec fn labels_are_points(features: [Feature], axis: Axis) -> Bool {
+  every feature in features {
+    if feature.kind is :label { feature.box.span(axis).low == feature.box.span(axis).high }
+  }
+}
+
+spec fn rises(coordinates: [Int]) -> Bool {
+  every a in 0..coordinates.size, b in a + 1..coordinates.size { coordinates[a] < coordinates[b] }
+}
+
+spec fn describes(
+  item: Item,
+  feature: Feature,
+  coordinates: [Int],
+  axis: Axis,
+  beside: Span,
+  style: Style,
+) -> Bool {
+  item.kind == feature.kind
+    and item.beside == beside
+    and 0 <= item.stops.low
+    and item.stops.high < coordinates.size
+    and coordinates[item.stops.low] == feature.box.span(axis).low
+    and coordinates[item.stops.high] == feature.box.span(axis).high
+    and item.before == (if item.kind is :label { label_margins(axis, style).0 } else { 0 })
+    and item.after == (if item.kind is :label { label_margins(axis, style).1 } else { 0 })
+}
+
+spec fn is_built_at(item: Item, at: Int) -> Bool {
+  item.kind is not :label and (item.stops.low == at or item.stops.high == at)
+}
+
+spec fn clears_one(stop: Stop, item: Item, other: Item, blanks: Int, gap: Int) -> Bool {
+  if other.stops.high < item.stops.low and not promises.apart(other.beside, item.beside, blanks) {
+    asks(stop, other.stops.high, other.after + gap + 1 + item.before)
+  }
+}
+
+spec fn clears(stop: Stop, item: Item, items: [Item], blanks: Int, gap: Int) -> Bool {
+  every other in items { clears_one(stop, item, other, blanks, gap) }
+}
+
+spec fn constrains(
+  item: Item,
+  stop: Stop,
+  at: Int,
+  items: [Item],
+  axis: Axis,
+  blanks: Int,
+  style: Style,
+) -> Bool {
+  (if item.stops.low == at { clears(stop, item, items, blanks, style.gap) })
+    and (if item.stops.low == at and item.kind is :label {
+      stop.first == label_margins(axis, style).0 and stop.step == axis.cell_dots
+    })
+    and (if item.kind is :doorway and item.stops.low < at and item.stops.high == at {
+      asks(stop, item.stops.low, style.door + 1)
+    })
+}
+
+spec fn follows_built(stop: Stop, at: Int, items: [Item]) -> Bool {
+  every other in items, from in 0..at {
+    if is_built_at(other, from) { asks(stop, from, 1) }
+  }
+}
+
+spec fn is_constrained(
+  stop: Stop,
+  at: Int,
+  items: [Item],
+  axis: Axis,
+  blanks: Int,
+  style: Style,
+) -> Bool {
+  every item in items {
+    constrains(item, stop, at, items, axis, blanks, style)
+      and (if is_built_at(item, at) { follows_built(stop, at, items) })
+  }
+}
+
+spec fn has_stops(item: Item, count: Int) -> Bool {
+  0 <= item.stops.low and item.stops.high < count
+}
+
+spec fn never_falls(dots: [Int]) -> Bool {
+  every a in 0..dots.size, b in a..dots.size { dots[a] <= dots[b] }
+}
+
+spec fn rises_between(a: Item, from: Int, b: Item, to: Int, dots: [Int]) -> Bool {
+  if a.kind is not :label and b.kind is not :label and 0 <= from < to < dots.size {
+    dots[from] < dots[to]
+  }
+}
+
+spec fn pair_is_spaced(a: Item, b: Item, dots: [Int], blanks: Int, gap: Int) -> Bool {
+  has_stops(a, dots.size)
+    and has_stops(b, dots.size)
+    and rises_between(a, a.stops.low, b, b.stops.low, dots)
+    and rises_between(a, a.stops.low, b, b.stops.high, dots)
+    and rises_between(a, a.stops.high, b, b.stops.low, dots)
+    and rises_between(a, a.stops.high, b, b.stops.high, dots)
+    and (if a.stops.high < b.stops.low and not promises.apart(a.beside, b.beside, blanks) {
+      dots[a.stops.high] + a.after + gap < dots[b.stops.low] - b.before
+    })
+}
+
+spec fn item_is_spaced(item: Item, dots: [Int], axis: Axis, style: Style) -> Bool {
+  has_stops(item, dots.size)
+    and dots[item.stops.low] >= 0
+    and (if item.kind is :doorway and item.stops.low < item.stops.high {
+      dots[item.stops.high] - dots[item.stops.low] > style.door
+    })
+    and (if item.kind is :label {
+      start = dots[item.stops.low] - label_margins(axis, style).0
+      start >= 0 and start % axis.cell_dots == 0
+    })
+}
+
+spec fn is_spaced(items: [Item], dots: [Int], axis: Axis, blanks: Int, style: Style) -> Bool {
+  (every i in 0..items.size { item_is_spaced(items[i], dots, axis, style) })
+    and every i in 0..items.size, j in 0..items.size {
+      pair_is_spaced(items[i], items[j], dots, blanks, style.gap)
+    }
+}
+
+proof fn constraints_space_items(
+  items: [Item],
+  stops: [Stop],
+  dots: [Int],
+  axis: Axis,
+  blanks: Int,
+  style: Style,
+) {
+  require dots.size == stops.size, never_falls(dots)
+  require every item in items { has_stops(item, stops.size) }
+  require every at in 0..stops.size { is_constrained(stops[at], at, items, axis, blanks, style) }
+  require every at in 0..stops.size { spacing.is_allowed(stops[at], dots, dots[at]) }
+  claim is_spaced(items, dots, axis, blanks, style)
+
+  prove every at in 0..stops.size { is_met(stops[at], at, dots) } by {
+    needs_are_met(stops[at], at, dots)
+  }
+
+  prove every i in 0..items.size { item_is_spaced(items[i], dots, axis, style) } by {
+    prove constrains(
+      items[i],
+      stops[items[i].stops.low],
+      items[i].stops.low,
+      items,
+      axis,
+      blanks,
+      style,
+    )
+    prove constrains(
+      items[i],
+      stops[items[i].stops.high],
+      items[i].stops.high,
+      items,
+      axis,
+      blanks,
+      style,
+    )
+  }
+
+  prove every i in 0..items.size, j in 0..items.size {
+    pair_is_spaced(items[i], items[j], dots, blanks, style.gap)
+  } by {
+    pair_spaced(
+      items,
+      i,
+      j,
+      stops[items[j].stops.low],
+      stops[items[j].stops.high],
+      dots,
+      axis,
+      blanks,
+      style,
+    )
+  }
+}
+
+spec fn is_met(stop: Stop, at: Int, dots: [Int]) -> Bool {
+  0 <= at < dots.size and every from in 0..dots.size, least: Int {
+    if asks(stop, from, least) { dots[at] - dots[from] >= least }
+  }
+}
+
+proof fn needs_are_met(stop: Stop, at: Int, dots: [Int]) {
+  require 0 <= at < dots.size, never_falls(dots), spacing.is_allowed(stop, dots, dots[at])
+  claim is_met(stop, at, dots)
+}
+
+proof fn pair_spaced(
+  items: [Item],
+  i: Int,
+  j: Int,
+  low: Stop,
+  high: Stop,
+  dots: [Int],
+  axis: Axis,
+  blanks: Int,
+  style: Style,
+) {
+  require 0 <= i < items.size, 0 <= j < items.size
+  require has_stops(items[i], dots.size), has_stops(items[j], dots.size)
+  require is_constrained(low, items[j].stops.low, items, axis, blanks, style)
+  require is_constrained(high, items[j].stops.high, items, axis, blanks, style)
+  require is_met(low, items[j].stops.low, dots), is_met(high, items[j].stops.high, dots)
+  claim pair_is_spaced(items[i], items[j], dots, blanks, style.gap)
+}
+
+spec fn is_at(span: Span, item: Item, dots: [Int]) -> Bool {
+  has_stops(item, dots.size)
+    and span.low == dots[item.stops.low] - item.before
+    and span.high == dots[item.stops.high] + item.after
+}
+
+spec fn feature_is_placed(feature: Feature, drawn: Span, axis: Axis, style: Style) -> Bool {
+  drawn.low >= 0
+    and (if feature.kind is :doorway {
+      promises.is_wide(feature.box.span(axis), drawn, style.door)
+    })
+    and (if feature.kind is :label {
+      if axis is :across {
+        promises.fills_cells(drawn, 2, style.letters)
+      } else {
+        promises.fills_cells(drawn, 3, 1)
+      }
+    })
+}
+
+spec fn pair_is_placed(
+  a: Feature,
+  b: Feature,
+  drawn_a: Span,
+  drawn_b: Span,
+  axis: Axis,
+  is_crowded: Bool,
+  gap: Int,
+) -> Bool {
+  (real_a, real_b) = (a.box.span(axis), b.box.span(axis))
+  promises.not_reversed(real_a, real_b, drawn_a, drawn_b)
+    and (if promises.is_built(a) and promises.is_built(b) {
+      promises.same_order(real_a, real_b, drawn_a, drawn_b)
+    })
+    and (if is_crowded and real_a.high < real_b.low { drawn_a.high + gap < drawn_b.low })
+}
+
+spec fn is_placed(
+  features: [Feature],
+  spans: [Span],
+  axis: Axis,
+  beside: [Span],
+  blanks: Int,
+  style: Style,
+) -> Bool {
+  spans.size == features.size
+    and beside.size == features.size
+    and (every i in 0..features.size { feature_is_placed(features[i], spans[i], axis, style) })
+    and every i in 0..features.size, j in 0..features.size {
+      pair_is_placed(
+        features[i],
+        features[j],
+        spans[i],
+        spans[j],
+        axis,
+        not promises.apart(beside[i], beside[j], blanks),
+        style.gap,
+      )
+    }
+}
+
+proof fn spacing_places_features(
+  features: [Feature],
+  coordinates: [Int],
+  items: [Item],
+  dots: [Int],
+  spans: [Span],
+  axis: Axis,
+  beside: [Span],
+  blanks: Int,
+  style: Style,
+) {
+  require items.size == features.size, spans.size == features.size, beside.size == features.size
+  require dots.size == coordinates.size, rises(coordinates), never_falls(dots)
+  require labels_are_points(features, axis)
+  require every i in 0..features.size {
+    describes(items[i], features[i], coordinates, axis, beside[i], style)
+  }
+
+  require every i in 0..features.size { is_at(spans[i], items[i], dots) }
+  require is_spaced(items, dots, axis, blanks, style)
+  claim is_placed(features, spans, axis, beside, blanks, style)
+}
