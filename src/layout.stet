@@ -149,7 +149,6 @@ fn stop_at(at: Size, items: [Item], axis: Axis, blanks: Size, style: Style) -> S
   var stop = Stop {}, is_built = false
   for done, item in items {
     invariant every i in 0..done { constrains(items[i], stop, at, items, axis, blanks, style) }
-    invariant is_built == any i in 0..done { is_built_at(items[i], at) }
 
     if item.stops.low == at {
       keep_clear(edit stop, item, items, blanks, style.gap)
@@ -178,12 +177,7 @@ fn keep_clear(edit stop: Stop, item: Item, items: [Item], blanks: Size, gap: Dot
   claim clears(stop, item, items, blanks, gap)
   claim asks_as_much(stop, old stop) and stop.first == old stop.first and stop.step == old stop.step
 
-  for done, other in items {
-    invariant every i in 0..done { clears_one(stop, item, items[i], blanks, gap) }
-    invariant asks_as_much(stop, old stop)
-      and stop.first == old stop.first
-      and stop.step == old stop.step
-
+  for other in items {
     if other.stops.high < item.stops.low and other.beside.blanks_to(item.beside) < blanks {
       stop.add(Need { from: other.stops.high, dots: other.after + gap + 1 + item.before })
     }

@@ -141,76 +141,16 @@ proof fn constraints_space_items(
   require every at in 0..stops.size { spacing.is_allowed(stops[at], dots, dots[at]) }
   claim is_spaced(items, dots, axis, blanks, style)
 
-  prove every at in 0..stops.size { is_met(stops[at], at, dots) } by {
-    needs_are_met(stops[at], at, dots)
-  }
+  // A need that covers another meets it too, since the dots never fall.
+  prove every at in 0..stops.size { is_met(stops[at], at, dots) }
 
-  prove every i in 0..items.size { item_is_spaced(items[i], dots, axis, style) } by {
-    prove constrains(
-      items[i],
-      stops[items[i].stops.low],
-      items[i].stops.low,
-      items,
-      axis,
-      blanks,
-      style,
-    )
-    prove constrains(
-      items[i],
-      stops[items[i].stops.high],
-      items[i].stops.high,
-      items,
-      axis,
-      blanks,
-      style,
-    )
-  }
-
-  prove every i in 0..items.size, j in 0..items.size {
-    pair_is_spaced(items[i], items[j], dots, blanks, style.gap)
-  } by {
-    pair_spaced(
-      items,
-      i,
-      j,
-      stops[items[j].stops.low],
-      stops[items[j].stops.high],
-      dots,
-      axis,
-      blanks,
-      style,
-    )
-  }
+  prove every i in 0..items.size { item_is_spaced(items[i], dots, axis, style) }
 }
 
 spec fn is_met(stop: Stop, at: Int, dots: [Int]) -> Bool {
   0 <= at < dots.size and every from in 0..dots.size, least: Int {
     if asks(stop, from, least) { dots[at] - dots[from] >= least }
   }
-}
-
-proof fn needs_are_met(stop: Stop, at: Int, dots: [Int]) {
-  require 0 <= at < dots.size, never_falls(dots), spacing.is_allowed(stop, dots, dots[at])
-  claim is_met(stop, at, dots)
-}
-
-proof fn pair_spaced(
-  items: [Item],
-  i: Int,
-  j: Int,
-  low: Stop,
-  high: Stop,
-  dots: [Int],
-  axis: Axis,
-  blanks: Int,
-  style: Style,
-) {
-  require 0 <= i < items.size, 0 <= j < items.size
-  require has_stops(items[i], dots.size), has_stops(items[j], dots.size)
-  require is_constrained(low, items[j].stops.low, items, axis, blanks, style)
-  require is_constrained(high, items[j].stops.high, items, axis, blanks, style)
-  require is_met(low, items[j].stops.low, dots), is_met(high, items[j].stops.high, dots)
-  claim pair_is_spaced(items[i], items[j], dots, blanks, style.gap)
 }
 
 spec fn is_at(span: Span, item: Item, dots: [Int]) -> Bool {

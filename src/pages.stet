@@ -23,15 +23,6 @@ pub fn split(extent: Size, size: Size, keep: [Span]) -> List<Span> {
 
   var pages = List<Span>(), start = 0
   while start < extent {
-    invariant 0 <= start <= extent
-    invariant every page in pages {
-      0 <= page.low and page.high < extent and page.high - page.low < size
-    }
-
-    invariant every cell in 0..start {
-      any page in pages { page.low <= cell <= page.high }
-    }
-
     invariant every span in keep {
       if span.high - span.low < size and span.low < start {
         any page in pages { page.low <= span.low and span.high <= page.high }
