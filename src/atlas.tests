@@ -48,3 +48,9 @@ test "spreading out never makes a doorway too wide for a page" {
     expect maps.sheets.any(sheet => sheet.window.contains(doorway.dots.in_cells()))
   }
 }
+
+test "spare room across is used to save a page down" {
+  // Packed tightly across, these dashes would need three dots each down, and a page has 69.
+  dashes = List.filled_by(25, i => "wall {10 * i} {100 * i} {10 * i + 1} {100 * i}")
+  expect atlas_of(dashes.join("\n"), Settings { cells: 60 }).sheets.size == 1
+}

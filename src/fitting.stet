@@ -1,4 +1,4 @@
-// Fits a building to the paper. The tightest layout decides how many pages it takes, and it's then
+// Fits a building to the paper. A tight layout decides how many pages it takes, and it's then
 // spread out, as near to scale as those pages allow.
 import ./drawing { Mark }
 import ./geometry { Axis, Box, Span }
@@ -39,15 +39,42 @@ pub data Draft { boxes: List<Box>, columns: Division, rows: Division, sheets: Li
 pub data Division { pages: List<Span>, cut_doorways: Set<Int> }
 
 pub fn fit(features: [Feature], style: Style, settings: Settings) -> Draft {
-  tight = draft(features, layout.arrange(features, style, _ => 0), settings)
-  boxes = layout.arrange(features, style, ruler => best_length(ruler, features, tight, settings))
+  least = fewest_pages(features, style, settings)
+  boxes = layout.arrange(features, style, ruler => {
+    best_length(
+      ruler,
+      full_length(ruler.axis, features, least, settings),
+      features,
+      least,
+      settings,
+    )
+  })
+
   spread = draft(features, boxes, settings)
 
   // Each axis was spread by itself. Together they can still cost a page, as by filling a blank one.
-  is_free = spread.sheets.size <= tight.sheets.size
-    and spread.columns.is_as_good_as(tight.columns)
-    and spread.rows.is_as_good_as(tight.rows)
-  if is_free { spread } else { tight }
+  if spread.is_as_good_as(least) { spread } else { least }
+}
+
+// The tightest layout doesn't always take the fewest pages. Spare room across can part corners that
+// would otherwise have to be parted down.
+fn fewest_pages(features: [Feature], style: Style, settings: Settings) -> Draft {
+  tight = draft(features, layout.arrange(features, style, _ => 0), settings)
+  if tight.rows.pages.size == 1 { return tight }
+
+  boxes = layout.arrange(features, style, ruler => match ruler.axis {
+    :across => best_length(ruler, paper_length(:across, tight, settings), features, tight, settings)
+    :down => 0
+  })
+
+  wide = draft(features, boxes, settings)
+  if wide.is_as_good_as(tight) { wide } else { tight }
+}
+
+fn Draft.is_as_good_as(self, other: Draft) -> Bool {
+  @sheets.size <= other.sheets.size
+    and @columns.is_as_good_as(other.columns)
+    and @rows.is_as_good_as(other.rows)
 }
 
 fn Draft.division(self, axis: Axis) -> read Division {
@@ -58,13 +85,19 @@ fn Division.is_as_good_as(self, other: Division) -> Bool {
   @pages.size <= other.pages.size and other.cut_doorways.has_all(@cut_doorways)
 }
 
-// Searches for the largest scale that costs the reader nothing over the tightest one.
-fn best_length(ruler: Ruler, features: [Feature], tight: Draft, settings: Settings) -> Size {
-  var fits = 0, too_long = full_length(ruler.axis, features, tight, settings) + 1
+// Searches for the greatest length, up to `limit`, that takes no more pages than `base` does.
+fn best_length(
+  ruler: Ruler,
+  limit: Size,
+  features: [Feature],
+  base: Draft,
+  settings: Settings,
+) -> Size {
+  var fits = 0, too_long = limit + 1
   while too_long - fits > 1 {
     length = (fits + too_long) / 2
     division = divide(features, ruler.spans(length), ruler.axis, settings)
-    if division.is_as_good_as(tight.division(ruler.axis)) {
+    if division.is_as_good_as(base.division(ruler.axis)) {
       fits = length
     } else {
       too_long = length
@@ -75,9 +108,9 @@ fn best_length(ruler: Ruler, features: [Feature], tight: Draft, settings: Settin
 }
 
 // The building's length along `axis` if it were simply shrunk, in proportion, to fill the pages.
-fn full_length(axis: Axis, features: [Feature], tight: Draft, settings: Settings) -> Int {
-  own = paper_length(axis, tight, settings)
-  other = paper_length(axis.other(), tight, settings)
+fn full_length(axis: Axis, features: [Feature], base: Draft, settings: Settings) -> Int {
+  own = paper_length(axis, base, settings)
+  other = paper_length(axis.other(), base, settings)
 
   // This is none if the building is so thin that the other axis sets no limit.
   in_proportion =
@@ -85,8 +118,8 @@ fn full_length(axis: Axis, features: [Feature], tight: Draft, settings: Settings
   if in_proportion is some(length) { min(own, length) } else { own }
 }
 
-fn paper_length(axis: Axis, tight: Draft, settings: Settings) -> Int {
-  tight.division(axis).pages.size * settings.room(axis) * axis.cell_dots - 1
+fn paper_length(axis: Axis, base: Draft, settings: Settings) -> Int {
+  base.division(axis).pages.size * settings.room(axis) * axis.cell_dots - 1
 }
 
 fn real_length(features: [Feature], axis: Axis) -> Int {
