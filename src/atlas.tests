@@ -54,3 +54,12 @@ test "spare room across is used to save a page down" {
   dashes = List.filled_by(25, i => "wall {10 * i} {100 * i} {10 * i + 1} {100 * i}")
   expect atlas_of(dashes.join("\n"), Settings { cells: 60 }).sheets.size == 1
 }
+
+test "a doorway that no page can hold stays open over the edges" {
+  maps = atlas_of("{terrace(8)}\nroom 0 1 8 2\ndoor 0.1 2 7.9 2 Loading bay", small)
+  bay = maps.marks.first_where(mark => mark.name == "Loading bay") else panic("it's lost")
+  expect bay.dots.in_cells().across.size() > 12
+  for cell in bay.dots.in_cells().across.low..=bay.dots.in_cells().across.high {
+    expect maps.sheets.any(sheet => sheet.window.contains(Box.point(cell, bay.dots.down.low / 3)))
+  }
+}
