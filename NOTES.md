@@ -18,3 +18,23 @@
 6. More pages lose me nothing. Every wall is on them, and every doorway that a page can hold is whole
    on one, with both of its sides.
 7. No page is wider or longer than my paper.
+
+## Other rules
+- Walls along one line that touch or overlap count as one wall. Walls meet only if their coordinates
+  match exactly, so a gap of 0.001 is drawn as a gap.
+- A doorway's two ends stay raised, so doors side by side have a post between them.
+- A plan is refused if it has no walls, if two doors overlap, if a wall runs into the middle of a
+  door, or if a label is on a wall, a door or another label.
+- Coordinates are within a trillion of 0. A page has 12 to 1,000 cells and 5 to 1,000 lines, and has
+  to have room for one doorway of the chosen width.
+- A plan is spread out, as near to scale as it can be, to fill the pages that it needs, and never
+  gets more pages for that. The number of pages is small, but isn't always the least possible.
+- Pages meet edge to edge, and end early to avoid cutting a doorway or a label. Where every cut would
+  split one, they overlap, and the key says by how much.
+- A page with nothing on it is left out. Maps are numbered in reading order.
+- A label has two letters, taken from its name where they can be, or three if there are more than
+  576 names. One of them is from k to z, so that it doesn't feel like a wall. The same name always
+  has the same label.
+- A doorway's name is only in the key, which lists every doorway once, from the top down.
+- Only a BRF file's key is wrapped to the page. `--brf` refuses a name that it can't spell: it knows
+  ASCII, typographic quotes and dashes, and the common accents.
