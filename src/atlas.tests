@@ -1,3 +1,4 @@
+import ./geometry { Axis }
 import ./plan_file
 
 const small = Settings { cells: 12, lines: 7 }
@@ -62,4 +63,52 @@ test "a doorway that no page can hold stays open over the edges" {
   for cell in bay.dots.in_cells().across.low..=bay.dots.in_cells().across.high {
     expect maps.sheets.any(sheet => sheet.window.contains(Box.point(cell, bay.dots.down.low / 3)))
   }
+}
+
+// Few positions, so that inner rooms often share walls, overlap, or fill the hall.
+type Position = Int where 0 <= it <= 4
+data Stretch { from: Position, to: Position } where from < to
+data Room { across: Stretch, down: Stretch }
+
+fn Room.line(self) -> Text { "room {@across.from} {@down.from} {@across.to} {@down.to}" }
+
+fn Room.has_square(self, x: Int, y: Int) -> Bool {
+  @across.from <= x < @across.to and @down.from <= y < @down.to
+}
+
+// The dots from wall to wall, found by where the walls with the room's coordinates were drawn.
+fn Room.drawn(self, features: [Feature], maps: Atlas) -> Box {
+  dots = [Axis.across, Axis.down].flat_map(axis => {
+    stretch = if axis is :across { @across } else { @down }
+    [stretch.from, stretch.to].map(position => {
+      at = features.find_where(wall => wall.box.span(axis).low == 1000 * position)
+      maps.marks[at else panic("every side has a wall")].dots.span(axis).low
+    })
+  })
+
+  Box.between(dots[0], dots[2], dots[1], dots[3])
+}
+
+test "a name is drawn on its room's own floor, and is refused only if there's none" (
+  others: List<Room>,
+  place_in_file: u8,
+) {
+  hall = Room { across: Stretch { from: 0, to: 4 }, down: Stretch { from: 0, to: 4 } }
+  inner = others.filter(room => room != hall)
+  has_floor = any x in 0..4, y in 0..4 { not inner.any(room => room.has_square(x, y)) }
+  var lines = others.map(room => room.line())
+  index = Int(place_in_file) % (lines.size + 1)
+  lines.insert(index, "{hall.line()} Hall")
+
+  text = lines.join("\n")
+  maps = atlas_of(text, small) catch plan_file.Mistake(mistake) {
+    expect not has_floor
+    expect mistake.line == index + 1 and mistake.message.contains("Hall has no floor of its own")
+    return
+  }
+
+  features = building.assemble(plan_file.parse(text).features)
+  name = maps.marks.first_where(mark => mark.name == "Hall") else panic("it's lost")
+  expect hall.drawn(features, maps).contains(name.dots)
+  for room in inner { expect not room.drawn(features, maps).meets(name.dots) }
 }
