@@ -1,11 +1,9 @@
 # Notes
 
 ## Open questions
-- **May two walls that are nearly in line be drawn in line?** SPEC.md says both that the order is
-  preserved and that it never reverses. We take the stricter reading: a wall that's left of or above
-  another stays so by at least one dot. That can cost a page that the looser reading would save.
-- **What if a doorway is wider than a page?** That happens when more walls begin or end alongside it
-  than a page has room for. It then runs on over the page's edge, and the key says so.
+- **What if a name's piece of floor is only 0.001 wide or deep?** Its true middle needs a fourth
+  decimal. We round toward 0, as for any room's middle, which puts the name on the piece's edge. If
+  a wall is there, the plan is refused for a label on a wall, and not for having no floor.
 
 ## Rules that must always hold
 1. Walls that meet in the building meet under my finger.
@@ -18,10 +16,18 @@
 6. More pages lose me nothing. Every wall is on them, and every doorway that a page can hold is whole
    on one, with both of its sides.
 7. No page is wider or longer than my paper.
+8. A room's name is inside that room, and never inside a room within it.
+9. A named room that has floor of its own is never refused for having none.
 
 ## Other rules
 - Walls along one line that touch or overlap count as one wall. Walls meet only if their coordinates
   match exactly, so a gap of 0.001 is drawn as a gap.
+- A wall that's left of or above another stays so by at least one dot, even if they're nearly in
+  line. That can cost a page.
+- A doorway that's wider than a page runs on over the page's edge, and the key says so. That happens
+  when more walls begin or end alongside it than a page has room for.
+- A room with no floor of its own is reported after any line that can't be read, and before any
+  mistake in where a door or a label is.
 - A doorway's two ends stay raised, so doors side by side have a post between them.
 - A plan is refused if it has no walls, if two doors overlap, if a wall runs into the middle of a
   door, or if a label is on a wall, a door or another label.

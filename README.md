@@ -65,13 +65,33 @@ door 1 3 2 3 Way in
 |-|-|
 | `title NAME` | The key's first line |
 | `wall X Y X Y [X Y]...` | A wall from point to point, straight across or straight down |
-| `room X Y X Y [NAME]` | Four walls, given two opposite corners, with any name as a label in the middle |
+| `room X Y X Y [NAME]` | Four walls, given two opposite corners, with any name as a label on its own floor |
 | `door X Y X Y [NAME]` | A doorway, cut out of any wall along it. Both of its ends have to be on a wall |
 | `label X Y NAME` | A short label at that point, which the key explains |
 | `# ...` | A comment, on a line of its own |
 
 X grows to the right and Y downward, in any unit, with up to three decimals. Walls have no
 thickness, so give their center lines.
+
+### Rooms within rooms
+
+A room's *inner rooms* are the other `room` lines, named or not and anywhere in the file, that lie
+wholly within it. They may share its walls, but one with the very same corners doesn't count.
+
+A room's name goes at its middle, unless that's inside an inner room or on its edge. Then every
+inner room's sides are extended to cut the room into rectangles, and the name goes to the middle of
+the largest that's outside all inner rooms. A tie goes to the highest, and then the leftmost. From
+there on, the name is treated just like a `label` at that point. Here it goes to 5.5 3.5:
+
+```
+room 0 0 30 20 Open office
+room 11 7 16 13 Lifts
+```
+
+A named room that its inner rooms fill is refused, because it has no floor of its own.
+
+Spaces that are enclosed by `wall` lines, and rooms that only partly overlap, aren't inner rooms, so
+a name can land in one. There, leave the room unnamed and use `label`, which never moves.
 
 ## What's proved, and what's tested
 

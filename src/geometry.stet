@@ -23,6 +23,9 @@ pub fn Span.contains(self, other: Span) -> Bool { @low <= other.low and other.hi
 
 pub fn Span.size(self) -> Int { @high - @low + 1 }
 
+// The distance from end to end.
+pub fn Span.length(self) -> Int { @high - @low }
+
 // The cells that a span of dots falls in.
 pub fn Span.in_cells(self, axis: Axis) -> Span {
   Span { low: @low.floor_div(axis.cell_dots), high: @high.floor_div(axis.cell_dots) }
@@ -47,6 +50,14 @@ pub fn Box.span(self, axis: Axis) -> Span {
 }
 
 pub fn Box.is_point(self) -> Bool { @across.is_point() and @down.is_point() }
+
+// A coordinate that falls on a half is rounded toward 0.
+pub fn Box.middle(self) -> Box {
+  Box.point((@across.low + @across.high) / 2, (@down.low + @down.high) / 2)
+}
+
+// The largest rooms' areas don't fit in an Int.
+pub fn Box.area(self) -> i128 { i128(@across.length()) * @down.length() }
 
 // The way that a line runs.
 pub fn Box.direction(self) -> Axis {

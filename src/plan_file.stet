@@ -1,6 +1,7 @@
 // Reads a plan file, which lists walls, rooms, doors and labels. README.md describes the format.
 import unicode
 import ./geometry { Box, Span }
+import ./rooms
 
 // A coordinate is kept as a whole number of thousandths, so that walls meet exactly.
 type Coordinate = Decimal(3)
@@ -19,7 +20,7 @@ pub data Mistake { line: Int, message: Text }
 
 // Returns the features as they're written, so walls may overlap and doorways aren't yet open.
 pub fn parse(text: Str) -> Plan {
-  var plan = Plan { title: none, features: [] }
+  var plan = Plan { title: none, features: [] }, outlines = List<Box>()
   for index, written in text.trim_prefix("\u{feff}").lines() {
     words = unicode.words(written)
     if words.is_empty() or words[0].starts_with("#") { continue }
@@ -33,10 +34,24 @@ pub fn parse(text: Str) -> Plan {
       "title" if plan.title is none => plan.title = statement.title()
       "title" => fail statement.mistake("the plan already has a title")
       "wall" => plan.features += statement.walls()
-      "room" => plan.features += statement.room()
+      "room" => {
+        outline = statement.outline()
+        plan.features += statement.room(outline)
+        outlines.push(outline)
+      }
       "door" => plan.features.push(statement.doorway())
       "label" => plan.features.push(statement.label())
       else => fail statement.mistake("expected title, wall, room, door or label, not {words[0]}")
+    }
+  }
+
+  // A room's inner rooms may come anywhere in the file, so its name can't be placed until now.
+  for edit feature in plan.features {
+    if feature.kind is :label and not feature.box.is_point() {
+      feature.box = rooms.place_name(feature.box, outlines) else fail Mistake {
+        line: feature.line,
+        message: "the room {feature.name} has no floor of its own, since inner rooms fill it",
+      }
     }
   }
 
@@ -66,13 +81,18 @@ fn Statement.walls(self) -> List<Feature> {
   walls
 }
 
-fn Statement.room(self) -> List<Feature> {
+fn Statement.outline(self) -> Box {
   if @arguments.size < 4 { fail @mistake("expected room X Y X Y, and then any name") }
   room = @box(0)
   if room.across.is_point() or room.down.is_point() {
     fail @mistake("a room needs two opposite corners")
   }
 
+  room
+}
+
+// Returns the room's walls, and any name as a label that covers the room until `parse` places it.
+fn Statement.room(self, room: Box) -> List<Feature> {
   Span { low: left, high: right } = room.across
   Span { low: top, high: bottom } = room.down
   sides = [
@@ -83,8 +103,7 @@ fn Statement.room(self) -> List<Feature> {
   ]
   var features = sides.map(box => Feature { kind: :wall, box, line: @line })
   if @arguments.size > 4 {
-    middle = Box.point((left + right) / 2, (top + bottom) / 2)
-    features.push(Feature { kind: :label, box: middle, name: @name_from(4), line: @line })
+    features.push(Feature { kind: :label, box: room, name: @name_from(4), line: @line })
   }
 
   features
