@@ -1,6 +1,9 @@
 # Notes
 
 ## Open questions
+- **Where does the name of `room 0 0 30 20` go, with only `room 11 7 16 13` inside it?** The ticket
+  on inner rooms says 5.5 3.5, but its rule gives 23 3.5, since 14 by 7 is larger than 11 by 7. We
+  follow the rule, as all of its cases do. It gives 5.5 3.5 with the first case's `room 16 7 20 13`.
 - **What if a name's piece of floor is only 0.001 wide or deep?** Its true middle needs a fourth
   decimal. We round toward 0, as for any room's middle, which puts the name on the piece's edge. If
   a wall is there, the plan is refused for a label on a wall, and not for having no floor.

@@ -81,7 +81,7 @@ wholly within it. They may share its walls, but one with the very same corners d
 A room's name goes at its middle, unless that's inside an inner room or on its edge. Then every
 inner room's sides are extended to cut the room into rectangles, and the name goes to the middle of
 the largest that's outside all inner rooms. A tie goes to the highest, and then the leftmost. From
-there on, the name is treated just like a `label` at that point. Here it goes to 5.5 3.5:
+there on, the name is treated just like a `label` at that point. Here it goes to 23 3.5:
 
 ```
 room 0 0 30 20 Open office
