@@ -21,3 +21,15 @@ tr -d '\r' < out.brf | awk 'BEGIN { RS = "\f"; FS = "\n" } {
   if (NF - 1 > 25) exit 1
   for (i = 1; i <= NF; i++) if (length($i) > 40) exit 1
 }'
+
+# A hall round a row of 1,600 booths that runs corner to corner, and one more at its middle. They cut
+# its floor into ten million pieces, and the name has to be drawn in the largest, at the top right.
+awk 'BEGIN {
+  for (at = 2; at < 4800; at += 3) print "room", at, at, at + 1, at + 1
+  print "room 2404 2400 2406 2402"
+}' > booths
+{ echo 'room 0 0 4810 4802 Hall'; cat booths; } > named
+{ echo 'room 0 0 4810 4802'; echo 'label 4805 1 Hall'; cat booths; } > labeled
+"$PROGRAM" named > named.out
+"$PROGRAM" labeled > labeled.out
+cmp named.out labeled.out
