@@ -106,15 +106,23 @@ gap and scale (src/promises.stet):
 - Every doorway is at least the chosen width, and no wall moves into it.
 - Every label is on whole cells of one line.
 
+**Proved** of the point that's chosen for a room's name, for every set of rooms:
+
+- It's never outside that room, and never inside one of its inner rooms. If no room's corner has
+  more than two decimals, it's never on their walls either.
+- A room is found to have no floor only if its inner rooms cover all of it.
+
 Also proved: the page breaks along each axis skip no cell, leave no page with more cells than it has
 room for, and leave whole on some page each stretch that they're asked to keep and that a page can
 hold. No line of the key in a BRF file is too long.
 
-**Only tested:** everything before and after those steps. That's reading the plan, joining walls and
+**Only tested:** everything before and after those steps. That's reading the plan and collecting its
+rooms, which piece of floor a name takes, refusing a label that's on a wall, joining walls and
 cutting doorways out of them, asking the page breaks to keep each doorway and label, leaving out
 blank pages, raising the dots, choosing labels, and the key. One test reads the finished pages of
 generated buildings as a person would. It joins the maps as the key says, reads each label, measures
-each doorway, and checks that a finger can slide between just the rooms that really connect. A
-script draws a building of 1,600 rooms, which takes about a second.
+each doorway, and checks that a finger can slide between just the rooms that really connect. Another
+checks that a name's dots are clear of generated inner rooms. A script draws a building of 1,600
+rooms and a hall with 1,600 inner rooms, which take about a second each.
 
 The output hasn't been tried on an embosser, or by a braille reader.

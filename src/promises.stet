@@ -105,3 +105,56 @@ pub spec fn is_wide(real: Span, drawn: Span, width: Int) -> Bool {
 pub spec fn fills_cells(drawn: Span, cell_dots: Int, cells: Int) -> Bool {
   cell_dots > 0 and drawn.low % cell_dots == 0 and drawn.high - drawn.low + 1 == cell_dots * cells
 }
+
+// The rest are about the point that's chosen for the name of `room`, among all of the plan's
+// `rooms`.
+
+// A name is never outside its room, and never inside a room within it.
+pub spec fn stays_in_room(spot: Box, room: Box, rooms: [Box]) -> Bool {
+  spot.across.low == spot.across.high
+    and spot.down.low == spot.down.high
+    and touch(spot, room)
+    and every other in rooms {
+      if is_inner(other, room) { not is_inside(spot, other) }
+    }
+}
+
+// Nor is it on any of their walls, so long as there's a whole coordinate halfway between any two.
+pub spec fn stays_off_walls(spot: Box, room: Box, rooms: [Box]) -> Bool {
+  if is_even(room) and rooms.all(other => is_even(other)) {
+    is_inside(spot, room) and every other in rooms {
+      if is_inner(other, room) { not touch(spot, other) }
+    }
+  }
+}
+
+// Not even the smallest square of the room is outside its inner rooms.
+pub spec fn is_filled(room: Box, rooms: [Box]) -> Bool {
+  every x in room.across.low..room.across.high, y in room.down.low..room.down.high {
+    any other in rooms { is_inner(other, room) and has_square(other, x, y) }
+  }
+}
+
+pub spec fn has_square(room: Box, x: Int, y: Int) -> Bool {
+  room.across.low <= x < room.across.high and room.down.low <= y < room.down.high
+}
+
+spec fn is_inner(other: Box, room: Box) -> Bool {
+  other != room
+    and room.across.low <= other.across.low
+    and other.across.high <= room.across.high
+    and room.down.low <= other.down.low
+    and other.down.high <= room.down.high
+}
+
+spec fn is_inside(spot: Box, room: Box) -> Bool {
+  room.across.low < spot.across.low < room.across.high
+    and room.down.low < spot.down.low < room.down.high
+}
+
+spec fn is_even(room: Box) -> Bool {
+  room.across.low % 2 == 0
+    and room.across.high % 2 == 0
+    and room.down.low % 2 == 0
+    and room.down.high % 2 == 0
+}
