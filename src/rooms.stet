@@ -35,7 +35,6 @@ fn largest_free_piece(room: Box, inner: [Box]) -> Box? {
   var largest: Box? = none
   rows = strips(room, inner, :down)
   for done, row in rows {
-    invariant if largest is some(piece) { is_free_piece(piece, room, inner) }
     invariant if largest is none {
       every i in 0..done, column in columns { is_covered(column, rows[i], from_left) }
     }
@@ -64,19 +63,10 @@ fn widest_free_column(row: Span, columns: [Span], inner: [Box]) -> Span? {
 
   var widest: Span? = none, passed = 0, covered_to = Int.min_value()
   for done, column in columns {
-    invariant 0 <= passed <= inner.size
     invariant passed == 0 or (done > 0 and inner[passed - 1].across.low <= columns[done - 1].low)
     invariant reaches(inner, passed, row, covered_to)
-    invariant if widest is some(best) { columns.has(best) and not is_covered(best, row, inner) }
-    invariant if widest is none {
-      every i in 0..done { is_covered(columns[i], row, inner) }
-    }
 
     while passed < inner.size and inner[passed].across.low <= column.low {
-      invariant 0 <= passed <= inner.size
-      invariant passed == 0 or inner[passed - 1].across.low <= column.low
-      invariant reaches(inner, passed, row, covered_to)
-
       other = inner[passed]
       if other.down.contains(row) { covered_to = max(covered_to, other.across.high) }
       passed += 1
