@@ -2,6 +2,7 @@
 import tasks
 import server/scenarios { CommandResult, run_command, start_command }
 import ./braille
+import ./geometry { Axis }
 
 const hut = """
   title Hut
@@ -88,5 +89,60 @@ test "a reader that goes away ends the tool with 141" with scenarios {
     process = start_command("hut")
     process.close_output()
     expect process.wait_for_exit(1m) == 141
+  })
+}
+
+// The length of each blank stretch between raised dots, along the first map's top row of dots or
+// down its left column.
+fn blanks_along(axis: Axis, printed: Str) -> List<Int> {
+  lines = printed.split('\u{c}').list()[1].lines()[2..].map(line => line.char_list())
+  (cells, bits) = match axis {
+    :across => (lines[0], List.filled_by(2, column => 3 * column))
+    :down => (lines.map(line => line[0]), List.filled_by(3, row => Int(row)))
+  }
+
+  dots = cells.flat_map(cell => bits.map(bit => (Int(cell) >> bit) & 1))
+  runs = dots.split_where(dot => dot == 1).map(run => Int(run.size))
+  runs[..runs.size - 1].filter(size => size > 0)
+}
+
+// A long wall with a hairline crack and then a hairline door, which only the options can widen.
+fn cracked_wall(axis: Axis) -> Str {
+  match axis {
+    :across => "wall 0 0 30 0\nwall 30.001 0 90 0\ndoor 60 0 60.001 0"
+    :down => "wall 0 0 0 30\nwall 0 30.001 0 90\ndoor 0 60 0 60.001"
+  }
+}
+
+test "--gap and --door reach the dots, and a doorway is as wide as a larger gap" with scenarios {
+  axis = each(Axis.all)
+  (options, gap, door) = each(
+    ("", 2, 3),
+    ("--gap 1", 1, 3),
+    ("--door 7", 2, 7),
+    ("--gap 1 --door 1", 1, 1),
+    ("--gap 4 --door 9", 4, 9),
+    ("--gap 5", 5, 5),
+    ("--door 1", 2, 2),
+    ("--gap 8 --door 4", 8, 8),
+  )
+  with_tool(() => {
+    expect blanks_along(axis, run_command(options, input: cracked_wall(axis)).stdout) == [gap, door]
+  })
+}
+
+test "--gap and --door reach the dots of a BRF file too" with scenarios {
+  with_tool(() => {
+    brf = run_command("--brf --gap 4 --door 9", input: cracked_wall(:across)).stdout
+    map = brf.split('\u{c}').list()[1].lines().map(line => braille.from_ascii(line))
+    expect blanks_along(:across, "\u{c}" + map.map(braille.to_unicode).join("\n")) == [4, 9]
+  })
+}
+
+test "the page has to hold a doorway that's as wide as the gap" with scenarios {
+  with_tool(() => {
+    (page, widest) = each(("--lines 5", 5), ("--cells 12", 21))
+    expect run_command("hut {page} --gap {widest}").exit_code == 0
+    expect run_command("hut {page} --gap {widest + 1}").stderr.contains("too small for one doorway")
   })
 }
