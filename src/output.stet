@@ -40,14 +40,16 @@ fn wrap(entry: Str, width: Cells) -> List<List<Cell>> {
 
   var lines = List<List<Cell>>(), line = List<Cell>()
   for word in entry.words() {
+    var needs_space = not line.is_empty()
     for piece in spelling.spell_word(word).chunks(width - indent) {
-      if line.size + 1 + piece.size > width {
+      if line.size + (if needs_space { 1 } else { 0 }) + piece.size > width {
         lines.push(replace(edit line, List.filled(indent, Cell(0))))
-      } else if not line.is_empty() {
+      } else if needs_space {
         line.push(0)
       }
 
       line.extend(piece)
+      needs_space = false
     }
   }
 
@@ -60,4 +62,23 @@ test "an entry wraps with a hanging indent" {
   expect wrap("an unpronounceable one", 12).map(braille.to_ascii)
     == ["AN", "  UNPRONOUNC", "  EABLE ONE"]
   expect wrap("", 12).map(braille.to_ascii) == [""]
+}
+
+test "a first word that only just fits on its line is left whole" {
+  expect wrap("Kindergarten", each(13, 14, 15)).map(braille.to_ascii) == [",KINDERGARTEN"]
+  expect wrap("Kindergarten", 12).map(braille.to_ascii) == [",KINDERGAR", "  TEN"]
+}
+
+type Letters = Int where 1 <= it <= 30
+
+// Each word has its own letter, so a space between two that are the same is inside a word.
+test "wrapping loses no letter, and puts spaces only between words" (sizes: List<Letters>) {
+  words = List.filled_by(sizes.size, i => "{Char(u8('a' + i % 26))}".repeat(sizes[i]))
+  lines = wrap(words.join(" "), each(12, 13, 20)).map(braille.to_ascii)
+  expect lines.join("").replace(" ", "").lower_ascii() == words.join("")
+  for line in lines {
+    pieces = line.words().list()
+    expect pieces.all(piece => piece.count(piece[..1]) == piece.size)
+    expect Set.of(pieces.map(piece => piece[0])).size == pieces.size
+  }
 }
