@@ -4,11 +4,11 @@ import ./atlas
 import ./fitting { Settings }
 import ./output
 import ./plan_file
+import ./reading { Dot, Table }
 
 type Edge = wall | door | early_door | open
 type Width = Int where 1 <= it <= 40
 type Few = Int where 1 <= it <= 4
-type Dot = (Int, Int)
 
 const side = 4
 
@@ -90,76 +90,6 @@ fn Block.groups(self, passable: [Edge]) -> List<Int> {
   groups
 }
 
-fn numbers_in(text: Str) -> List<Int> {
-  text.split_in(ascii_set(" ,.:;")).filter_map(word => word.to_int())
-}
-
-// The numbers of a phrase such as "line 3" or "cells 4 to 6".
-fn run_after(place: Str, noun: Str) -> Dot {
-  numbers = numbers_in((place.cut_text(noun).1 else panic("no {noun}")).cut(',').0)
-  (numbers[0], numbers[numbers.size - 1])
-}
-
-// The maps laid side by side as the key says. `origins` has the first cell of each.
-data Table { key: List<Text>, maps: List<List<List<Char>>>, origins: List<Dot> }
-
-fn Table.new(printed: Str) -> Table {
-  pages = printed.split('\u{c}').list()
-  key = pages[0].lines().map(line => Text(line))
-  maps = pages[1..].map(page => page.lines()[2..].map(line => line.char_list()))
-  var origins: List<Dot> = [(0, 0)], lefts: List<Int> = [0], tops: List<Int> = [0]
-  for index, line in key.filter(entry => entry.starts_with("Map ")) {
-    (row, column) = (numbers_in(line)[1] - 1, numbers_in(line)[2] - 1)
-    if index > 0 { origins.push((lefts[column], tops[row])) }
-    if row == 0 and overlap_after(line, "Right:") is some(cells) {
-      lefts.push(lefts[column] + maps[index][0].size - cells)
-    }
-
-    if column == 0 and overlap_after(line, "Below:") is some(lines) {
-      tops.push(tops[row] + maps[index].size - lines)
-    }
-  }
-
-  Table { key, maps, origins }
-}
-
-fn overlap_after(line: Str, word: Str) -> Int? {
-  rest = try line.cut_text(word).1
-  numbers_in(rest.cut('.').0).get(1) else 0
-}
-
-fn raised_dots(cell: Char, column: Int, line: Int) -> List<Dot> {
-  bits = List.filled_by(6, bit => Int(bit)).filter(bit => ((Int(cell) >> bit) & 1) == 1)
-  bits.map(bit => (2 * column + bit / 3, 3 * line + bit % 3))
-}
-
-fn Table.dots(self) -> Set<Dot> {
-  var dots = Set<Dot>()
-  for index, map in @maps {
-    (left, top) = @origins[index]
-    for line, cells in map {
-      for column, cell in cells { dots.extend(raised_dots(cell, left + column, top + line)) }
-    }
-  }
-
-  dots
-}
-
-// The cells at a place that the key names, and all of their dots, raised or not.
-fn Table.look_up(self, place: Str) -> (List<Char>, List<Dot>) {
-  index = if @maps.size == 1 { 0 } else { run_after(place, "map").0 - 1 }
-  (left, top) = @origins[index]
-  var cells = List<Char>(), dots = List<Dot>()
-  for line in run_after(place, "line").0 - 3..=run_after(place, "line").1 - 3 {
-    for column in run_after(place, "cell").0 - 1..=run_after(place, "cell").1 - 1 {
-      cells.push(@maps[index][line][column])
-      dots += raised_dots('⠿', left + column, top + line)
-    }
-  }
-
-  (cells, dots)
-}
-
 // Whether `area` has a straight run of `width` or more blanks with a raised dot at each end.
 fn has_opening(walls: Set<Dot>, area: [Dot], width: Int) -> Bool {
   posts = area.filter(dot => walls.has(dot))
@@ -195,19 +125,13 @@ fn first_alike(groups: [Int]) -> List<Int?> { groups.map(group => groups.find(gr
 
 fn explore(block: Block, settings: Settings) {
   printed = output.as_text(atlas.make(plan_file.parse(block.plan()), settings), settings.cells)
-  for page in printed.split('\u{c}').list()[1..] {
-    expect page.lines().size <= settings.lines
-    expect page.lines().all(line => line.char_count() <= settings.cells)
-  }
+  reading.expect_maps_fit(printed, settings.cells, settings.lines)
 
   // Each label reads as the key says. Once they're lifted off, only walls are left.
   maps = Table(printed)
   var walls = maps.dots(), starts = List<Dot>()
-  alphabet = "⠁⠃⠉⠙⠑⠋⠛⠓⠊⠚⠅⠇⠍⠝⠕⠏⠟⠗⠎⠞⠥⠧⠺⠭⠽⠵".char_list()
   for room in 0..side * side {
-    entry = maps.key.first_where(line => line.contains(": Room {room},")) else panic("no label")
-    (cells, area) = maps.look_up(entry)
-    expect cells == entry[..2].bytes.map(letter => alphabet[letter - 'a'])
+    area = maps.read_label("Room {room}")
     for dot in area { _ = walls.swap_remove(dot) }
     starts.push(area[0])
   }
