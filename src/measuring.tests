@@ -1,0 +1,407 @@
+// Runs the command on ragged plans, with loose walls, rooms within rooms and blank pages, and
+// measures rules 1 to 8 of NOTES.md on the printed dots. The program is only asked which lines of a
+// plan it accepts.
+import random
+import server/scenarios { run_command }
+import ./building
+import ./main
+import ./plan_file
+import ./reading { Dot, Table }
+
+// A plan is drawn on a grid. Walls are on every fourth line, and doors and labels are on any.
+const grid_lines = 25
+
+type Corner = Int where 0 <= it <= 6
+type Position = Int where 0 <= it < grid_lines
+type Few = Int where 1 <= it <= 4
+type Extra = Int where 0 <= it <= 15
+
+data Stretch { from: Corner, to: Corner } where from != to
+
+// A door is cut out of one of the walls before it, and begins `offset` lines along it.
+type Stroke =
+  | room(Stretch, Stretch, is_named: Bool)
+  | wall(Stretch, at: Corner, is_across: Bool)
+  | door(wall: u8, offset: Position, length: Position)
+  | label(Position, Position)
+
+// The distance from one line of the grid to the next.
+table Step | thousandths: Int {
+  hairline | 2
+  short    | 1_000
+  long     | 40_000
+}
+
+data Grid { across: [Step; grid_lines], down: [Step; grid_lines] }
+
+// Both ends are included. It measures both the grid and the dots.
+data Area { left: Int, top: Int, right: Int, bottom: Int }
+
+fn Area.around(dots: [Dot]) -> Area {
+  (xs, ys) = (dots.map(dot => dot.0).sorted(), dots.map(dot => dot.1).sorted())
+  Area { left: xs[0], top: ys[0], right: xs[xs.size - 1], bottom: ys[ys.size - 1] }
+}
+
+fn Area.points(self) -> List<Dot> {
+  width = @right - @left + 1
+  List.filled_by(width * (@bottom - @top + 1), i => (@left + i % width, @top + i / width))
+}
+
+// The blank columns or the blank rows between two areas, whichever is more. It's negative if they
+// meet.
+fn Area.blanks_to(self, other: Area) -> Int {
+  across = max(other.left - @right, @left - other.right)
+  max(across, max(other.top - @bottom, @top - other.bottom)) - 1
+}
+
+fn Area.contains(self, other: Area) -> Bool {
+  @left <= other.left and other.right <= @right and @top <= other.top and other.bottom <= @bottom
+}
+
+fn Area.grown(self, by: Int) -> Area {
+  Area { left: @left - by, top: @top - by, right: @right + by, bottom: @bottom + by }
+}
+
+fn Area.sides(self) -> List<Area> {
+  [
+    Area { ..self, bottom: @top },
+    Area { ..self, top: @bottom },
+    Area { ..self, right: @left },
+    Area { ..self, left: @right },
+  ]
+}
+
+// A plan's text, and what it says in lines of the grid. Names count from 0, as in "Room 0".
+data Sketch {
+  grid: Grid,
+  text: Text = "",
+  walls: List<Area> = [],
+  doors: List<Area> = [],
+  labels: List<Area> = [],
+  rooms: List<(Area, Bool)> = [],
+}
+
+fn Grid.point(self, x: Int, y: Int) -> Text {
+  across = @across[..x].sum(step => step.thousandths) - 50_000
+  down = @down[..y].sum(step => step.thousandths) - 50_000
+  "{across}e-3 {down}e-3"
+}
+
+fn Grid.corners(self, area: Area) -> Text {
+  "{@point(area.left, area.top)} {@point(area.right, area.bottom)}"
+}
+
+fn Sketch.add(edit self, stroke: Stroke) {
+  match stroke {
+    :room(across, down, is_named) => {
+      room = Area.around([(4 * across.from, 4 * down.from), (4 * across.to, 4 * down.to)])
+      @text += "room {@grid.corners(room)} {if is_named { "Room {@rooms.size}" } else { "" }}\n"
+      @walls += room.sides()
+      @rooms.push((room, is_named))
+    }
+    :wall(stretch, at, is_across) => {
+      ends = [stretch.from, stretch.to].map(end => {
+        if is_across { (4 * end, 4 * at) } else { (4 * at, 4 * end) }
+      })
+
+      @text += "wall {@grid.corners(Area.around(ends))}\n"
+      @walls.push(Area.around(ends))
+    }
+    :door(wall, offset, length) => {
+      door = door_in(@walls[Int(wall) % @walls.size], offset, length)
+      @text += "door {@grid.corners(door)} Door {@doors.size}\n"
+      @doors.push(door)
+    }
+    :label(x, y) => {
+      @text += "label {@grid.point(x, y)} Spot {@labels.size}\n"
+      @labels.push(Area.around([(x, y)]))
+    }
+  }
+}
+
+// A door never ends where a wall could cross, so a bit of its own wall follows it. Without that,
+// the dots alone wouldn't show what line it's on.
+fn door_in(wall: Area, offset: Int, length: Int) -> Area {
+  room = wall.right - wall.left + wall.bottom - wall.top
+  var from = offset % (room - 1)
+  if from % 4 == 3 { from -= 1 }
+  var to = from + 1 + length % (room - 1 - from)
+  if to % 4 == 0 { to -= 1 }
+  if wall.top == wall.bottom {
+    Area { ..wall, left: wall.left + from, right: wall.left + to }
+  } else {
+    Area { ..wall, top: wall.top + from, bottom: wall.top + to }
+  }
+}
+
+// Leaves out each stroke that would have the plan refused, such as a label on a wall.
+fn sketch(grid: Grid, first: Stretch, strokes: [Stroke]) -> Sketch {
+  var plan = Sketch { grid }
+  plan.add(:wall(first, at: first.to, is_across: true))
+  for stroke in strokes {
+    var longer = plan
+    longer.add(stroke)
+    _ = building.assemble(plan_file.parse(longer.text).features) catch _ { continue }
+    plan = longer
+  }
+
+  plan
+}
+
+// The walls that are left standing, cut into points and single steps of the grid.
+fn Sketch.bits(self) -> List<Area> {
+  var bits = Set<Area>()
+  for wall in @walls {
+    points = wall.points()
+    for at, point in points {
+      bits.add(Area.around([point]))
+      if at > 0 { bits.add(Area.around([points[at - 1], point])) }
+    }
+  }
+
+  bits.keys().filter(bit => {
+    not @doors.any(door => {
+      door.contains(bit)
+        and (bit.right, bit.bottom) != (door.left, door.top)
+        and (bit.left, bit.top) != (door.right, door.bottom)
+    })
+  })
+}
+
+// The straight walls that `bits` make up, each as long as it can be, and every point of them.
+fn runs_of(bits: [Area]) -> List<Area> {
+  standing = Set.of(bits)
+  var runs = List<Area>()
+  for start in bits.filter(bit => bit.left == bit.right and bit.top == bit.bottom) {
+    (x, y) = (start.left, start.top)
+    directions: List<Dot> = [(1, 0), (0, 1)]
+    has_step = [-1, 1].any(by => {
+      directions.any(((dx, dy)) => standing.has(Area.around([(x, y), (x + by * dx, y + by * dy)])))
+    })
+
+    if not has_step { runs.push(start) }
+    for (dx, dy) in directions {
+      if standing.has(Area.around([(x - dx, y - dy), (x, y)])) { continue }
+      var end = (x, y)
+      while standing.has(Area.around([end, (end.0 + dx, end.1 + dy)])) {
+        end = (end.0 + dx, end.1 + dy)
+      }
+
+      if end != (x, y) { runs.push(Area.around([(x, y), end])) }
+    }
+  }
+
+  runs
+}
+
+// The columns of `dots` in which a wall ends, or runs down.
+fn landmarks(dots: Set<Dot>) -> List<Int> {
+  marked = dots.keys().filter(((x, y)) => {
+    not (dots.has((x - 1, y)) and dots.has((x + 1, y)))
+      or dots.has((x, y - 1))
+      or dots.has((x, y + 1))
+  })
+
+  Set.of(marked.map(dot => dot.0)).keys().sorted()
+}
+
+// The dot for each line of the grid that a wall ends on. A finger counts them off in order.
+data Scale { across: Map<Int, Int>, down: Map<Int, Int> }
+
+fn Scale.new(walls: [Area], dots: Set<Dot>) -> Scale {
+  turned = Set.of(dots.map(dot => (dot.1, dot.0)))
+  Scale {
+    across: pair_off(walls.flat_map(wall => [wall.left, wall.right]), landmarks(dots)),
+    down: pair_off(walls.flat_map(wall => [wall.top, wall.bottom]), landmarks(turned)),
+  }
+}
+
+fn pair_off(ends: [Int], dots: [Int]) -> Map<Int, Int> {
+  lines = Set.of(ends).keys().sorted()
+  expect lines.size == dots.size
+  Map.of_pairs(List.filled_by(lines.size, i => (lines[i], dots[i])))
+}
+
+fn Scale.drawn(self, area: Area) -> Area {
+  Area {
+    left: @across.get(area.left) else panic("a wall ends there"),
+    top: @down.get(area.top) else panic("a wall ends there"),
+    right: @across.get(area.right) else panic("a wall ends there"),
+    bottom: @down.get(area.bottom) else panic("a wall ends there"),
+  }
+}
+
+// Rules 1, 2, 3 and 6. The dots are the building's walls in their own order, and nothing else.
+fn measure_walls(walls: [Area], scale: Scale, dots: Set<Dot>, maps: Table, gap: Int) {
+  drawn = walls.map(wall => scale.drawn(wall))
+  expect dots == Set.of(drawn.flat_map(wall => wall.points()))
+  for i, wall in walls {
+    for j, other in walls[..i] {
+      blanks = drawn[i].blanks_to(drawn[j])
+      expect if wall.blanks_to(other) < 0 { blanks < 0 } else { blanks >= gap }
+    }
+  }
+
+  // Where maps overlap, each has the walls.
+  for index in 0..maps.maps.size {
+    (page, raised) = (page_area(maps, index), maps.dots_on(index))
+    expect dots.all(dot => raised.has(dot) or not page.contains(Area.around([dot])))
+  }
+}
+
+fn page_area(maps: Table, index: Size) -> Area {
+  (left, top) = maps.origins[index]
+  (cells, lines) = (maps.maps[index][0].size, maps.maps[index].size)
+  Area.around([(2 * left, 3 * top), (2 * (left + cells) - 1, 3 * (top + lines) - 1)])
+}
+
+// Rules 4 and 6, for the doorway whose dots from post to post are `drawn`.
+fn measure_door(name: Str, drawn: Area, dots: Set<Dot>, maps: Table, options: Options) {
+  points = drawn.points()
+  expect points.filter(dot => dots.has(dot)) == [points[0], points[points.size - 1]]
+  expect points.size - 2 >= max(options.door, options.gap)
+
+  entries = maps.key.filter(line => line.starts_with("{name}:"))
+  expect entries.size == 1
+  places = entries[0].split(';').list()
+  (left, top) = (drawn.left / 2, drawn.top / 3)
+  (right, bottom) = (drawn.right / 2, drawn.bottom / 3)
+  cells = Area.around([(2 * left, 3 * top), (2 * right + 1, 3 * bottom + 2)])
+  expect Set.of(places.flat_map(place => maps.look_up(place).1)) == Set.of(cells.points())
+  expect (places.size == 1) == (right - left < options.cells and bottom - top < options.lines - 2)
+}
+
+// Rule 3, for the label at `spot`. Its middle dot is on the same side of each landmark as it is.
+fn measure_order(spot: Area, drawn: Area, scale: Scale) {
+  axes = [(scale.across, spot.left, drawn.left + 2), (scale.down, spot.top, drawn.top + 1)]
+  for (landmarks_by_line, own_line, middle) in axes {
+    for line, dot in landmarks_by_line {
+      expect (line > own_line or dot <= middle) and (line < own_line or dot >= middle)
+    }
+  }
+}
+
+data Options { cells: Int, lines: Int, gap: Int, door: Int }
+
+fn Options.text(self) -> Text {
+  "--cells {@cells} --lines {@lines} --gap {@gap} --door {@door}"
+}
+
+// Returns the maps, so that a test can check what it has tried.
+fn measure(plan: Sketch, options: Options) -> Table {
+  printed = run_command(options.text(), input: plan.text).stdout
+  reading.expect_maps_fit(printed, options.cells, options.lines)
+  maps = Table(printed)
+
+  // Each label reads as the key says. Once they're lifted off, only walls are left.
+  spots = List.filled_by(plan.labels.size, i => Area.around(maps.read_label("Spot {i}")))
+  var names = List<(Area, Area)>(), dots = maps.dots()
+  for index, (room, is_named) in plan.rooms {
+    if is_named {
+      names.push((room, Area.around(maps.read_label("Room {index}"))))
+    }
+  }
+
+  labels = spots + names.map(name => name.1)
+  for dot in labels.flat_map(label => label.points()) { _ = dots.swap_remove(dot) }
+
+  walls = runs_of(plan.bits())
+  scale = Scale(walls, dots)
+  measure_walls(walls, scale, dots, maps, options.gap)
+  doors = plan.doors.map(door => scale.drawn(door))
+  for index, door in doors { measure_door("Door {index}", door, dots, maps, options) }
+
+  // Rule 5. A label is clear of everything else, and is in just the rooms that its point is in.
+  built = walls.map(wall => scale.drawn(wall)) + doors
+  for index, label in labels {
+    expect (built + labels[..index]).all(other => label.blanks_to(other) >= options.gap)
+  }
+
+  for index, spot in plan.labels {
+    measure_order(spot, spots[index], scale)
+    for other, other_spot in plan.labels {
+      expect spot.left > other_spot.left or spots[index].left <= spots[other].left
+      expect spot.top > other_spot.top or spots[index].top <= spots[other].top
+    }
+
+    for (room, _) in plan.rooms {
+      expect scale.drawn(room).contains(spots[index]) == room.contains(spot)
+    }
+  }
+
+  // Rule 8.
+  for (room, name) in names {
+    expect scale.drawn(room).contains(name.grown(1))
+    for (other, _) in plan.rooms {
+      if other != room and room.contains(other) { expect scale.drawn(other).blanks_to(name) >= 0 }
+    }
+  }
+
+  // A map is only blank if a doorway runs over it.
+  for index in 0..maps.maps.size {
+    expect not maps.dots_on(index).is_empty()
+      or doors.any(door => door.blanks_to(page_area(maps, index)) < 0)
+  }
+
+  maps
+}
+
+fn with_tool(scene: fn()) { scenarios.run(main.main, autostart: false, scene) }
+
+test "the printed dots of any ragged plan keep the rules" (
+  grid: Grid,
+  first: Stretch,
+  strokes: List<Stroke>,
+  gap: Few,
+  door: Few,
+  extra_cells: Extra,
+  extra_lines: Extra,
+) with scenarios {
+  set_time_limit(120s)
+  plan = sketch(grid, first, strokes)
+  with_tool(() => {
+    _ = measure(plan, Options { cells: 12 + extra_cells, lines: 5 + extra_lines / 2, gap, door })
+  })
+}
+
+fn random_stretch(edit rng: random.Rng) -> Stretch {
+  from = rng.below(7)
+  Stretch { from, to: (from + 1 + rng.below(6)) % 7 }
+}
+
+fn random_stroke(edit rng: random.Rng) -> Stroke {
+  match rng.below(8) {
+    0 | 1 => :room(random_stretch(edit rng), random_stretch(edit rng), rng.below(4) > 0)
+    2 => :wall(random_stretch(edit rng), rng.below(7), rng.below(2) == 0)
+    3 => :label(rng.below(grid_lines), rng.below(grid_lines))
+    else => :door(u8(rng.below(256)), rng.below(grid_lines), rng.below(grid_lines))
+  }
+}
+
+// Generated inputs are mostly small, so this one counts how often it meets the hard cases.
+test "so do those of crowded plans, with every kind of page break" with scenarios {
+  set_time_limit(120s)
+  with_tool(() => {
+    var rng = random.new(1), left_out = 0, overlapping = 0, cut_doorways = 0, inner_rooms = 0
+    for _ in 0..60 {
+      var grid = Grid { across: [:short; grid_lines], down: [:short; grid_lines] }
+      for edit step in grid.across { step = Step.all[rng.below(3)] }
+      for edit step in grid.down { step = Step.all[rng.below(3)] }
+      strokes = List.filled_by(8 + rng.below(40), _ => random_stroke(edit rng))
+      plan = sketch(grid, random_stretch(edit rng), strokes)
+      (gap, door) = (1 + rng.below(4), 1 + rng.below(5))
+      maps = measure(plan, Options { cells: 12, lines: 5 + rng.below(4), gap, door })
+
+      places = Set.of(maps.origins.map(origin => origin.0)).size
+        * Set.of(maps.origins.map(origin => origin.1)).size
+      left_out += places - maps.maps.size
+      overlapping += maps.key.count(line => line.contains("overlapping by"))
+      cut_doorways += maps.key.count(line => line.contains("continues on"))
+      inner_rooms += plan.rooms.count(((room, is_named)) => {
+        is_named and plan.rooms.any(((other, _)) => other != room and room.contains(other))
+      })
+    }
+
+    expect [left_out, overlapping, cut_doorways, inner_rooms].all(count => count >= 10)
+  })
+}
