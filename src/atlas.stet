@@ -7,11 +7,14 @@ import ./fitting { Cells, Settings, Sheet }
 import ./geometry { Box }
 import ./layout { Dots, Style }
 import ./plan_file { Feature, Plan }
+import ./plan_promises
 import ./spelling
 
 pub data Atlas { title: Text?, marks: List<Mark>, sheets: List<Sheet> }
 
 pub fn make(plan: Plan, settings: Settings) -> Atlas {
+  proved require plan_promises.is_well_formed(plan.features)
+
   features = building.assemble(plan.features)
   labels = features.filter(feature => feature.kind is :label)
   codes = codes.assign(labels.map(label => label.name))

@@ -31,6 +31,16 @@ test "a door may stand in a gap that the walls already leave" {
     == [Box.between(0, 0, 1000, 0), Box.between(2000, -1000, 2000, 1000)]
 }
 
+// The claims allow this plan to be refused, since each wall runs into the other's door.
+test "two doors may cross, if each is cut out of its own wall" {
+  expect walls_of("wall 0 2 4 2\nwall 2 0 2 4\ndoor 1 2 3 2\ndoor 2 1 2 3") == [
+    Box.between(0, 2000, 1000, 2000),
+    Box.between(3000, 2000, 4000, 2000),
+    Box.between(2000, 0, 2000, 1000),
+    Box.between(2000, 3000, 2000, 4000),
+  ]
+}
+
 test "a plan that contradicts itself is refused" {
   expect walls_of("label 0 0 Field") fails NoWalls {}
   expect refusal("wall 0 0 4 0\ndoor 3 0 5 0") == "2: both ends of a door have to be on a wall"

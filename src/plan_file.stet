@@ -1,6 +1,8 @@
 // Reads a plan file, which lists walls, rooms, doors and labels. README.md describes the format.
 import unicode
 import ./geometry { Box, Span }
+import ./plan_promises
+import ./promises
 import ./rooms
 
 // A coordinate is kept as a whole number of thousandths, so that walls meet exactly.
@@ -20,8 +22,14 @@ pub data Mistake { line: Int, message: Text }
 
 // Returns the features as they're written, so walls may overlap and doorways aren't yet open.
 pub fn parse(text: Str) -> Plan {
+  claim if succeeds { plan_promises.is_well_formed(result.features) }
+
   var plan = Plan { title: none, features: [] }, outlines = List<Box>()
   for index, written in text.trim_prefix("\u{feff}").lines() {
+    invariant every feature in plan.features {
+      feature.kind is :label or plan_promises.is_line(feature.box)
+    }
+
     words = unicode.words(written)
     if words.is_empty() or words[0].starts_with("#") { continue }
 
@@ -46,7 +54,26 @@ pub fn parse(text: Str) -> Plan {
   }
 
   // A room's inner rooms may come anywhere in the file, so its name can't be placed until now.
-  for edit feature in plan.features {
+  place_names(edit plan.features, outlines)
+  plan
+}
+
+// Moves each label that covers a room to a point on that room's own floor.
+fn place_names(edit features: List<Feature>, outlines: [Box]) {
+  claim features.size == old features.size
+  claim if succeeds {
+    every i in 0..features.size {
+      plan_promises.is_placed(features[i], (old features)[i], outlines)
+    }
+  }
+
+  claim if fails {
+    any name in old features {
+      name.kind is :label and not name.box.is_point() and promises.is_filled(name.box, outlines)
+    }
+  }
+
+  for edit feature in features {
     if feature.kind is :label and not feature.box.is_point() {
       feature.box = rooms.place_name(feature.box, outlines) else fail Mistake {
         line: feature.line,
@@ -54,8 +81,6 @@ pub fn parse(text: Str) -> Plan {
       }
     }
   }
-
-  plan
 }
 
 // One line of the file, without its first word.
@@ -69,6 +94,10 @@ fn Statement.title(self) -> Text {
 }
 
 fn Statement.walls(self) -> List<Feature> {
+  claim if succeeds {
+    every wall in result { plan_promises.is_line(wall.box) }
+  }
+
   if @arguments.size < 4 or @arguments.size % 2 != 0 {
     fail @mistake("expected wall X Y X Y, and an X and a Y for each further corner")
   }

@@ -3,6 +3,34 @@
 import ./geometry { Box, Span }
 import ./plan_file { Feature }
 
+// What the rest take for granted of the building. Every doorway is open and has a wall at each
+// end, and every label is a point that touches nothing else.
+pub spec fn is_sound(features: [Feature]) -> Bool {
+  (every feature in features {
+    if feature.kind is :doorway { is_open_between_posts(feature.box, features) }
+  }) and labels_are_alone(features)
+}
+
+pub spec fn is_open_between_posts(doorway: Box, features: [Feature]) -> Bool {
+  (every wall in features { not (wall.kind is :wall and obstructs(wall.box, doorway)) })
+    and has_wall_at(doorway.across.low, doorway.down.low, features)
+    and has_wall_at(doorway.across.high, doorway.down.high, features)
+}
+
+pub spec fn has_wall_at(x: Int, y: Int, features: [Feature]) -> Bool {
+  any wall in features { wall.kind is :wall and has_point(wall.box, x, y) }
+}
+
+pub spec fn labels_are_alone(features: [Feature]) -> Bool {
+  every i in 0..features.size, j in 0..features.size {
+    if features[i].kind is :label and i != j { not touch(features[i].box, features[j].box) }
+  }
+}
+
+pub spec fn has_point(box: Box, x: Int, y: Int) -> Bool {
+  box.across.low <= x <= box.across.high and box.down.low <= y <= box.down.high
+}
+
 // Walls and doorways that meet in the building meet in the drawing.
 pub spec fn keeps_joints(features: [Feature], boxes: [Box]) -> Bool {
   every i in 0..features.size, j in 0..features.size {
@@ -73,6 +101,13 @@ pub spec fn is_built(feature: Feature) -> Bool { feature.kind is :wall | :doorwa
 
 pub spec fn touch(a: Box, b: Box) -> Bool {
   not apart(a.across, b.across, 0) and not apart(a.down, b.down, 0)
+}
+
+pub spec fn covers(outer: Box, inner: Box) -> Bool {
+  outer.across.low <= inner.across.low
+    and inner.across.high <= outer.across.high
+    and outer.down.low <= inner.down.low
+    and inner.down.high <= outer.down.high
 }
 
 pub spec fn apart(a: Span, b: Span, gap: Int) -> Bool {
