@@ -1,12 +1,13 @@
 // Reads a plan file, which lists walls, rooms, doors and labels. README.md describes the format.
 import unicode
+import ./file_promises { has_corners }
 import ./geometry { Box, Span }
 import ./plan_promises
 import ./promises
 import ./rooms
 
 // A coordinate is kept as a whole number of thousandths, so that walls meet exactly.
-type Coordinate = Decimal(3)
+pub type Coordinate = Decimal(3)
 
 const max_thousandths = 1_000_000_000_000_000
 
@@ -16,7 +17,8 @@ pub type Kind = wall | doorway | label
 // on a label. `line` is where the file gives the feature, for messages.
 pub data Feature { kind: Kind, box: Box, name: Text = "", line: Int = 0 }
 
-pub data Plan { title: Text?, features: List<Feature> }
+// `rooms` has the outline of every room, named or not.
+pub data Plan { title: Text?, features: List<Feature>, rooms: List<Box> }
 
 pub data Mistake { line: Int, message: Text }
 
@@ -24,13 +26,22 @@ pub data Mistake { line: Int, message: Text }
 pub fn parse(text: Str) -> Plan {
   claim if succeeds { plan_promises.is_well_formed(result.features) }
 
-  var plan = Plan { title: none, features: [] }, outlines = List<Box>()
-  for index, written in text.trim_prefix("\u{feff}").lines() {
-    invariant every feature in plan.features {
-      feature.kind is :label or plan_promises.is_line(feature.box)
-    }
+  // A room's inner rooms may come anywhere in the file, so its name is placed last.
+  var plan = read_lines(text.trim_prefix("\u{feff}").lines().map(line => unicode.words(line)))
+  place_names(edit plan.features, plan.rooms)
+  plan
+}
 
-    words = unicode.words(written)
+// Each line is a list of words. A room's name is returned as a label that covers the room.
+fn read_lines(lines: [List<Str>]) -> Plan {
+  claim if succeeds { file_promises.loses_nothing(lines, result) }
+  claim if succeeds { file_promises.adds_nothing(lines, result) }
+
+  var plan = Plan { title: none, features: [], rooms: [] }
+  for index, words in lines {
+    invariant every done in 0..index { file_promises.is_read(lines[done], done + 1, plan) }
+    invariant file_promises.adds_nothing(lines, plan)
+
     if words.is_empty() or words[0].starts_with("#") { continue }
 
     statement = Statement { line: index + 1, arguments: words[1..] }
@@ -45,7 +56,7 @@ pub fn parse(text: Str) -> Plan {
       "room" => {
         outline = statement.outline()
         plan.features += statement.room(outline)
-        outlines.push(outline)
+        plan.rooms.push(outline)
       }
       "door" => plan.features.push(statement.doorway())
       "label" => plan.features.push(statement.label())
@@ -53,8 +64,6 @@ pub fn parse(text: Str) -> Plan {
     }
   }
 
-  // A room's inner rooms may come anywhere in the file, so its name can't be placed until now.
-  place_names(edit plan.features, outlines)
   plan
 }
 
@@ -94,8 +103,11 @@ fn Statement.title(self) -> Text {
 }
 
 fn Statement.walls(self) -> List<Feature> {
+  claim if succeeds { file_promises.has_walls(result, @arguments) }
   claim if succeeds {
-    every wall in result { plan_promises.is_line(wall.box) }
+    every wall in result {
+      wall.line == @line and file_promises.is_wall_of(wall, @arguments)
+    }
   }
 
   if @arguments.size < 4 or @arguments.size % 2 != 0 {
@@ -161,6 +173,8 @@ fn Statement.straight_line(self, at: Int) -> Box {
 }
 
 fn Statement.box(self, at: Int) -> Box {
+  claim if succeeds { has_corners(result, @arguments, at) }
+
   Box.between(@coordinate(at), @coordinate(at + 1), @coordinate(at + 2), @coordinate(at + 3))
 }
 
