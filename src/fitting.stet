@@ -1,10 +1,14 @@
 // Fits a building to the paper. A tight layout decides how many pages it takes, and it's then
 // spread out, as near to scale as those pages allow.
+part fitting_proof
+
 import ./drawing { Mark }
 import ./geometry { Axis, Box, Span }
 import ./layout { Dots, Ruler, Style }
+import ./page_promises
 import ./pages
 import ./plan_file { Feature }
+import ./promises
 
 // Each map begins with its number and a blank line.
 pub const heading_lines = 2
@@ -39,6 +43,20 @@ pub data Draft { boxes: List<Box>, columns: Division, rows: Division, sheets: Li
 pub data Division { pages: List<Span>, cut_doorways: Set<Int> }
 
 pub fn fit(features: [Feature], style: Style, settings: Settings) -> Draft {
+  claim promises.is_faithful(features, result.boxes, style.gap, style.door, style.letters)
+  claim page_promises.fit_paper(result.sheets, settings.cells, settings.lines)
+  claim page_promises.show_every_dot(result.sheets, features, result.boxes)
+  claim page_promises.keep_whole(
+    result.sheets, features, result.boxes, settings.cells, settings.lines,
+  )
+  claim page_promises.stretches_no_doorway(
+    features,
+    tightest(features, style),
+    result.boxes,
+    settings.cells,
+    settings.lines,
+  )
+
   least = fewest_pages(features, style, settings)
   boxes = layout.arrange(features, style, ruler => {
     best_length(
@@ -59,7 +77,17 @@ pub fn fit(features: [Feature], style: Style, settings: Settings) -> Draft {
 // The tightest layout doesn't always take the fewest pages. Spare room across can part corners that
 // would otherwise have to be parted down.
 fn fewest_pages(features: [Feature], style: Style, settings: Settings) -> Draft {
-  tight = draft(features, layout.arrange(features, style, _ => 0), settings)
+  claim promises.is_faithful(features, result.boxes, style.gap, style.door, style.letters)
+  claim is_paged(result, features, settings)
+  claim page_promises.stretches_no_doorway(
+    features,
+    tightest(features, style),
+    result.boxes,
+    settings.cells,
+    settings.lines,
+  )
+
+  tight = draft(features, tightest(features, style), settings)
   if tight.rows.pages.size == 1 { return tight }
 
   boxes = layout.arrange(features, style, ruler => match ruler.axis {
@@ -69,6 +97,10 @@ fn fewest_pages(features: [Feature], style: Style, settings: Settings) -> Draft 
 
   wide = draft(features, boxes, settings)
   if wide.is_as_good_as(tight) { wide } else { tight }
+}
+
+fn tightest(features: [Feature], style: Style) -> List<Box> {
+  layout.arrange(features, style, _ => 0)
 }
 
 fn Draft.is_as_good_as(self, other: Draft) -> Bool {
@@ -135,6 +167,10 @@ fn enclosing(spans: [Span]) -> Span {
 }
 
 fn draft(features: [Feature], take boxes: List<Box>, settings: Settings) -> Draft {
+  proved require boxes.size == features.size
+  proved require every box in boxes { box.across.low >= 0 and box.down.low >= 0 }
+  claim result.boxes == old boxes and is_paged(result, features, settings)
+
   columns = divide(features, boxes.map(box => box.across), :across, settings)
   rows = divide(features, boxes.map(box => box.down), :down, settings)
   marks = List.filled_by(features.size, i => Mark { kind: features[i].kind, dots: boxes[i] })
@@ -144,9 +180,24 @@ fn draft(features: [Feature], take boxes: List<Box>, settings: Settings) -> Draf
 
 // Splits one axis into pages, given each feature's span of `dots` along it.
 fn divide(features: [Feature], dots: [Span], axis: Axis, settings: Settings) -> Division {
+  claim if dots.size == features.size and dots.all(span => span.low >= 0) {
+    is_divided(result, features, dots, axis, settings.room(axis))
+  }
+
   last = enclosing(dots).high
   var keep = List<Span>(), cut_doorways = Set<Int>()
   for index, span in dots {
+    invariant every i in 0..index {
+      if features[i].kind is not :wall { keep.has(dots[i].in_cells(axis)) }
+    }
+
+    invariant every i in 0..dots.size {
+      cut_doorways.has(i)
+        == (i < index
+          and features[i].kind is :doorway
+          and dots[i].in_cells(axis).size() > settings.room(axis))
+    }
+
     if features[index].kind is not :wall { keep.push(span.in_cells(axis)) }
     if features[index].kind is :doorway {
       with_posts = Span {
@@ -159,19 +210,34 @@ fn divide(features: [Feature], dots: [Span], axis: Axis, settings: Settings) -> 
     }
   }
 
-  Division {
-    pages: pages.split(last / axis.cell_dots + 1, settings.room(axis), keep),
-    cut_doorways,
-  }
+  split = pages.split(last / axis.cell_dots + 1, settings.room(axis), keep)
+  proof pages_have_dots(split, last, axis)
+  Division { pages: split, cut_doorways }
 }
 
 // Lists the sheets in reading order. One with nothing on it, as beside an L-shaped building, is
 // left out.
 fn sheets_for(marks: [Mark], columns: [Span], rows: [Span]) -> List<Sheet> {
+  claim every sheet in result {
+    columns.has(sheet.window.across) and rows.has(sheet.window.down)
+  }
+
+  claim every down in rows, across in columns {
+    if shows_any(marks, across, down) { has_sheet(result, across, down) }
+  }
+
   var sheets = List<Sheet>()
   for row, down in rows {
+    invariant every i in 0..row, across in columns {
+      if shows_any(marks, across, rows[i]) { has_sheet(sheets, across, rows[i]) }
+    }
+
     level = marks.filter(mark => mark.dots.in_cells().down.overlaps(down))
     for column, across in columns {
+      invariant every i in 0..column {
+        if shows_any(marks, columns[i], down) { has_sheet(sheets, columns[i], down) }
+      }
+
       window = Box { across, down }
       if level.any(mark => mark.shows_in(window)) { sheets.push(Sheet { row, column, window }) }
     }
