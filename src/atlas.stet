@@ -1,19 +1,35 @@
 // Makes the maps of a plan, one to a page.
+part atlas_proof
+
 import ./braille { Cell }
 import ./building
 import ./codes { Codes }
 import ./drawing { Mark }
-import ./fitting { Cells, Settings, Sheet }
+import ./fitting { Settings, Sheet }
 import ./geometry { Box }
 import ./layout { Dots, Style }
+import ./page_promises
 import ./plan_file { Feature, Plan }
 import ./plan_promises
+import ./promises
 import ./spelling
 
-pub data Atlas { title: Text?, marks: List<Mark>, sheets: List<Sheet> }
+pub type Atlas {
+  pub readonly title: Text?,
+  pub readonly marks: List<Mark>,
+  pub readonly sheets: List<Sheet>,
+  pub readonly settings: Settings,
+}
+  claim page_promises.labels_have_room(@marks)
+  claim page_promises.fit_paper(@sheets, @settings.cells, @settings.lines)
 
 pub fn make(plan: Plan, settings: Settings) -> Atlas {
   proved require plan_promises.is_well_formed(plan.features)
+  claim if building.assemble(plan.features) returns features {
+    succeeds and page_promises.is_atlas_of(result, features, settings)
+  } else {
+    fails
+  }
 
   features = building.assemble(plan.features)
   labels = features.filter(feature => feature.kind is :label)
@@ -21,14 +37,23 @@ pub fn make(plan: Plan, settings: Settings) -> Atlas {
   style = Style { gap: settings.gap, door: settings.door, letters: Dots(codes.letters) }
   best = fitting.fit(features, style, settings)
   marks = List.filled_by(features.size, i => mark_for(features[i], best.boxes[i], codes))
-  Atlas { title: plan.title, marks, sheets: best.sheets }
+  prove marks.map(mark => mark.dots) == best.boxes
+  prove every mark in marks {
+    if mark.kind is :label { mark.code.size == style.letters }
+  }
+
+  proof posts_are_drawn(features, best.boxes, marks)
+  Atlas { title: plan.title, marks, sheets: best.sheets, settings }
 }
 
 // Returns the lines of the page for the sheet at `index`.
-pub fn Atlas.page(self, index: Size, cells: Cells) -> List<List<Cell>> {
+pub fn Atlas.page(self, index: Size) -> List<List<Cell>> {
+  require index < @sheets.size
+  claim result.size >= 2 and page_promises.is_map_of(result[2..], @sheets[index].window, @marks)
+
   number = braille.from_ascii("map ") + spell_number(index + 1)
   in_full = number + braille.from_ascii(" of ") + spell_number(@sheets.size)
-  heading = if in_full.size <= cells { in_full } else { number }
+  heading = if in_full.size <= @settings.cells { in_full } else { number }
   [heading, []] + drawing.draw(@marks, @sheets[index].window)
 }
 

@@ -32,8 +32,8 @@ test "a page with nothing on it is left out" {
 
 test "a heading gives the number of maps if there's room" {
   heading = braille.from_ascii("map #b of #b")
-  expect atlas_of(terrace(3), small).page(1, 12)[..2] == [heading, []]
-  expect atlas_of(terrace(30), small).page(1, 12)[0] == heading[..6]
+  expect atlas_of(terrace(3), small).page(1)[..2] == [heading, []]
+  expect atlas_of(terrace(30), small).page(1)[0] == heading[..6]
 }
 
 test "a small plan fills the page, and keeps its shape" {

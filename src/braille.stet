@@ -20,8 +20,13 @@ pub fn to_ascii(cells: [Cell]) -> Text {
 
 // Reads Braille ASCII, in which a letter of either case is that letter's cell.
 pub fn from_ascii(text: Str) -> List<Cell> {
+  claim result.size == text.size
+  claim every at in 0..text.size { is_sign_of(result[at], text[at]) }
+
   text.bytes.map(byte => Cell(ascii.find(byte.upper_ascii()) else panic("not Braille ASCII")))
 }
+
+pub spec fn is_sign_of(cell: Cell, byte: u8) -> Bool { ascii[cell] == byte.upper_ascii() }
 
 // The cell that has just one dot raised.
 pub fn dot(column: Int, row: Int) -> Cell {

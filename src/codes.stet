@@ -8,15 +8,33 @@ const alphabet = "abcdefghijklmnopqrstuvwxyz"
 
 // A name that's given twice gets one code. Codes have two letters, unless those would run out.
 pub fn assign(names: [Text]) -> Codes {
+  claim 2 <= result.letters <= 12
+  claim every name in names { result.by_name.has(name) }
+  claim every _, code in result.by_name { code.size == result.letters }
+  claim every name, code in result.by_name {
+    every other, other_code in result.by_name { code != other_code or name == other }
+  }
+
   distinct_names = Set.of(names)
   var letters = 2
-  while 26.pow(letters) - 10.pow(letters) < distinct_names.size { letters += 1 }
+  while 26.pow(letters) - 10.pow(letters) < distinct_names.size {
+    invariant 2 <= letters <= 12
+
+    letters += 1
+  }
 
   var by_name = Map<Text, Text>(), taken = Set<Text>(), serial = 0
   for name in distinct_names {
+    invariant every _, given in by_name { given.size == letters and taken.has(given) }
+    invariant every one, given in by_name {
+      every other, other_code in by_name { given != other_code or one == other }
+    }
+
     var code: Text =
       reminders(name, letters).first_where(each_code => is_free(each_code, taken)) else ""
     while not is_free(code, taken) {
+      invariant code == "" or code.size == letters
+
       code = spell(serial, letters)
       serial += 1
     }
@@ -37,6 +55,8 @@ fn is_free(code: Str, taken: Set<Text>) -> Bool {
 // Codes that would remind a reader of the name, best first: its initials, its first letters, and
 // then its first letters with another ending.
 fn reminders(name: Str, letters: Int) -> List<Text> {
+  claim every code in result { code.size == letters }
+
   words = unicode.nfd(name).split(' ').map(word => letters_of(word)).filter(word => word != "")
   initials = words.map(word => Text(word[..1])).join("")
   spelling = words.join("")
@@ -44,13 +64,22 @@ fn reminders(name: Str, letters: Int) -> List<Text> {
   if initials.size >= letters { codes.push(initials[..letters]) }
   if spelling.size >= letters - 1 {
     stem = spelling[..letters - 1]
-    for ending in (spelling[letters - 1..] + alphabet).chars { codes.push("{stem}{ending}") }
+    prove every word in words { word.is_ascii() }
+    prove spelling.is_ascii()
+    for ending in (spelling[letters - 1..] + alphabet).chars {
+      invariant _rest.is_ascii()
+      invariant every code in codes { code.size == letters }
+
+      codes.push("{stem}{ending}")
+    }
   }
 
   codes
 }
 
 fn letters_of(word: Str) -> Text {
+  claim result.is_ascii()
+
   var letters = ""
   for c in word.lower_ascii().chars {
     if c is 'a'..='z' { letters.push_char(c) }
@@ -61,6 +90,8 @@ fn letters_of(word: Str) -> Text {
 
 // Counts aa, ab, ac and so on.
 fn spell(serial: Int, letters: Int) -> Text {
+  claim letters < 0 or result.size == letters
+
   var code = ""
   for place in reverse 0..letters { code.push_char(Char(alphabet[serial / 26.pow(place) % 26])) }
   code

@@ -1,7 +1,11 @@
 // Raises the dots of walls and labels.
+part drawing_proof
+
 import ./braille { Cell }
 import ./geometry { Box }
+import ./page_promises { fills_window, is_raised }
 import ./plan_file { Kind }
+import ./promises { has_point }
 
 // A feature in its place on the dots. Only a label has a `code`.
 pub data Mark { kind: Kind, dots: Box, name: Text = "", code: Text = "" }
@@ -14,8 +18,13 @@ pub fn Mark.shows_in(self, window: Box) -> Bool {
 
 // Returns the lines of cells inside `window`.
 pub fn draw(marks: [Mark], window: Box) -> List<List<Cell>> {
+  proved require page_promises.labels_have_room(marks)
+  claim page_promises.is_map_of(result, window, marks)
+
   var lines = List.filled(window.down.size(), List.filled(window.across.size(), Cell(0)))
-  for mark in marks {
+  for done, mark in marks {
+    invariant page_promises.is_map_of(lines, window, marks[..done])
+
     if not mark.shows_in(window) { continue }
     match mark.kind {
       :wall => draw_wall(edit lines, mark.dots, window)
@@ -28,19 +37,47 @@ pub fn draw(marks: [Mark], window: Box) -> List<List<Cell>> {
 }
 
 fn draw_wall(edit lines: List<List<Cell>>, wall: Box, window: Box) {
+  proved require fills_window(lines, window)
+  claim fills_window(lines, window)
+  claim adds_dots(lines, old lines, window, wall, wall.down.high + 1, wall.across.low)
+  claim keeps_cells_outside(lines, old lines, window, wall)
+
   left = 2 * window.across.low
   top = 3 * window.down.low
   for y in max(wall.down.low - top, 0)..min(wall.down.high + 1 - top, 3 * window.down.size()) {
+    invariant fills_window(lines, window)
+    invariant adds_dots(lines, old lines, window, wall, top + y, wall.across.low)
+    invariant keeps_cells_outside(lines, old lines, window, wall)
+
     for x in max(wall.across.low - left, 0)..min(
       wall.across.high + 1 - left,
       2 * window.across.size(),
     ) {
-      lines[y / 3][x / 2] |= braille.dot(x % 2, y % 3)
+      invariant fills_window(lines, window)
+      invariant adds_dots(lines, old lines, window, wall, top + y, left + x)
+      invariant keeps_cells_outside(lines, old lines, window, wall)
+
+      raise(edit lines[y / 3][x / 2], x % 2, y % 3)
     }
   }
 }
 
+fn raise(edit cell: Cell, column: Int, row: Int) {
+  require 0 <= column < 2, 0 <= row < 3
+  claim every c in 0..2, r in 0..3 {
+    is_raised(cell, c, r) == (is_raised(old cell, c, r) or (c == column and r == row))
+  }
+
+  cell |= braille.dot(column, row)
+}
+
 fn write_label(edit lines: List<List<Cell>>, label: Mark, window: Box) {
+  proved require fills_window(lines, window), page_promises.has_cell_per_letter(label)
+  proved require page_promises.shows_whole(window, label.dots)
+  claim fills_window(lines, window)
+  claim page_promises.spells(lines, window, label)
+  claim keeps_cells_outside(lines, old lines, window, label.dots)
+
   cells = label.dots.in_cells()
   for index, letter in braille.from_ascii(label.code) {
     lines[cells.down.low - window.down.low][cells.across.low - window.across.low + index] = letter

@@ -43,7 +43,8 @@ pub data Draft { boxes: List<Box>, columns: Division, rows: Division, sheets: Li
 pub data Division { pages: List<Span>, cut_doorways: Set<Int> }
 
 pub fn fit(features: [Feature], style: Style, settings: Settings) -> Draft {
-  claim promises.is_faithful(features, result.boxes, style.gap, style.door, style.letters)
+  claim promises.is_faithful(features, result.boxes, style.gap, style.door)
+  claim promises.keeps_labels_on_cells(features, result.boxes, style.letters)
   claim page_promises.fit_paper(result.sheets, settings.cells, settings.lines)
   claim page_promises.show_every_dot(result.sheets, features, result.boxes)
   claim page_promises.keep_whole(
@@ -77,7 +78,8 @@ pub fn fit(features: [Feature], style: Style, settings: Settings) -> Draft {
 // The tightest layout doesn't always take the fewest pages. Spare room across can part corners that
 // would otherwise have to be parted down.
 fn fewest_pages(features: [Feature], style: Style, settings: Settings) -> Draft {
-  claim promises.is_faithful(features, result.boxes, style.gap, style.door, style.letters)
+  claim promises.is_faithful(features, result.boxes, style.gap, style.door)
+  claim promises.keeps_labels_on_cells(features, result.boxes, style.letters)
   claim is_paged(result, features, settings)
   claim page_promises.stretches_no_doorway(
     features,

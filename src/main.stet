@@ -36,9 +36,8 @@ data NotText {}
 
 fn convert(input: [u8], options: Options) -> Text {
   text = input.utf8() else fail NotText {}
-  settings = options.settings()
-  maps = atlas.make(plan_file.parse(text), settings)
-  if options.brf { output.as_brf(maps, settings) } else { output.as_text(maps, settings.cells) }
+  maps = atlas.make(plan_file.parse(text), options.settings())
+  if options.brf { output.as_brf(maps) } else { output.as_text(maps) }
 }
 
 fn report(exit_code: u8, message: Str) -> u8 {

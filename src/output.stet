@@ -1,27 +1,27 @@
 // Writes an atlas out, with a form feed between its pages.
 import ./atlas { Atlas }
 import ./braille { Cell }
-import ./fitting { Cells, Settings }
+import ./fitting { Cells }
 import ./key
 import ./spelling
 
 // The key is ordinary text, and the maps are Unicode braille.
-pub fn as_text(maps: Atlas, cells: Cells) -> Text {
+pub fn as_text(maps: Atlas) -> Text {
   var text = key.entries(maps).join("\n") + "\n"
   for index in 0..maps.sheets.size {
     text.add("\u{c}")
-    for line in maps.page(index, cells) { text.add("{braille.to_unicode(line)}\n") }
+    for line in maps.page(index) { text.add("{braille.to_unicode(line)}\n") }
   }
 
   text
 }
 
 // A Braille Ready File for an embosser, with the key spelled in braille too.
-pub fn as_brf(maps: Atlas, settings: Settings) -> Text {
-  key_lines = key.entries(maps).flat_map(entry => wrap(entry, settings.cells))
+pub fn as_brf(maps: Atlas) -> Text {
+  key_lines = key.entries(maps).flat_map(entry => wrap(entry, maps.settings.cells))
   var text = ""
-  for page in key_lines.chunks(settings.lines) { text.add(brf_page(page)) }
-  for index in 0..maps.sheets.size { text.add(brf_page(maps.page(index, settings.cells))) }
+  for page in key_lines.chunks(maps.settings.lines) { text.add(brf_page(page)) }
+  for index in 0..maps.sheets.size { text.add(brf_page(maps.page(index))) }
   text
 }
 

@@ -1,8 +1,57 @@
 // What the pages promise their reader. A sheet's window is measured in cells, and all else in dots.
 // These share no logic with the code that they judge.
-import ./fitting { Sheet }
+import ./atlas { Atlas }
+import ./braille { Cell }
+import ./drawing { Mark }
+import ./fitting { Settings, Sheet }
 import ./geometry { Box, Span }
 import ./plan_file { Feature }
+import ./promises { has_point, touch }
+
+// The finished maps have a mark for each of the building's `features`, and keep every promise to
+// the reader who chose `settings`.
+pub spec fn is_atlas_of(maps: Atlas, features: [Feature], settings: Settings) -> Bool {
+  boxes = maps.marks.map(mark => mark.dots)
+  maps.settings == settings
+    and maps.marks.size == features.size
+    and (every i in 0..features.size {
+      maps.marks[i].kind == features[i].kind and maps.marks[i].name == features[i].name
+    })
+    and promises.is_faithful(features, boxes, settings.gap, settings.door)
+    and show_every_dot(maps.sheets, features, boxes)
+    and keep_whole(maps.sheets, features, boxes, settings.cells, settings.lines)
+    and doorways_have_posts(maps.marks)
+    and labels_are_whole(maps)
+    and codes_tell_names_apart(maps.marks)
+}
+
+// Every doorway has a wall's dot at each end, and none between them.
+pub spec fn doorways_have_posts(marks: [Mark]) -> Bool {
+  every doorway in marks {
+    if doorway.kind is :doorway {
+      is_walled(doorway.dots.across.low, doorway.dots.down.low, marks)
+        and is_walled(doorway.dots.across.high, doorway.dots.down.high, marks)
+        and every wall in marks {
+          not (wall.kind is :wall and promises.obstructs(wall.dots, doorway.dots))
+        }
+    }
+  }
+}
+
+// A label is never too long for a page.
+pub spec fn labels_are_whole(maps: Atlas) -> Bool {
+  every label in maps.marks {
+    if label.kind is :label {
+      label.code.size >= 2 and any sheet in maps.sheets { shows_whole(sheet.window, label.dots) }
+    }
+  }
+}
+
+pub spec fn codes_tell_names_apart(marks: [Mark]) -> Bool {
+  every a in marks, b in marks {
+    if a.kind is :label and b.kind is :label { (a.code == b.code) == (a.name == b.name) }
+  }
+}
 
 // No map has more than `cells` on a line, or more than `lines` with its heading and the blank line.
 pub spec fn fit_paper(sheets: [Sheet], cells: Int, lines: Int) -> Bool {
@@ -68,4 +117,84 @@ pub spec fn shows_whole(window: Box, box: Box) -> Bool {
 pub spec fn shows_dot(window: Box, x: Int, y: Int) -> Bool {
   2 * window.across.low <= x < 2 * (window.across.high + 1)
     and 3 * window.down.low <= y < 3 * (window.down.high + 1)
+}
+
+// The rest are about the `lines` of cells that are drawn for one `window`.
+
+pub spec fn is_map_of(lines: [List<Cell>], window: Box, marks: [Mark]) -> Bool {
+  fills_window(lines, window)
+    and raises_walls(lines, window, marks)
+    and spells_labels(lines, window, marks)
+}
+
+pub spec fn fills_window(lines: [List<Cell>], window: Box) -> Bool {
+  lines.size == window.down.high - window.down.low + 1
+    and every line in lines { line.size == window.across.high - window.across.low + 1 }
+}
+
+// Every label is on whole cells with a letter for each, and touches nothing else.
+pub spec fn labels_have_room(marks: [Mark]) -> Bool {
+  (every label in marks {
+    if label.kind is :label { has_cell_per_letter(label) }
+  })
+    and every i in 0..marks.size, j in 0..marks.size {
+      if marks[i].kind is :label and i != j { not touch(marks[i].dots, marks[j].dots) }
+    }
+}
+
+pub spec fn has_cell_per_letter(label: Mark) -> Bool {
+  label.dots.across.low >= 0
+    and label.dots.down.low >= 0
+    and promises.fills_cells(label.dots.across, 2, label.code.size)
+    and promises.fills_cells(label.dots.down, 3, 1)
+}
+
+// Apart from the letters of whole labels, a dot is raised just where a wall is.
+pub spec fn raises_walls(lines: [List<Cell>], window: Box, marks: [Mark]) -> Bool {
+  every line in 0..lines.size, cell in 0..lines[line].size, column in 0..2, row in 0..3 {
+    (x, y) = (2 * (window.across.low + cell) + column, 3 * (window.down.low + line) + row)
+    is_lettered(x, y, window, marks)
+      or is_raised(lines[line][cell], column, row) == is_walled(x, y, marks)
+  }
+}
+
+pub spec fn is_walled(x: Int, y: Int, marks: [Mark]) -> Bool {
+  any wall in marks { wall.kind is :wall and has_point(wall.dots, x, y) }
+}
+
+pub spec fn is_lettered(x: Int, y: Int, window: Box, marks: [Mark]) -> Bool {
+  any label in marks {
+    label.kind is :label and shows_whole(window, label.dots) and has_point(label.dots, x, y)
+  }
+}
+
+// Dots 1 to 3 run down a cell's left column, and 4 to 6 down its right.
+pub spec fn is_raised(cell: Cell, column: Int, row: Int) -> Bool {
+  bit: u8 = match (column, row) {
+    (0, 0) => 1
+    (0, 1) => 2
+    (0, 2) => 4
+    (1, 0) => 8
+    (1, 1) => 16
+    else => 32
+  }
+
+  (cell & bit) != 0
+}
+
+// A label that's whole in the window has just the cells of its letters.
+pub spec fn spells_labels(lines: [List<Cell>], window: Box, marks: [Mark]) -> Bool {
+  every label in marks {
+    if label.kind is :label and shows_whole(window, label.dots) { spells(lines, window, label) }
+  }
+}
+
+pub spec fn spells(lines: [List<Cell>], window: Box, label: Mark) -> Bool {
+  line = label.dots.down.low / 3 - window.down.low
+  first = label.dots.across.low / 2 - window.across.low
+  0 <= line < lines.size
+    and 0 <= first <= lines[line].size - label.code.size
+    and every at in 0..label.code.size {
+      braille.is_sign_of(lines[line][first + at], label.code[at])
+    }
 }

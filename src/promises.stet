@@ -31,14 +31,8 @@ pub spec fn has_point(box: Box, x: Int, y: Int) -> Bool {
   box.across.low <= x <= box.across.high and box.down.low <= y <= box.down.high
 }
 
-// All of the promises below about a whole drawing.
-pub spec fn is_faithful(
-  features: [Feature],
-  boxes: [Box],
-  gap: Int,
-  door: Int,
-  letters: Int,
-) -> Bool {
+// All of the promises below about a whole drawing, apart from the size of its labels.
+pub spec fn is_faithful(features: [Feature], boxes: [Box], gap: Int, door: Int) -> Bool {
   boxes.size == features.size
     and (every box in boxes { box.across.low >= 0 and box.down.low >= 0 })
     and keeps_joints(features, boxes)
@@ -47,7 +41,6 @@ pub spec fn is_faithful(
     and never_reverses(features, boxes)
     and keeps_doorways(features, boxes, door)
     and keeps_doorways_open(features, boxes)
-    and keeps_labels_on_cells(features, boxes, letters)
 }
 
 // Walls and doorways that meet in the building meet in the drawing.

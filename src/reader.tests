@@ -124,7 +124,7 @@ fn reachable_groups(walls: Set<Dot>, starts: [Dot], finger: Int) -> List<Int> {
 fn first_alike(groups: [Int]) -> List<Int?> { groups.map(group => groups.find(group)) }
 
 fn explore(block: Block, settings: Settings) {
-  printed = output.as_text(atlas.make(plan_file.parse(block.plan()), settings), settings.cells)
+  printed = output.as_text(atlas.make(plan_file.parse(block.plan()), settings))
   reading.expect_maps_fit(printed, settings.cells, settings.lines)
 
   // Each label reads as the key says. Once they're lifted off, only walls are left.
