@@ -50,6 +50,8 @@ pub fn make(plan: Plan, settings: Settings) -> Atlas {
 pub fn Atlas.page(self, index: Size) -> List<List<Cell>> {
   require index < @sheets.size
   claim result.size >= 2 and page_promises.is_map_of(result[2..], @sheets[index].window, @marks)
+  claim result.size <= @settings.lines
+  claim if index + 1 < page_promises.too_many_maps { page_promises.is_on_paper(result, @settings) }
 
   number = braille.from_ascii("map ") + spell_number(index + 1)
   in_full = number + braille.from_ascii(" of ") + spell_number(@sheets.size)
@@ -58,6 +60,8 @@ pub fn Atlas.page(self, index: Size) -> List<List<Cell>> {
 }
 
 fn spell_number(number: Int) -> List<Cell> {
+  claim if 0 <= number < page_promises.too_many_maps { result.size <= 8 }
+
   spelling.spell_word("{number}") catch _ { panic("digits have signs") }
 }
 

@@ -39,6 +39,14 @@ test "the alphabet" {
   expect to_unicode(from_ascii("abcdefghijklmnopqrstuvwxyz")) == "⠁⠃⠉⠙⠑⠋⠛⠓⠊⠚⠅⠇⠍⠝⠕⠏⠟⠗⠎⠞⠥⠧⠺⠭⠽⠵"
 }
 
+// An embosser reads walls by this table too, and a round trip wouldn't show two signs swapped.
+test "all of Braille ASCII, in the standard's order" {
+  characters = List.filled_by(64, index => "{Char(u8(' ' + index))}").join("")
+  signs = "\u{2800}⠮⠐⠼⠫⠩⠯⠄⠷⠾⠡⠬⠠⠤⠨⠌⠴⠂⠆⠒⠲⠢⠖⠶⠦⠔⠱⠰⠣⠿⠜⠹⠈⠁⠃⠉⠙⠑⠋⠛⠓⠊⠚⠅⠇⠍⠝⠕⠏⠟⠗⠎⠞⠥⠧⠺⠭⠽⠵⠪⠳⠻⠘⠸"
+  expect to_unicode(from_ascii(characters)) == signs
+  expect to_ascii(from_ascii(characters)) == characters
+}
+
 test "dots are numbered down each column" {
   expect to_unicode([dot(0, 0), dot(0, 2), dot(1, 0), dot(1, 2)]) == "⠁⠄⠈⠠"
 }

@@ -29,6 +29,9 @@ data Options {
 Options is cli.Cli { file as "FILE" }
 
 fn Options.settings(self) -> Settings {
+  claim result.cells == @cells and result.lines == @lines and result.gap == @gap
+  claim result.door >= @door and result.door >= @gap
+
   Settings { cells: @cells, lines: @lines, gap: @gap, door: max(@door, @gap) }
 }
 

@@ -3,6 +3,7 @@ import ./atlas { Atlas }
 import ./braille { Cell }
 import ./fitting { Cells }
 import ./key
+import ./page_promises { is_on_paper, too_many_maps }
 import ./spelling
 
 // The key is ordinary text, and the maps are Unicode braille.
@@ -18,6 +19,10 @@ pub fn as_text(maps: Atlas) -> Text {
 
 // A Braille Ready File for an embosser, with the key spelled in braille too.
 pub fn as_brf(maps: Atlas) -> Text {
+  claim before brf_page(page) {
+    maps.sheets.size >= too_many_maps or is_on_paper(page, maps.settings)
+  }
+
   key_lines = key.entries(maps).flat_map(entry => wrap(entry, maps.settings.cells))
   var text = ""
   for page in key_lines.chunks(maps.settings.lines) { text.add(brf_page(page)) }

@@ -119,6 +119,14 @@ pub spec fn shows_dot(window: Box, x: Int, y: Int) -> Bool {
     and 3 * window.down.low <= y < 3 * (window.down.high + 1)
 }
 
+// A finished page, with its heading, is neither wider nor longer than the paper.
+pub spec fn is_on_paper(lines: [List<Cell>], settings: Settings) -> Bool {
+  lines.size <= settings.lines and every line in lines { line.size <= settings.cells }
+}
+
+// The heading of a map with this number wouldn't fit on the narrowest page.
+pub const too_many_maps = 10_000_000
+
 // The rest are about the `lines` of cells that are drawn for one `window`.
 
 pub spec fn is_map_of(lines: [List<Cell>], window: Box, marks: [Mark]) -> Bool {

@@ -6,8 +6,15 @@ pub data NoSign { character: Char }
 
 // A word begins afresh, so a line may break between any two.
 pub fn spell_word(word: Str) -> List<Cell> {
+  claim if word.bytes.all(byte => byte is '0'..='9') { succeeds and result.size <= word.size + 1 }
+
   var cells = List<Cell>(), is_in_number = false
   for character in word.chars {
+    invariant if word.bytes.all(byte => byte is '0'..='9') {
+      _rest.bytes.all(byte => byte is '0'..='9')
+        and cells.size + _rest.size == word.size + if is_in_number { 1 } else { 0 }
+    }
+
     var sign = ""
     if character.to_digit(10) is some(digit) {
       if not is_in_number { sign = "#" }
