@@ -5,8 +5,9 @@ import ./braille { Cell }
 import ./building
 import ./codes { Codes }
 import ./drawing { Mark }
+import ./file_promises
 import ./fitting { Settings, Sheet }
-import ./geometry { Box }
+import ./geometry { Axis, Box, Span }
 import ./layout { Dots, Style }
 import ./page_promises
 import ./plan_file { Feature, Plan }
@@ -24,11 +25,22 @@ pub type Atlas {
   claim page_promises.fit_paper(@sheets, @settings.cells, @settings.lines)
 
 pub fn make(plan: Plan, settings: Settings) -> Atlas {
-  proved require plan_promises.is_well_formed(plan.features)
+  proved require plan_promises.is_well_formed(plan.features), file_promises.rooms_are_walled(plan)
   claim if building.assemble(plan.features) returns features {
     succeeds and page_promises.is_atlas_of(result, features, settings)
   } else {
     fails
+  }
+
+  claim if building.assemble(plan.features) returns features {
+    succeeds and every room in plan.rooms {
+      promises.keeps_labels_in_room(
+        room,
+        features,
+        result.marks.map(mark => mark.dots),
+        settings.gap,
+      )
+    }
   }
 
   features = building.assemble(plan.features)
@@ -43,6 +55,13 @@ pub fn make(plan: Plan, settings: Settings) -> Atlas {
   }
 
   proof posts_are_drawn(features, best.boxes, marks)
+  prove every room in plan.rooms {
+    promises.keeps_labels_in_room(room, features, best.boxes, settings.gap)
+  } by {
+    walls_enclose(room, plan.features, features)
+    labels_keep_to_room(room, features, best.boxes, settings.gap, settings.door)
+  }
+
   Atlas { title: plan.title, marks, sheets: best.sheets, settings }
 }
 

@@ -24,3 +24,135 @@ proof fn posts_are_drawn(features: [Feature], boxes: [Box], marks: [Mark]) {
     }
   }
 }
+
+spec fn is_built_on(bit: Box, features: [Feature]) -> Bool {
+  any feature in features {
+    promises.is_built(feature) and promises.covers(feature.box, bit)
+  }
+}
+
+spec fn is_on_outline(bit: Box, room: Box) -> Bool {
+  promises.covers(room, bit)
+    and (bit.across.high == room.across.low
+      or bit.across.low == room.across.high
+      or bit.down.high == room.down.low
+      or bit.down.low == room.down.high)
+}
+
+// Each bit of the room's outline is a wall or a doorway.
+spec fn is_enclosed(room: Box, features: [Feature]) -> Bool {
+  room.across.low < room.across.high and room.down.low < room.down.high and every bit: Box {
+    if plan_promises.is_bit(bit) and is_on_outline(bit, room) { is_built_on(bit, features) }
+  }
+}
+
+proof fn walls_enclose(room: Box, written: [Feature], features: [Feature]) {
+  require room.across.low < room.across.high, room.down.low < room.down.high
+  require file_promises.has_sides(written, room)
+  require plan_promises.keeps_walls(written, features),
+    plan_promises.keeps_each(:doorway, written, features)
+  claim is_enclosed(room, features)
+
+  prove every door in written {
+    if door.kind is :doorway { features.has(door) }
+  }
+
+  prove every bit: Box {
+    if is_on_outline(bit, room) { plan_promises.is_on(:wall, bit, written) }
+  }
+}
+
+proof fn labels_keep_to_room(room: Box, features: [Feature], boxes: [Box], gap: Int, door: Int) {
+  require is_enclosed(room, features), promises.is_sound(features), gap >= 0
+  require promises.is_faithful(features, boxes, gap, door)
+  claim promises.keeps_labels_in_room(room, features, boxes, gap)
+
+  left = side_of(room, :across, room.across.low, features)
+  right = side_of(room, :across, room.across.high, features)
+  top = side_of(room, :down, room.down.low, features)
+  bottom = side_of(room, :down, room.down.high, features)
+  drawn = Box {
+    across: Span { low: boxes[left].across.low, high: boxes[right].across.low },
+    down: Span { low: boxes[top].down.low, high: boxes[bottom].down.low },
+  }
+
+  prove promises.is_drawn_as(room, drawn, features, boxes)
+  prove every i in 0..features.size {
+    if features[i].kind is :label {
+      promises.keeps_side_of_room(features[i].box, room, boxes[i], drawn, gap)
+    }
+  } by {
+    if features[i].kind is :label {
+      label_keeps_to_room(i, room, drawn, features, boxes, gap, door)
+    }
+  }
+}
+
+// The index of a wall or a doorway that runs along the room's side at `at`.
+spec fn side_of(room: Box, axis: Axis, at: Int, features: [Feature]) -> Int {
+  require is_enclosed(room, features), promises.are_straight(features)
+  require at == room.span(axis).low or at == room.span(axis).high
+  claim 0 <= result < features.size and promises.lies_at(features[result], axis, at)
+
+  line = Span { low: at, high: at }
+  start = room.span(axis.other()).low
+  step = Span { low: start, high: start + 1 }
+  bit = if axis is :across {
+    Box { across: line, down: step }
+  } else {
+    Box { across: step, down: line }
+  }
+
+  prove is_built_on(bit, features)
+  features.find_where(feature => promises.lies_at(feature, axis, at)) else -1
+}
+
+// A label is kept from the walls that are straight left of, right of, above and below it, or else
+// from the point of the room that's nearest to it.
+proof fn label_keeps_to_room(
+  i: Int,
+  room: Box,
+  drawn: Box,
+  features: [Feature],
+  boxes: [Box],
+  gap: Int,
+  door: Int,
+) {
+  require is_enclosed(room, features), promises.is_sound(features), gap >= 0
+  require promises.is_faithful(features, boxes, gap, door)
+  require promises.is_drawn_as(room, drawn, features, boxes)
+  require 0 <= i < features.size, features[i].kind is :label
+  claim promises.keeps_side_of_room(features[i].box, room, boxes[i], drawn, gap)
+
+  spot = features[i].box
+  if promises.is_inside(spot, room) {
+    prove is_built_on(
+      Box { across: Span { low: room.across.low, high: room.across.low }, down: spot.down },
+      features,
+    )
+    prove drawn.across.low + gap < boxes[i].across.low
+    prove is_built_on(
+      Box { across: Span { low: room.across.high, high: room.across.high }, down: spot.down },
+      features,
+    )
+    prove boxes[i].across.high + gap < drawn.across.high
+    prove is_built_on(
+      Box { across: spot.across, down: Span { low: room.down.low, high: room.down.low } },
+      features,
+    )
+    prove drawn.down.low + gap < boxes[i].down.low
+    prove is_built_on(
+      Box { across: spot.across, down: Span { low: room.down.high, high: room.down.high } },
+      features,
+    )
+    prove boxes[i].down.high + gap < drawn.down.high
+  } else {
+    x = min(max(spot.across.low, room.across.low), room.across.high)
+    y = min(max(spot.down.low, room.down.low), room.down.high)
+    prove is_built_on(
+      Box { across: Span { low: x, high: x }, down: Span { low: y, high: y } },
+      features,
+    )
+    prove not promises.touch(spot, room)
+  }
+}

@@ -58,12 +58,13 @@ fn with_labels(take built: List<Feature>, labels: [Feature]) -> List<Feature> {
 
 fn standing_walls(walls: [Feature], doorways: [Feature]) -> List<Feature> {
   proved require are_lines(:wall, walls), are_lines(:doorway, doorways)
-  claim are_standing(result, walls, doorways)
+  claim are_standing(result, walls, doorways) and promises.are_straight(result)
 
   joined = join(walls)
   var standing = List<Feature>()
   for done, wall in joined {
     invariant every piece in standing { piece.kind is :wall }
+    invariant promises.are_straight(standing)
     invariant every piece in standing, doorway in doorways {
       if obstructs(piece.box, doorway.box) {
         any whole in joined { runs_into(whole, doorway.box) }
@@ -158,7 +159,7 @@ fn join(walls: [Feature]) -> List<Box> {
 // A doorway's own ends stay standing, so a piece may be a single point: a doorpost.
 fn open_doorways(wall: Box, doorways: [Feature]) -> List<Feature> {
   proved require is_line(wall), are_lines(:doorway, doorways)
-  claim every piece in result { piece.kind is :wall }
+  claim every piece in result { piece.kind is :wall and covers(wall, piece.box) }
   claim every bit: Box {
     is_on(:wall, bit, result) == (covers(wall, bit) and not is_cut(wall, bit, doorways))
   }

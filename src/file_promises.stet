@@ -83,6 +83,15 @@ spec fn is_label_of(label: Feature, arguments: [Str]) -> Bool {
     and has_ends(label.box.down, arguments[1], arguments[1])
 }
 
+// Every room has some width and depth, and all four of its walls.
+pub spec fn rooms_are_walled(plan: Plan) -> Bool {
+  every room in plan.rooms {
+    room.across.low < room.across.high
+      and room.down.low < room.down.high
+      and has_sides(plan.features, room)
+  }
+}
+
 pub spec fn has_sides(features: [Feature], room: Box) -> Bool {
   (any top in features { top.kind is :wall and is_level(top.box, room, room.down.low) })
     and (any bottom in features {

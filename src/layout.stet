@@ -22,6 +22,7 @@ pub fn arrange(features: [Feature], style: Style, choose_length: fn(Ruler) -> Si
   claim promises.keeps_gaps(features, result, style.gap)
   claim promises.keeps_order(features, result)
   claim promises.never_reverses(features, result)
+  claim promises.keeps_label_order(features, result)
   claim promises.keeps_doorways(features, result, style.door)
   claim promises.keeps_doorways_open(features, result)
   claim promises.keeps_labels_on_cells(features, result, style.letters)

@@ -187,6 +187,9 @@ spec fn pair_is_placed(
     and (if promises.is_built(a) and promises.is_built(b) {
       promises.same_order(real_a, real_b, drawn_a, drawn_b)
     })
+    and (if a.kind is :label {
+      promises.label_keeps_side(real_a, real_b, drawn_a, drawn_b, promises.is_built(b))
+    })
     and (if is_crowded and real_a.high < real_b.low { drawn_a.high + gap < drawn_b.low })
 }
 

@@ -25,6 +25,7 @@ pub data Mistake { line: Int, message: Text }
 // Returns the features as they're written, so walls may overlap and doorways aren't yet open.
 pub fn parse(text: Str) -> Plan {
   claim if succeeds { plan_promises.is_well_formed(result.features) }
+  claim if succeeds { file_promises.rooms_are_walled(result) }
 
   // A room's inner rooms may come anywhere in the file, so its name is placed last.
   var plan = read_lines(text.trim_prefix("\u{feff}").lines().map(line => unicode.words(line)))
@@ -36,11 +37,13 @@ pub fn parse(text: Str) -> Plan {
 fn read_lines(lines: [List<Str>]) -> Plan {
   claim if succeeds { file_promises.loses_nothing(lines, result) }
   claim if succeeds { file_promises.adds_nothing(lines, result) }
+  claim if succeeds { file_promises.rooms_are_walled(result) }
 
   var plan = Plan { title: none, features: [], rooms: [] }
   for index, words in lines {
     invariant every done in 0..index { file_promises.is_read(lines[done], done + 1, plan) }
     invariant file_promises.adds_nothing(lines, plan)
+    invariant file_promises.rooms_are_walled(plan)
 
     if words.is_empty() or words[0].starts_with("#") { continue }
 

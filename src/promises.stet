@@ -1,6 +1,6 @@
 // What a drawing promises its reader. `features` is the building, and `boxes` has the dots that
 // each feature takes up. These share no logic with the code that they judge.
-import ./geometry { Box, Span }
+import ./geometry { Axis, Box, Span }
 import ./plan_file { Feature }
 
 // What the rest take for granted of the building. Every doorway is open and has a wall at each
@@ -8,7 +8,20 @@ import ./plan_file { Feature }
 pub spec fn is_sound(features: [Feature]) -> Bool {
   (every feature in features {
     if feature.kind is :doorway { is_open_between_posts(feature.box, features) }
-  }) and labels_are_alone(features)
+  })
+    and labels_are_alone(features)
+    and are_straight(features)
+}
+
+// A label is a point, and nothing has any thickness.
+pub spec fn are_straight(features: [Feature]) -> Bool {
+  every feature in features {
+    (is_upright, is_level) = (
+      feature.box.across.low == feature.box.across.high,
+      feature.box.down.low == feature.box.down.high,
+    )
+    if feature.kind is :label { is_upright and is_level } else { is_upright or is_level }
+  }
 }
 
 pub spec fn is_open_between_posts(doorway: Box, features: [Feature]) -> Bool {
@@ -39,6 +52,7 @@ pub spec fn is_faithful(features: [Feature], boxes: [Box], gap: Int, door: Int) 
     and keeps_gaps(features, boxes, gap)
     and keeps_order(features, boxes)
     and never_reverses(features, boxes)
+    and keeps_label_order(features, boxes)
     and keeps_doorways(features, boxes, door)
     and keeps_doorways_open(features, boxes)
 }
@@ -76,6 +90,28 @@ pub spec fn never_reverses(features: [Feature], boxes: [Box]) -> Bool {
   every i in 0..features.size, j in 0..features.size {
     not_reversed(features[i].box.across, features[j].box.across, boxes[i].across, boxes[j].across)
       and not_reversed(features[i].box.down, features[j].box.down, boxes[i].down, boxes[j].down)
+  }
+}
+
+// A label's middle dot never passes the end of a wall or a doorway, or the middle of another label.
+pub spec fn keeps_label_order(features: [Feature], boxes: [Box]) -> Bool {
+  every i in 0..features.size, j in 0..features.size {
+    if features[i].kind is :label {
+      label_keeps_side(
+        features[i].box.across,
+        features[j].box.across,
+        boxes[i].across,
+        boxes[j].across,
+        is_built(features[j]),
+      )
+        and label_keeps_side(
+          features[i].box.down,
+          features[j].box.down,
+          boxes[i].down,
+          boxes[j].down,
+          is_built(features[j]),
+        )
+    }
   }
 }
 
@@ -137,6 +173,28 @@ pub spec fn not_reversed(a: Span, b: Span, drawn_a: Span, drawn_b: Span) -> Bool
   if a.high <= b.low { drawn_a.low <= drawn_b.high }
 }
 
+pub spec fn label_keeps_side(
+  label: Span,
+  other: Span,
+  drawn_label: Span,
+  drawn_other: Span,
+  is_other_built: Bool,
+) -> Bool {
+  middle = middle_dot(drawn_label)
+  if is_other_built {
+    not_swapped(label.low, other.low, middle, drawn_other.low)
+      and not_swapped(label.low, other.high, middle, drawn_other.high)
+  } else {
+    not_swapped(label.low, other.low, middle, middle_dot(drawn_other))
+  }
+}
+
+spec fn middle_dot(drawn: Span) -> Int { drawn.low + (drawn.high - drawn.low + 1) / 2 }
+
+spec fn not_swapped(a: Int, b: Int, drawn_a: Int, drawn_b: Int) -> Bool {
+  (if a <= b { drawn_a <= drawn_b }) and (if b <= a { drawn_b <= drawn_a })
+}
+
 pub spec fn obstructs(wall: Box, doorway: Box) -> Bool {
   touch(wall, doorway) and (enters(wall.across, doorway.across) or enters(wall.down, doorway.down))
 }
@@ -151,6 +209,49 @@ pub spec fn is_wide(real: Span, drawn: Span, width: Int) -> Bool {
 
 pub spec fn fills_cells(drawn: Span, cell_dots: Int, cells: Int) -> Bool {
   cell_dots > 0 and drawn.low % cell_dots == 0 and drawn.high - drawn.low + 1 == cell_dots * cells
+}
+
+// The `room` is drawn, and each label's dots are in it just if its point is, with `gap` blank dots
+// between them and its walls.
+pub spec fn keeps_labels_in_room(room: Box, features: [Feature], boxes: [Box], gap: Int) -> Bool {
+  any drawn: Box {
+    is_drawn_as(room, drawn, features, boxes) and every i in 0..features.size {
+      if features[i].kind is :label {
+        keeps_side_of_room(features[i].box, room, boxes[i], drawn, gap)
+      }
+    }
+  }
+}
+
+// Each side of `drawn` is where a wall or a doorway along that side of `room` was drawn.
+pub spec fn is_drawn_as(room: Box, drawn: Box, features: [Feature], boxes: [Box]) -> Bool {
+  is_drawn_at(:across, room.across.low, drawn.across.low, features, boxes)
+    and is_drawn_at(:across, room.across.high, drawn.across.high, features, boxes)
+    and is_drawn_at(:down, room.down.low, drawn.down.low, features, boxes)
+    and is_drawn_at(:down, room.down.high, drawn.down.high, features, boxes)
+}
+
+pub spec fn is_drawn_at(axis: Axis, at: Int, dot: Int, features: [Feature], boxes: [Box]) -> Bool {
+  any i in 0..features.size {
+    lies_at(features[i], axis, at) and boxes[i].span(axis).low == dot
+  }
+}
+
+pub spec fn lies_at(feature: Feature, axis: Axis, at: Int) -> Bool {
+  is_built(feature) and feature.box.span(axis).low == at and feature.box.span(axis).high == at
+}
+
+pub spec fn keeps_side_of_room(spot: Box, room: Box, label: Box, drawn: Box, gap: Int) -> Bool {
+  (if touch(spot, room) {
+    is_amid(label.across, drawn.across, gap) and is_amid(label.down, drawn.down, gap)
+  })
+    and (if not is_inside(spot, room) {
+      apart(label.across, drawn.across, gap) or apart(label.down, drawn.down, gap)
+    })
+}
+
+spec fn is_amid(label: Span, room: Span, gap: Int) -> Bool {
+  room.low + gap < label.low and label.high + gap < room.high
 }
 
 // The rest are about the point that's chosen for the name of `room`, among all of the plan's
@@ -194,7 +295,7 @@ spec fn is_inner(other: Box, room: Box) -> Bool {
     and other.down.high <= room.down.high
 }
 
-spec fn is_inside(spot: Box, room: Box) -> Bool {
+pub spec fn is_inside(spot: Box, room: Box) -> Bool {
   room.across.low < spot.across.low < room.across.high
     and room.down.low < spot.down.low < room.down.high
 }
