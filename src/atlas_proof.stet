@@ -11,18 +11,6 @@ proof fn posts_are_drawn(features: [Feature], boxes: [Box], marks: [Mark]) {
   require promises.is_sound(features)
   require promises.keeps_order(features, boxes), promises.keeps_doorways_open(features, boxes)
   claim page_promises.doorways_have_posts(marks)
-
-  prove every i in 0..marks.size, j in 0..marks.size {
-    if features[i].kind is :doorway and features[j].kind is :wall {
-      (door, wall) = (features[i].box, features[j].box)
-      (if promises.has_point(wall, door.across.low, door.down.low) {
-        promises.has_point(marks[j].dots, marks[i].dots.across.low, marks[i].dots.down.low)
-      })
-        and (if promises.has_point(wall, door.across.high, door.down.high) {
-          promises.has_point(marks[j].dots, marks[i].dots.across.high, marks[i].dots.down.high)
-        })
-    }
-  }
 }
 
 spec fn is_built_on(bit: Box, features: [Feature]) -> Bool {
@@ -52,14 +40,6 @@ proof fn walls_enclose(room: Box, written: [Feature], features: [Feature]) {
   require plan_promises.keeps_walls(written, features),
     plan_promises.keeps_each(:doorway, written, features)
   claim is_enclosed(room, features)
-
-  prove every door in written {
-    if door.kind is :doorway { features.has(door) }
-  }
-
-  prove every bit: Box {
-    if is_on_outline(bit, room) { plan_promises.is_on(:wall, bit, written) }
-  }
 }
 
 proof fn labels_keep_to_room(room: Box, features: [Feature], boxes: [Box], gap: Int, door: Int) {

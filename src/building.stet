@@ -40,9 +40,7 @@ fn with_labels(take built: List<Feature>, labels: [Feature]) -> List<Feature> {
   }
 
   var features = built
-  for done, label in labels {
-    invariant features == old built + labels[..done] and promises.labels_are_alone(features)
-
+  for label in labels {
     if features.first_where(other => other.box.meets(label.box)) is some(other) {
       fail Mistake {
         line: label.line,
@@ -63,16 +61,10 @@ fn standing_walls(walls: [Feature], doorways: [Feature]) -> List<Feature> {
   joined = join(walls)
   var standing = List<Feature>()
   for done, wall in joined {
-    invariant every piece in standing { piece.kind is :wall }
-    invariant promises.are_straight(standing)
     invariant every piece in standing, doorway in doorways {
       if obstructs(piece.box, doorway.box) {
         any whole in joined { runs_into(whole, doorway.box) }
       }
-    }
-
-    invariant every bit: Box {
-      if is_on(:wall, bit, standing) { is_covered(bit, joined) }
     }
 
     invariant every i in 0..done {
@@ -84,14 +76,6 @@ fn standing_walls(walls: [Feature], doorways: [Feature]) -> List<Feature> {
     }
 
     standing += open_doorways(wall, doorways)
-  }
-
-  prove every wall in joined {
-    every bit: Box {
-      if covers(wall, bit) and is_bit(bit) and is_cut(wall, bit, doorways) {
-        plan_promises.is_opened(bit, doorways)
-      }
-    }
   }
 
   standing
@@ -173,28 +157,11 @@ fn open_doorways(wall: Box, doorways: [Feature]) -> List<Feature> {
 
   openings.sort_by(span => span.low)
   spans = left_between(openings, whole)
-  prove every opening in openings {
-    any doorway in doorways {
-      track_of(doorway.box) == track and extent_of(doorway.box) == opening
-    }
-  }
-
-  prove every doorway in doorways {
-    if track_of(doorway.box) == track and extent_of(doorway.box).is_entered_by(whole) {
-      openings.has(extent_of(doorway.box))
-    }
-  }
 
   pieces = spans.map(span => Feature { kind: :wall, box: track.box(span.low, span.high) })
   prove every bit: Box {
     if is_on(:wall, bit, pieces) {
       covers(wall, bit) and is_within(bit.span(track.direction), spans)
-    }
-  }
-
-  prove every bit: Box {
-    if covers(wall, bit) and is_within(bit.span(track.direction), spans) {
-      is_on(:wall, bit, pieces)
     }
   }
 
@@ -219,7 +186,8 @@ fn left_between(openings: [Span], whole: Span) -> List<Span> {
   var pieces = List<Span>(), start = whole.low
   for done, opening in openings {
     invariant start >= whole.low and every i in 0..done { openings[i].high <= start }
-    invariant every piece in pieces { is_clear(piece, whole, openings) }
+
+    // All that's left before `start` is in a piece already.
     invariant every bit: Span {
       if is_clear(bit, whole, openings) and bit.low < start { is_within(bit, pieces) }
     }

@@ -62,6 +62,8 @@ proof fn doorways_pass(written: [Feature], standing: [Feature], doorways: [Featu
   if plan_promises.is_faultless(written) {
     prove every doorway in doorways { promises.is_open_between_posts(doorway.box, standing) } by {
       prove written.has(doorway)
+
+      // No door opens either end of this one, so a post stands at each.
       has_post(doorway.box.across.low, doorway.box.down.low, written, standing)
       has_post(doorway.box.across.high, doorway.box.down.high, written, standing)
     }
@@ -91,12 +93,7 @@ proof fn labels_pass(
     promises.labels_are_alone(standing + doorways + labels)
   }
 
-  if promises.labels_are_alone(written) {
-    prove promises.labels_are_alone(labels)
-    prove every label in labels { not is_on(:wall, label.box, written) }
-    prove every label in labels, other in standing { not promises.touch(label.box, other.box) }
-    prove every label in labels, other in doorways { not promises.touch(label.box, other.box) }
-  }
+  if promises.labels_are_alone(written) { prove promises.labels_are_alone(labels) }
 }
 
 proof fn parts_make_building(

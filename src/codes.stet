@@ -65,10 +65,8 @@ fn reminders(name: Str, letters: Int) -> List<Text> {
   if spelling.size >= letters - 1 {
     stem = spelling[..letters - 1]
     prove every word in words { word.is_ascii() }
-    prove spelling.is_ascii()
     for ending in (spelling[letters - 1..] + alphabet).chars {
       invariant _rest.is_ascii()
-      invariant every code in codes { code.size == letters }
 
       codes.push("{stem}{ending}")
     }

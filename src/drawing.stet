@@ -45,15 +45,10 @@ fn draw_wall(edit lines: List<List<Cell>>, wall: Box, window: Box) {
   left = 2 * window.across.low
   top = 3 * window.down.low
   for y in max(wall.down.low - top, 0)..min(wall.down.high + 1 - top, 3 * window.down.size()) {
-    invariant fills_window(lines, window)
-    invariant adds_dots(lines, old lines, window, wall, top + y, wall.across.low)
-    invariant keeps_cells_outside(lines, old lines, window, wall)
-
     for x in max(wall.across.low - left, 0)..min(
       wall.across.high + 1 - left,
       2 * window.across.size(),
     ) {
-      invariant fills_window(lines, window)
       invariant adds_dots(lines, old lines, window, wall, top + y, left + x)
       invariant keeps_cells_outside(lines, old lines, window, wall)
 

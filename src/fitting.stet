@@ -230,10 +230,6 @@ fn sheets_for(marks: [Mark], columns: [Span], rows: [Span]) -> List<Sheet> {
 
   var sheets = List<Sheet>()
   for row, down in rows {
-    invariant every i in 0..row, across in columns {
-      if shows_any(marks, across, rows[i]) { has_sheet(sheets, across, rows[i]) }
-    }
-
     level = marks.filter(mark => mark.dots.in_cells().down.overlaps(down))
     for column, across in columns {
       invariant every i in 0..column {
