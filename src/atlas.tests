@@ -24,6 +24,16 @@ test "every doorway and label is whole on some page" {
   }
 }
 
+test "a doorway's page has two more dots of wall beyond each of its posts" {
+  maps = atlas_of(terrace(each(1..30)), Settings { cells: each(12..16), lines: 7 })
+  last = maps.marks.map(mark => mark.dots.across.high).max() else panic("it has walls")
+  for doorway in maps.marks.filter(mark => mark.kind is :doorway) {
+    Box { across, down } = doorway.dots
+    with_wall = Box.between(max(across.low - 2, 0), down.low, min(across.high + 2, last), down.low)
+    expect maps.sheets.any(sheet => sheet.window.contains(with_wall.in_cells()))
+  }
+}
+
 test "a page with nothing on it is left out" {
   ticks = List.filled_by(12, i => "wall {i + 1} 0 {i + 1} 0.5\nwall 0 {i + 1} 0.5 {i + 1}")
   maps = atlas_of(ticks.join("\n"), small)
@@ -63,6 +73,15 @@ test "a doorway that no page can hold stays open over the edges" {
   for cell in bay.dots.in_cells().across.low..=bay.dots.in_cells().across.high {
     expect maps.sheets.any(sheet => sheet.window.contains(Box.point(cell, bay.dots.down.low / 3)))
   }
+}
+
+// See the open questions in NOTES.md.
+test "on the shortest page, one label beside a doorway can make it too long" {
+  plan = "wall 0 0 0 4\nwall 5 0.5 6 0.5\ndoor 0 1 0 2 Hatch\nlabel 3 2 Desk"
+  (lines, pages) = each((5, 2), (6, 1))
+  maps = atlas_of(plan, Settings { lines, door: 5 })
+  hatch = maps.marks.first_where(mark => mark.name == "Hatch") else panic("it's lost")
+  expect maps.sheets.count(sheet => hatch.shows_in(sheet.window)) == pages
 }
 
 // Few positions, so that inner rooms often share walls, overlap, or fill the hall.

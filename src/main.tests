@@ -3,6 +3,7 @@ import tasks
 import server/scenarios { CommandResult, run_command, start_command }
 import ./braille
 import ./geometry { Axis }
+import ./spelling
 
 const hut = """
   title Hut
@@ -144,5 +145,25 @@ test "the page has to hold a doorway that's as wide as the gap" with scenarios {
     (page, widest) = each(("--lines 5", 5), ("--cells 12", 21))
     expect run_command("hut {page} --gap {widest}").exit_code == 0
     expect run_command("hut {page} --gap {widest + 1}").stderr.contains("too small for one doorway")
+  })
+}
+
+test "a BRF file has the whole key and every map, however many pages they take" with scenarios {
+  rooms = List.filled_by(30, i => "room {i} 0 {i + 1} 1 Room {i}\ndoor {i}.3 1 {i}.6 1 Door {i}")
+  with_tool(() => {
+    options = "--cells {each(12, 40)} --lines 5"
+    text = run_command(options, input: rooms.join("\n")).stdout
+      .split('\u{c}')
+      .list()
+      .map(page => Text(page))
+    brf = run_command("{options} --brf", input: rooms.join("\n")).stdout
+    pages = brf.trim_suffix("\u{c}").split('\u{c}').map(page => {
+      page.lines().map(line => braille.to_unicode(braille.from_ascii(line)) + "\n").join("")
+    })
+
+    key_pages = pages.size - (text.size - 1)
+    expect pages[key_pages..] == text[1..]
+    expect pages[..key_pages].join("").replace("\n", "").replace("\u{2800}", "")
+      == text[0].words().map(word => braille.to_unicode(spelling.spell_word(word))).join("")
   })
 }
