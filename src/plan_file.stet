@@ -3,7 +3,6 @@ import unicode
 import ./file_promises { has_corners }
 import ./geometry { Box, Span }
 import ./plan_promises
-import ./promises
 import ./rooms
 
 // A coordinate is kept as a whole number of thousandths, so that walls meet exactly.
@@ -26,11 +25,24 @@ pub data Mistake { line: Int, message: Text }
 pub fn parse(text: Str) -> Plan {
   claim if succeeds { plan_promises.is_well_formed(result.features) }
   claim if succeeds { file_promises.rooms_are_walled(result) }
+  claim if read_lines(words_of(text)) returns written {
+    if succeeds {
+      plan_promises.places_names(written, result)
+    } else {
+      plan_promises.has_filled_room(written.features, written.rooms)
+    }
+  } else {
+    fails
+  }
 
   // A room's inner rooms may come anywhere in the file, so its name is placed last.
-  var plan = read_lines(text.trim_prefix("\u{feff}").lines().map(line => unicode.words(line)))
+  var plan = read_lines(words_of(text))
   place_names(edit plan.features, plan.rooms)
   plan
+}
+
+fn words_of(text: Str) -> List<List<Str>> {
+  text.trim_prefix("\u{feff}").lines().map(line => unicode.words(line))
 }
 
 // Each line is a list of words. A room's name is returned as a label that covers the room.
@@ -79,11 +91,7 @@ fn place_names(edit features: List<Feature>, outlines: [Box]) {
     }
   }
 
-  claim if fails {
-    any name in old features {
-      name.kind is :label and not name.box.is_point() and promises.is_filled(name.box, outlines)
-    }
-  }
+  claim if fails { plan_promises.has_filled_room(old features, outlines) }
 
   for edit feature in features {
     if feature.kind is :label and not feature.box.is_point() {

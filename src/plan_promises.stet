@@ -1,7 +1,7 @@
 // What's promised to the plan's author: that the building which is drawn is the one that was
 // `written`. These share no logic with the code that they judge.
 import ./geometry { Box }
-import ./plan_file { Feature, Kind }
+import ./plan_file { Feature, Kind, Plan }
 import ./promises { covers, has_point, obstructs }
 
 // Walls and doorways are lines across or down, and labels are points.
@@ -87,6 +87,21 @@ pub spec fn runs_into(wall: Box, door: Box) -> Bool {
 
 pub spec fn are_parallel(a: Box, b: Box) -> Bool {
   (a.down.low == a.down.high) == (b.down.low == b.down.high)
+}
+
+pub spec fn places_names(written: Plan, plan: Plan) -> Bool {
+  plan.rooms == written.rooms
+    and plan.features.size == written.features.size
+    and every i in 0..plan.features.size {
+      is_placed(plan.features[i], written.features[i], written.rooms)
+    }
+}
+
+// Inner rooms fill some room that has a name.
+pub spec fn has_filled_room(written: [Feature], rooms: [Box]) -> Bool {
+  any name in written {
+    name.kind is :label and steps(name.box) > 0 and promises.is_filled(name.box, rooms)
+  }
 }
 
 // A label that covers a room is that room's name, and moves to its own floor. Nothing else changes.
