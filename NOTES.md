@@ -1,6 +1,10 @@
 # Notes
 
 ## Open questions
+- **Is a doorway one "that a page can hold" (rule 6) if it would fit only in some other layout?** We
+  say no: it's measured in whole cells, as the tightest layout draws it. With `--lines 5 --door 5`,
+  one label beside a doorway can stretch it over four lines of a three-line map, though a layout that
+  began it on a fresh line would fit. It stays open, and the key names both maps.
 - **Where does the name of `room 0 0 30 20` go, with only `room 11 7 16 13` inside it?** The ticket
   on inner rooms says 5.5 3.5, but its rule gives 23 3.5, since 14 by 7 is larger than 11 by 7. We
   follow the rule, as all of its cases do. It gives 5.5 3.5 with the first case's `room 16 7 20 13`.
@@ -28,7 +32,7 @@
 - A wall that's left of or above another stays so by at least one dot, even if they're nearly in
   line. That can cost a page.
 - A doorway that's wider than a page runs on over the page's edge, and the key says so. That happens
-  when more walls begin or end alongside it than a page has room for.
+  when the ends of walls and the labels alongside it take more room than a page has.
 - A room with no floor of its own is reported after any line that can't be read, and before any
   mistake in where a door or a label is.
 - A doorway's two ends stay raised, so doors side by side have a post between them.
@@ -40,10 +44,13 @@
   gets more pages for that. The number of pages is small, but isn't always the least possible.
 - Pages meet edge to edge, and end early to avoid cutting a doorway or a label. Where every cut would
   split one, they overlap, and the key says by how much.
+- Where there's room, a doorway's page has two more dots of wall beyond each of its ends.
 - A page with nothing on it is left out. Maps are numbered in reading order.
 - A label has two letters, taken from its name where they can be, or three if there are more than
   576 names. One of them is from k to z, so that it doesn't feel like a wall. The same name always
   has the same label.
 - A doorway's name is only in the key, which lists every doorway once, from the top down.
-- Only a BRF file's key is wrapped to the page. `--brf` refuses a name that it can't spell: it knows
-  ASCII, typographic quotes and dashes, and the common accents.
+- Only a BRF file's key is wrapped to the page. It breaks between words, or inside one that's too
+  long for its line, and never puts a space in a word.
+- `--brf` refuses a name that it can't spell: it knows ASCII, typographic quotes and dashes, and the
+  common accents.

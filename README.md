@@ -95,34 +95,66 @@ a name can land in one. There, leave the room unnamed and use `label`, which nev
 
 ## What's proved, and what's tested
 
-**Proved** of the dots that the layout gives to each wall, doorway and label, for every building,
-gap and scale (src/promises.stet):
+The proofs run from the words of a plan file to the braille cells of each map, for every plan and
+every choice of options. They're about runs that finish: that the command never crashes or hangs is
+only tested.
 
-- Walls that meet still meet.
-- Walls, doorways and labels that don't meet have at least the chosen gap between them, even corner
-  to corner.
-- The ends of walls and doorways keep exactly their order, across and down. No label ends up wholly
-  on the wrong side of anything.
-- Every doorway is at least the chosen width, and no wall moves into it.
-- Every label is on whole cells of one line.
+**Proved** of the building that's drawn (src/file_promises.stet, src/plan_promises.stet):
 
-**Proved** of the point that's chosen for a room's name, for every set of rooms:
+- Every `wall`, `room`, `door` and `label` line is read, at the coordinates that it gives, and
+  nothing else is added.
+- The walls are exactly those that were written, less the inside of each door, down to a gap of
+  0.001. Every doorway and label is kept.
+- A plan is refused if a doorway is blocked or lacks a wall at either end, or if a label touches
+  anything. Once its lines are read and its rooms' names are placed, maps are made of any plan whose
+  walls, doors and labels have none of the faults in NOTES.md. That two doors may cross is only
+  tested.
+
+**Proved** of the point that's chosen for a room's name (src/promises.stet):
 
 - It's never outside that room, and never inside one of its inner rooms. If no room's corner has
   more than two decimals, it's never on their walls either.
 - A room is found to have no floor only if its inner rooms cover all of it.
 
-Also proved: the page breaks along each axis skip no cell, leave no page with more cells than it has
-room for, and leave whole on some page each stretch that they're asked to keep and that a page can
-hold. No line of the key in a BRF file is too long.
+**Proved** of the dots that each wall, doorway and label gets (src/promises.stet):
 
-**Only tested:** everything before and after those steps. That's reading the plan and collecting its
-rooms, which piece of floor a name takes, refusing a label that's on a wall, joining walls and
-cutting doorways out of them, asking the page breaks to keep each doorway and label, leaving out
-blank pages, raising the dots, choosing labels, and the key. One test reads the finished pages of
-generated buildings as a person would. It joins the maps as the key says, reads each label, measures
-each doorway, and checks that a finger can slide between just the rooms that really connect. Another
-checks that a name's dots are clear of generated inner rooms. A script draws a building of 1,600
-rooms and a hall with 1,600 inner rooms, which take about a second each.
+- Walls that meet still meet.
+- Walls, doorways and labels that don't meet have at least the chosen gap between them, even corner
+  to corner.
+- The ends of walls and doorways keep exactly their order, across and down. A label's middle never
+  passes one of those ends, or another label's middle.
+- Every doorway is at least the chosen width, with a wall's dot at each end and none between.
+- Every label is on whole cells of one line, and two labels have the same letters just if they have
+  the same name.
+- A label's dots are inside every room that its point is in, and outside every other room. So a
+  room's name is drawn in that room, and clear of its inner rooms.
+
+**Proved** of the finished maps (src/page_promises.stet):
+
+- Every dot of every wall and doorway is on some map, even when blank pages are left out.
+- Every label is whole on some map. So is every doorway, with both of its ends, unless it falls in
+  more cells or lines than a page has. Spreading a plan out never makes one that long.
+- On each map, a whole label's cells are its letters, and any other dot is raised just where a wall
+  is.
+- No map has more lines than the page, or a line that's too long, and nor has any page of the key in
+  a BRF file. That proof assumes fewer than ten million maps, since a longer number wouldn't fit in
+  a heading of 12 cells.
+
+**Only tested:**
+
+- Splitting the file into words, reading names and the title, refusing a line that's malformed, and
+  the wording of each refusal. The proofs and the code read a decimal with the same library call.
+- Which piece of floor a name takes, and which letters stand for it.
+- How few pages a plan takes, how near to scale it is, leaving out blank pages, and the two dots of
+  wall that are kept beside a doorway.
+- All that the key and the headings say, including how the maps join, and their spelling in braille.
+- Passing the options on, and writing each map's cells out as Unicode or Braille ASCII.
+
+Two tests read the printed pages as a person would, and join the maps as the key says. One slides a
+finger round generated blocks of rooms, and checks that it gets between just those that connect. The
+other runs the command on ragged plans, with loose walls, rooms within rooms, overlapping maps and
+blank pages left out, and measures every gap, doorway, label and the order of the walls on the dots.
+A script draws a building of 1,600 rooms and a hall with 1,600 inner rooms, which take about a
+second each.
 
 The output hasn't been tried on an embosser, or by a braille reader.
