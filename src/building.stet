@@ -61,6 +61,7 @@ fn standing_walls(walls: [Feature], doorways: [Feature]) -> List<Feature> {
   joined = join(walls)
   var standing = List<Feature>()
   for done, wall in joined {
+    // A wall along a doorway has been opened, so only one that runs into it can block it.
     invariant every piece in standing, doorway in doorways {
       if obstructs(piece.box, doorway.box) {
         any whole in joined { runs_into(whole, doorway.box) }
