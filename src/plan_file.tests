@@ -43,3 +43,9 @@ test "a coordinate is never rounded or wrapped" {
   expect refusal("wall 0 0 {word} 0").starts_with("1: expected a number within a trillion")
   expect refusal("room -1e12 -1e12 1e12 1e12 Everything") == "accepted"
 }
+
+test "a line may end with CR alone" {
+  plan = parse("room 0 0 4 3 Bunk room\r# The way in\rdoor 4 1 4 2\r")
+  expect plan.features.map(feature => feature.name)[4..] == ["Bunk room", ""]
+  expect plan.features[5].kind == :doorway
+}
