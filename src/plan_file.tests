@@ -49,3 +49,39 @@ test "a line may end with CR alone" {
   expect plan.features.map(feature => feature.name)[4..] == ["Bunk room", ""]
   expect plan.features[5].kind == :doorway
 }
+
+// Unicode's mandatory line breaks, from UAX #14.
+const line_breaks: List<Text> = [
+  "\n",
+  "\r\n",
+  "\r",
+  "\u{b}",
+  "\u{c}",
+  "\u{85}",
+  "\u{2028}",
+  "\u{2029}",
+]
+
+table Line | text: Str {
+  wall     | "wall 0 0 4 0"
+  room     | "room 0 0 4 3"
+  named    | "room 0 0 4 3 Bunk room"
+  door     | "door 1 0 2 0 Way in"
+  label    | "label 1 1 Stove"
+  comment  | "# The north side"
+  blank    | " "
+}
+
+test "a plan reads the same however its lines end" (lines: List<(Line, u8)>) {
+  mixed = lines.map(((line, end)) => line.text + line_breaks[Int(end) % line_breaks.size])
+  expect parse(mixed.join("")) == parse(lines.map(((line, _)) => line.text).join("\n"))
+}
+
+test "no control character but a tab hides a doorway in the name before it" {
+  for code in 0..0x3000 {
+    character = Char.of(u32(code)) else panic("surrogates come later")
+    if not character.is_unsafe_to_print() or character == '\t' { continue }
+    plan = parse("room 0 0 4 3 Hall{character}door 1 0 2 0") catch _ { continue }
+    expect plan.features.any(feature => feature.kind is :doorway)
+  }
+}
