@@ -27,6 +27,7 @@
 9. A named room that has floor of its own is never refused for having none.
 
 ## Other rules
+- A line of a plan ends at LF, CR LF, CR or any other of Unicode's line breaks, such as a form feed.
 - Walls along one line that touch or overlap count as one wall. Walls meet only if their coordinates
   match exactly, so a gap of 0.001 is drawn as a gap.
 - A wall that's left of or above another stays so by at least one dot, even if they're nearly in

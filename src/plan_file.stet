@@ -42,7 +42,14 @@ pub fn parse(text: Str) -> Plan {
 }
 
 fn words_of(text: Str) -> List<List<Str>> {
-  text.trim_prefix("\u{feff}").lines().map(line => unicode.words(line))
+  lines =
+    text.trim_prefix("\u{feff}").lines().flat_map(line => unicode.split_where(line, ends_line))
+  lines.map(line => unicode.words(line))
+}
+
+// `lines` knows only LF and CR LF, and `words` would take these other line breaks for spaces.
+fn ends_line(character: Char) -> Bool {
+  character is '\r' | '\u{b}' | '\u{c}' | '\u{85}' | '\u{2028}' | '\u{2029}'
 }
 
 // Each line is a list of words. A room's name is returned as a label that covers the room.
