@@ -87,3 +87,7 @@ test "wrapping loses no letter, and puts spaces only between words" (sizes: List
     expect Set.of(pieces.map(piece => piece[0])).size == pieces.size
   }
 }
+
+test "a long word breaks before its number, which would read as letters without its sign" {
+  expect wrap("Seminar-2104", 12).map(braille.to_ascii) == [",SEMINAR-", "  #BAJD"]
+}
