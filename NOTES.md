@@ -52,6 +52,7 @@
   has the same label.
 - A doorway's name is only in the key, which lists every doorway once, from the top down.
 - Only a BRF file's key is wrapped to the page. It breaks between words, or inside one that's too
-  long for its line, and never puts a space in a word.
+  long for its line, and never puts a space in a word. It never breaks inside one character's sign,
+  or a number that fits on a line. A longer number has a new number sign on each line.
 - `--brf` refuses a name that it can't spell: it knows ASCII, typographic quotes and dashes, and the
   common accents.

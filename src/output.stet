@@ -45,16 +45,23 @@ fn wrap(entry: Str, width: Cells) -> List<List<Cell>> {
 
   var lines = List<List<Cell>>(), line = List<Cell>()
   for word in entry.words() {
-    var needs_space = not line.is_empty()
-    for piece in spelling.spell_word(word).chunks(width - indent) {
-      if line.size + (if needs_space { 1 } else { 0 }) + piece.size > width {
+    whole = spelling.spell_word(word)
+    room = if line.is_empty() { width } else { width - indent }
+    pieces = if whole.size <= room {
+      [whole]
+    } else {
+      spelling.spell_in_pieces(word, width - indent)
+    }
+
+    for index, piece in pieces {
+      needs_space = not line.is_empty()
+      if index > 0 or (needs_space and line.size + 1 + piece.size > width) {
         lines.push(replace(edit line, List.filled(indent, Cell(0))))
       } else if needs_space {
         line.push(0)
       }
 
       line.extend(piece)
-      needs_space = false
     }
   }
 

@@ -33,6 +33,48 @@ pub fn spell_word(word: Str) -> List<Cell> {
   cells
 }
 
+// Cuts a word into pieces of at most `width` cells. Each is spelled as a word of its own, so that
+// it reads right at the start of a line.
+pub fn spell_in_pieces(word: Str, width: Size) -> List<List<Cell>> {
+  claim if succeeds {
+    every piece in result { piece.size <= width }
+  }
+
+  var pieces = List<List<Cell>>(), rest = word
+  while not rest.is_empty() {
+    (cells, end) = first_piece(rest, width)
+    pieces.push(cells)
+    rest = rest[end..]
+  }
+
+  pieces
+}
+
+// Returns the cells of the longest start of `word` that fits, and where in `word` it ends. It ends
+// inside a number only if that number fills it.
+fn first_piece(word: Str, width: Size) -> (List<Cell>, Int) {
+  claim if succeeds { result.0.size <= width }
+
+  var piece: (List<Cell>, Int)? = none, has_clean_end = false
+  for (at, character) in unicode.char_indices(word) {
+    end = at + character.utf8_size()
+    cells = spell_word(word[..end])
+    if cells.size > width { break }
+    if not is_inside_number(word, end) { has_clean_end = true } else if has_clean_end { continue }
+
+    piece = (cells, end)
+  }
+
+  piece else panic("a line has room for any one sign")
+}
+
+const number_marks = ascii_set(".,")
+
+fn is_inside_number(word: Str, at: Int) -> Bool {
+  word[..at].trim_chars(number_marks).bytes.last() is some('0'..='9')
+    and word[at..].trim_chars(number_marks).get(0) is some('0'..='9')
+}
+
 // A capital's indicator comes first, then any accents, and then the letter.
 fn letter(character: Char) -> Text? {
   parts = unicode.nfd("{character}").char_list()
