@@ -40,3 +40,20 @@ test "a doorway is listed where it's whole, or else on every map that it crosses
   expect places(Mark { kind: :doorway, dots: Box.between(2, 0, 40, 0) }, sheets)
     == "map 1, line 3, cells 2 to 12; continues on map 2, line 3, cells 1 to 11"
 }
+
+// Map 1 has all of the hatch too, but ends with the lone dot of its far post.
+test "a doorway that two maps have is listed on the one with wall beyond its ends" {
+  plan = """
+    room 0 0 4 2 Hall
+    room 4 0 6 2 Office
+    room 4 2 6 6 Store
+    room 6 6 9 12 Yard
+    door 2.6 0 3.6 0
+    door 4.4 0 5.4 0
+    door 4.8 2 5.8 2 Hatch
+    door 4.6 6 5.6 6
+    """
+  maps = atlas.make(plan_file.parse(plan), Settings { cells: 12, lines: 12 })
+  expect entries(maps).filter(entry => entry.starts_with("Hatch"))
+    == ["Hatch: map 2, line 5, cells 2 to 4."]
+}
