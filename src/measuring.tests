@@ -255,6 +255,18 @@ fn page_area(maps: Table, index: Size) -> Area {
   Area.around([(2 * left, 3 * top), (2 * (left + cells) - 1, 3 * (top + lines) - 1)])
 }
 
+// The part of `area` that isn't beyond the outer edges of the maps.
+fn on_table(area: Area, maps: Table) -> Area {
+  pages = List.filled_by(maps.maps.size, index => page_area(maps, index))
+  Area.around(area.points().filter(((x, y)) => {
+    x >= 0 and y >= 0 and pages.any(page => x <= page.right) and pages.any(page => y <= page.bottom)
+  }))
+}
+
+fn Options.has_room_for(self, area: Area) -> Bool {
+  area.right / 2 - area.left / 2 < @cells and area.bottom / 3 - area.top / 3 < @lines - 2
+}
+
 // Rules 4 and 6, for the doorway whose dots from post to post are `drawn`.
 fn measure_door(name: Str, drawn: Area, dots: Set<Dot>, maps: Table, options: Options) {
   points = drawn.points()
@@ -268,7 +280,13 @@ fn measure_door(name: Str, drawn: Area, dots: Set<Dot>, maps: Table, options: Op
   (right, bottom) = (drawn.right / 2, drawn.bottom / 3)
   cells = Area.around([(2 * left, 3 * top), (2 * right + 1, 3 * bottom + 2)])
   expect Set.of(places.flat_map(place => maps.look_up(place).1)) == Set.of(cells.points())
-  expect (places.size == 1) == (right - left < options.cells and bottom - top < options.lines - 2)
+  expect (places.size == 1) == options.has_room_for(drawn)
+
+  // Where there's room, the map that the key names goes on for two dots all round the doorway.
+  around = on_table(drawn.grown(2), maps)
+  if options.has_room_for(around) {
+    expect page_area(maps, maps.index_of(places[0])).contains(around)
+  }
 }
 
 // Rule 3, for the label at `spot`. Its middle dot is on the same side of each landmark as it is.

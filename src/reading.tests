@@ -93,9 +93,14 @@ pub fn Table.dots(self) -> Set<Dot> {
   dots
 }
 
+// The index of the map at a place that the key names.
+pub fn Table.index_of(self, place: Str) -> Size {
+  if @maps.size == 1 { 0 } else { run_after(place, "map").0 - 1 }
+}
+
 // The cells at a place that the key names, and all of their dots, raised or not.
 pub fn Table.look_up(self, place: Str) -> (List<Char>, List<Dot>) {
-  index = if @maps.size == 1 { 0 } else { run_after(place, "map").0 - 1 }
+  index = @index_of(place)
   (left, top) = @origins[index]
   var cells = List<Char>(), dots = List<Dot>()
   for line in run_after(place, "line").0 - 3..=run_after(place, "line").1 - 3 {
