@@ -45,7 +45,8 @@
   gets more pages for that. The number of pages is small, but isn't always the least possible.
 - Pages meet edge to edge, and end early to avoid cutting a doorway or a label. Where every cut would
   split one, they overlap, and the key says by how much.
-- Where there's room, a doorway's page has two more dots of wall beyond each of its ends.
+- Where there's room, the map that the key names for a doorway has two more dots of wall beyond each
+  of its ends.
 - A page with nothing on it is left out. Maps are numbered in reading order.
 - A label has two letters, taken from its name where they can be, or three if there are more than
   576 names. One of them is from k to z, so that it doesn't feel like a wall. The same name always

@@ -15,7 +15,7 @@ pub const heading_lines = 2
 
 // This much wall is kept on the page beside a doorway, since a lone dot at the edge is easy to
 // miss.
-const doorpost_dots = 2
+pub const doorpost_dots = 2
 
 pub type Cells = Int where 12 <= it <= 1000
 pub type Lines = Int where 5 <= it <= 1000

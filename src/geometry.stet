@@ -34,6 +34,11 @@ pub fn Span.in_cells(self, axis: Axis) -> Span {
 // The number of dots between two spans, which is negative if they overlap.
 pub fn Span.blanks_to(self, other: Span) -> Int { max(other.low - @high, @low - other.high) - 1 }
 
+// The number of dots, or cells, that are in both spans.
+pub fn Span.shared_with(self, other: Span) -> Int {
+  max(min(@high, other.high) - max(@low, other.low) + 1, 0)
+}
+
 // Whether `other` has a point strictly between this span's ends.
 pub fn Span.is_entered_by(self, other: Span) -> Bool { @low < other.high and other.low < @high }
 
@@ -70,6 +75,10 @@ pub fn Box.meets(self, other: Box) -> Bool {
 
 pub fn Box.contains(self, other: Box) -> Bool {
   @across.contains(other.across) and @down.contains(other.down)
+}
+
+pub fn Box.grown(self, by: Size) -> Box {
+  Box.between(@across.low - by, @down.low - by, @across.high + by, @down.high + by)
 }
 
 // The cells that a box of dots falls in.

@@ -1,8 +1,8 @@
 // Words the key, which tells the reader how the maps join and where each label and doorway is.
 import ./atlas { Atlas }
 import ./drawing { Mark }
-import ./fitting { Sheet, heading_lines }
-import ./geometry { Axis, Span }
+import ./fitting { Sheet, doorpost_dots, heading_lines }
+import ./geometry { Axis, Box, Span }
 
 // Returns a line for each entry, and an empty one between sections.
 pub fn entries(maps: Atlas) -> List<Text> {
@@ -65,12 +65,10 @@ fn overlap(a: Sheet, b: Sheet, axis: Axis) -> Text {
   ", overlapping by {amount}"
 }
 
-// Names the first map that has the whole mark. If none has, it names each part.
+// Names a map that has the whole mark. If none has, it names each part.
 fn places(mark: Mark, sheets: [Sheet]) -> Text {
-  cells = mark.dots.in_cells()
-  if sheets.find_where(sheet => sheet.window.contains(cells)) is some(index) {
-    return place(mark, sheets, index)
-  }
+  best = best_sheet(mark, sheets)
+  if sheets[best].window.contains(mark.dots.in_cells()) { return place(mark, sheets, best) }
 
   var parts = List<Text>()
   for index, sheet in sheets {
@@ -78,6 +76,22 @@ fn places(mark: Mark, sheets: [Sheet]) -> Text {
   }
 
   parts.join("; continues on ")
+}
+
+// Where maps overlap, several have the mark. This returns the first that has all of it, and the
+// most of the wall that's kept beside a doorway.
+fn best_sheet(mark: Mark, sheets: [Sheet]) -> Int {
+  cells = mark.dots.in_cells()
+  around = mark.dots.grown(if mark.kind is :doorway { doorpost_dots } else { 0 }).in_cells()
+  best = sheets.find_max_by(sheet => {
+    Box { across, down } = sheet.window
+    (
+      sheet.window.contains(cells),
+      across.shared_with(around.across) * down.shared_with(around.down),
+    )
+  })
+
+  best else panic("every mark is on a map")
 }
 
 fn place(mark: Mark, sheets: [Sheet], index: Size) -> Text {
