@@ -57,3 +57,14 @@ test "a doorway that two maps have is listed on the one with wall beyond its end
   expect entries(maps).filter(entry => entry.starts_with("Hatch"))
     == ["Hatch: map 2, line 5, cells 2 to 4."]
 }
+
+test "a long doorway is listed once, though two rows of maps have it" {
+  sheets = [
+    sheet(0, 0, Box.between(0, 0, 11, 4)),
+    sheet(0, 1, Box.between(12, 0, 23, 4)),
+    sheet(1, 0, Box.between(0, 4, 11, 8)),
+    sheet(1, 1, Box.between(12, 4, 23, 8)),
+  ]
+  expect places(Mark { kind: :doorway, dots: Box.between(2, 14, 40, 14) }, sheets)
+    == "map 3, line 3, cells 2 to 12; continues on map 4, line 3, cells 1 to 9"
+}
