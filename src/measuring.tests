@@ -282,6 +282,14 @@ fn measure_door(name: Str, drawn: Area, dots: Set<Dot>, maps: Table, options: Op
   expect Set.of(places.flat_map(place => maps.look_up(place).1)) == Set.of(cells.points())
   expect (places.size == 1) == options.has_room_for(drawn)
 
+  // Each part that it continues on begins and ends further along than the one before.
+  parts = places.map(place => Area.around(maps.look_up(place).1))
+  for at in 1..parts.size {
+    (earlier, later) = (parts[at - 1], parts[at])
+    expect later.left + later.top > earlier.left + earlier.top
+    expect later.right + later.bottom > earlier.right + earlier.bottom
+  }
+
   // Where there's room, the map that the key names goes on for two dots all round the doorway.
   around = on_table(drawn.grown(2), maps)
   if options.has_room_for(around) {
