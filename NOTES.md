@@ -33,7 +33,8 @@
 - A wall that's left of or above another stays so by at least one dot, even if they're nearly in
   line. That can cost a page.
 - A doorway that's wider than a page runs on over the page's edge, and the key says so. That happens
-  when the ends of walls and the labels alongside it take more room than a page has.
+  when the ends of walls and the labels alongside it take more room than a page has. The key follows
+  it along one row or column of maps, and skips any map that only repeats one of its ends.
 - A room with no floor of its own is reported after any line that can't be read, and before any
   mistake in where a door or a label is.
 - A doorway's two ends stay raised, so doors side by side have a post between them.

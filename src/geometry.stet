@@ -34,9 +34,10 @@ pub fn Span.in_cells(self, axis: Axis) -> Span {
 // The number of dots between two spans, which is negative if they overlap.
 pub fn Span.blanks_to(self, other: Span) -> Int { max(other.low - @high, @low - other.high) - 1 }
 
-// The number of dots, or cells, that are in both spans.
-pub fn Span.shared_with(self, other: Span) -> Int {
-  max(min(@high, other.high) - max(@low, other.low) + 1, 0)
+// What's in both spans, if anything is.
+pub fn Span.shared_with(self, other: Span) -> Span? {
+  if not @overlaps(other) { return none }
+  Span { low: max(@low, other.low), high: min(@high, other.high) }
 }
 
 // Whether `other` has a point strictly between this span's ends.

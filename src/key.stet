@@ -2,7 +2,7 @@
 import ./atlas { Atlas }
 import ./drawing { Mark }
 import ./fitting { Sheet, doorpost_dots, heading_lines }
-import ./geometry { Axis, Box, Span }
+import ./geometry { Axis, Span }
 
 // Returns a line for each entry, and an empty one between sections.
 pub fn entries(maps: Atlas) -> List<Text> {
@@ -70,12 +70,24 @@ fn places(mark: Mark, sheets: [Sheet]) -> Text {
   best = best_sheet(mark, sheets)
   if sheets[best].window.contains(mark.dots.in_cells()) { return place(mark, sheets, best) }
 
-  var parts = List<Text>()
+  crossed = sheets_along(mark, sheets, sheets[best])
+  crossed.map(index => place(mark, sheets, index)).join("; continues on ")
+}
+
+// The indexes of the sheets that a long doorway runs over, in the row or column of `one`. It leaves
+// out any that only repeats an end which its neighbor has.
+fn sheets_along(doorway: Mark, sheets: [Sheet], one: Sheet) -> List<Int> {
+  along = doorway.dots.direction()
+  var parts = List<(Int, Span)>()
   for index, sheet in sheets {
-    if mark.shows_in(sheet.window) { parts.push(place(mark, sheets, index)) }
+    if sheet.window.span(along.other()) != one.window.span(along.other()) { continue }
+    part = sheet.window.span(along).shared_with(doorway.dots.in_cells().span(along)) else continue
+    parts.push((index, part))
   }
 
-  parts.join("; continues on ")
+  parts.filter_map(((index, part)) => {
+    if parts.any(((_, other)) => other != part and other.contains(part)) { none } else { index }
+  })
 }
 
 // Where maps overlap, several have the mark. This returns the first that has all of it, and the
@@ -84,11 +96,9 @@ fn best_sheet(mark: Mark, sheets: [Sheet]) -> Int {
   cells = mark.dots.in_cells()
   around = mark.dots.grown(if mark.kind is :doorway { doorpost_dots } else { 0 }).in_cells()
   best = sheets.find_max_by(sheet => {
-    Box { across, down } = sheet.window
-    (
-      sheet.window.contains(cells),
-      across.shared_with(around.across) * down.shared_with(around.down),
-    )
+    across = sheet.window.across.shared_with(around.across)?.size() else 0
+    down = sheet.window.down.shared_with(around.down)?.size() else 0
+    (sheet.window.contains(cells), across * down)
   })
 
   best else panic("every mark is on a map")

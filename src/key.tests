@@ -68,3 +68,10 @@ test "a long doorway is listed once, though two rows of maps have it" {
   expect places(Mark { kind: :doorway, dots: Box.between(2, 14, 40, 14) }, sheets)
     == "map 3, line 3, cells 2 to 12; continues on map 4, line 3, cells 1 to 9"
 }
+
+test "a long doorway isn't listed on a map that only repeats one of its ends" {
+  sheets =
+    List.filled_by(4, column => sheet(0, column, Box.between(10 * column, 0, 10 * column + 11, 4)))
+  expect places(Mark { kind: :doorway, dots: Box.between(21, 0, 62, 0) }, sheets)
+    == "map 2, line 3, cells 1 to 12; continues on map 3, line 3, cells 1 to 12"
+}
