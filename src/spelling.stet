@@ -139,6 +139,7 @@ table symbol(character: Char) -> Str? {
 fn spelled(word: Str) -> Text { braille.to_unicode(spell_word(word)) }
 
 expect spelled("Men's") == "⠠⠍⠑⠝⠄⠎"
+expect spelled("‘Old’") == "⠄⠠⠕⠇⠙⠄"
 expect spelled("(Café)") == "⠐⠣⠠⠉⠁⠋⠘⠌⠑⠐⠜"
 expect spelled("1290") == "⠼⠁⠃⠊⠚"
 expect spelled("12a") == "⠼⠁⠃⠰⠁"
