@@ -151,3 +151,14 @@ test "every printable ASCII character has its own sign" {
   signs = List.filled_by(94, index => spelled("{Char(u8(33 + index))}"))
   expect Set.of(signs).size == 94
 }
+
+test "every curly quote, and every typographic hyphen and dash, has its sign" {
+  (characters, sign) = each(
+    ("\u{2010}\u{2011}", "⠤"),
+    ("\u{2012}\u{2013}\u{2014}\u{2015}", "⠠⠤"),
+    ("‘’", "⠄"),
+    ("“", "⠦"),
+    ("”", "⠴"),
+  )
+  expect spelled(characters) == sign.repeat(characters.char_count())
+}
