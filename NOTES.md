@@ -56,5 +56,5 @@
 - Only a BRF file's key is wrapped to the page. It breaks between words, or inside one that's too
   long for its line, and never puts a space in a word. It never breaks inside one character's sign,
   or a number that fits on a line. A longer number has a new number sign on each line.
-- `--brf` refuses a name that it can't spell: it knows ASCII, typographic quotes and dashes, and the
-  common accents.
+- `--brf` refuses a name that it can't spell: it knows ASCII, English curly quotes, typographic
+  hyphens and dashes, and the common accents. A single quote is spelled as an apostrophe.

@@ -98,42 +98,42 @@ table accent(mark: Char) -> Str? {
 }
 
 table symbol(character: Char) -> Str? {
-  ','                      => "1"
-  ';'                      => "2"
-  ':'                      => "3"
-  '.'                      => "4"
-  '!'                      => "6"
-  '?'                      => "8"
-  '\'' or '\u{2019}'       => "'"
-  '"'                      => ",7"
-  '\u{201c}'               => "8"
-  '\u{201d}'               => "0"
-  '-'                      => "-"
-  '\u{2013}' or '\u{2014}' => ",-"
-  '('                      => `"<`
-  ')'                      => `">`
-  '['                      => ".<"
-  ']'                      => ".>"
-  '{'                      => "_<"
-  '}'                      => "_>"
-  '<'                      => "@<"
-  '>'                      => "@>"
-  '/'                      => "_/"
-  '\\'                     => "_*"
-  '|'                      => `_\`
-  '&'                      => "@&"
-  '@'                      => "@a"
-  '$'                      => "@s"
-  '#'                      => "_?"
-  '%'                      => ".0"
-  '+'                      => `"6`
-  '='                      => `"7`
-  '*'                      => `"9`
-  '_'                      => ".-"
-  '~'                      => "@9"
-  '^'                      => "@5"
-  '`'                      => ".*"
-  else                     => none
+  ','                              => "1"
+  ';'                              => "2"
+  ':'                              => "3"
+  '.'                              => "4"
+  '!'                              => "6"
+  '?'                              => "8"
+  '\'' or '\u{2018}' or '\u{2019}' => "'"
+  '"'                              => ",7"
+  '\u{201c}'                       => "8"
+  '\u{201d}'                       => "0"
+  '-' or '\u{2010}' or '\u{2011}'  => "-"
+  '\u{2012}'..='\u{2015}'          => ",-"
+  '('                              => `"<`
+  ')'                              => `">`
+  '['                              => ".<"
+  ']'                              => ".>"
+  '{'                              => "_<"
+  '}'                              => "_>"
+  '<'                              => "@<"
+  '>'                              => "@>"
+  '/'                              => "_/"
+  '\\'                             => "_*"
+  '|'                              => `_\`
+  '&'                              => "@&"
+  '@'                              => "@a"
+  '$'                              => "@s"
+  '#'                              => "_?"
+  '%'                              => ".0"
+  '+'                              => `"6`
+  '='                              => `"7`
+  '*'                              => `"9`
+  '_'                              => ".-"
+  '~'                              => "@9"
+  '^'                              => "@5"
+  '`'                              => ".*"
+  else                             => none
 }
 
 fn spelled(word: Str) -> Text { braille.to_unicode(spell_word(word)) }
