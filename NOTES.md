@@ -1,6 +1,15 @@
 # Notes
 
 ## Open questions
+- **Should a name keep out of a space that isn't an inner room?** Today it doesn't, and nothing warns
+  of it. With `room 0 0 10 10 Hall` and `room 4 4 6 10.1 Stairs`, which juts out by 0.1, Hall is
+  drawn inside the stairs. The same goes for a space that `wall` lines enclose. The name could avoid
+  those too, or the plan could be refused.
+- **Which comes first, scale or the wall beside a very wide doorway?** Today scale does. Spreading can
+  stretch a doorway until it fills its page, with a post that's one dot at the edge, though a
+  tighter layout has room for wall beyond it. Nine rooms `room 0 0 1 1 A` to `room 8 0 9 1 I`, above
+  `room 0 1 200 30 Hangar` with `door 5.5 30 195 30`, do that on ordinary paper. Keeping the wall
+  would put some plans further from scale, and could cost a page.
 - **Is a doorway one "that a page can hold" (rule 6) if it would fit only in some other layout?** We
   say no: it's measured in whole cells, as the tightest layout draws it. With `--lines 5 --door 5`,
   one label beside a doorway can stretch it over four lines of a three-line map, though a layout that
@@ -10,7 +19,8 @@
   follow the rule, as all of its cases do. It gives 5.5 3.5 with the first case's `room 16 7 20 13`.
 - **What if a name's piece of floor is only 0.001 wide or deep?** Its true middle needs a fourth
   decimal. We round toward 0, as for any room's middle, which puts the name on the piece's edge. If
-  a wall is there, the plan is refused for a label on a wall, and not for having no floor.
+  a wall is there, the plan is refused for a label on a wall, and not for having no floor. A crack
+  of 0.01 between inner rooms does take the name, and is widened until it feels like a room.
 
 ## Rules that must always hold
 1. Walls that meet in the building meet under my finger.
@@ -44,8 +54,8 @@
   to have room for one doorway of the chosen width.
 - A plan is spread out, as near to scale as it can be, to fill the pages that it needs, and never
   gets more pages for that. The number of pages is small, but isn't always the least possible.
-- Pages meet edge to edge, and end early to avoid cutting a doorway or a label. Where every cut would
-  split one, they overlap, and the key says by how much.
+- Pages meet edge to edge, and end early to avoid cutting a doorway or a label. If that earlier cut
+  would split another, they overlap, and the key says by how much.
 - Where there's room, the map that the key names for a doorway has two more dots of wall beyond each
   of its ends.
 - A page with nothing on it is left out. Maps are numbered in reading order.

@@ -47,7 +47,8 @@ Way in: line 9, cells 4 to 7.
 | `--brf` | | Write a Braille Ready File for an embosser, with the key in uncontracted UEB |
 
 With no file, it reads standard input. It exits with 1 for a mistake in the plan, 2 for a wrong
-option or a file that can't be read, and 3 if the output couldn't be written.
+option or a file that can't be read, and 3 if the output couldn't be written. A closed pipe, as with
+`| head`, ends it quietly with 141.
 
 ## Writing a plan
 
@@ -133,7 +134,8 @@ only tested.
 
 - Every dot of every wall and doorway is on some map, even when blank pages are left out.
 - Every label is whole on some map. So is every doorway, with both of its ends, unless it falls in
-  more cells or lines than a page has. Spreading a plan out never makes one that long.
+  more cells or lines than a page has. Spreading a plan out never makes one that long. That the
+  layout before spreading keeps doorways short is only tested.
 - On each map, a whole label's cells are its letters, and any other dot is raised just where a wall
   is.
 - No map has more lines than the page, or a line that's too long, and nor has any page of the key in
@@ -142,12 +144,14 @@ only tested.
 
 **Only tested:**
 
-- Splitting the file into words, reading names and the title, refusing a line that's malformed, and
-  the wording of each refusal. The proofs and the code read a decimal with the same library call.
+- Splitting the file into lines and words, reading names and the title, refusing just the lines that
+  are malformed, and the wording of each refusal. The proofs and the code read a decimal with the
+  same library call.
 - Which piece of floor a name takes, and which letters stand for it.
 - How few pages a plan takes, how near to scale it is, leaving out blank pages, and the two dots of
   wall that are kept beside a doorway.
-- All that the key and the headings say, including how the maps join, and their spelling in braille.
+- All that the key and the headings say, including how the maps join and which map a doorway is
+  listed on, their spelling in braille, and where a BRF key's lines break.
 - Passing the options on, and writing each map's cells out as Unicode or Braille ASCII.
 
 Two tests read the printed pages as a person would, and join the maps as the key says. One slides a
