@@ -2,8 +2,8 @@
 import ./geometry { Span }
 
 // Covers the cells from 0 up to `extent` with pages of at most `size`. A page ends early to avoid
-// cutting one of the spans in `keep`. Where those interlock, so that every cut would split one, the
-// next page repeats some cells instead.
+// cutting one of the spans in `keep`. If that earlier cut would split another, the page goes on to
+// finish it, and the next page repeats some cells.
 pub fn split(extent: Size, size: Size, keep: [Span]) -> List<Span> {
   require size > 0
   require every span in keep { 0 <= span.low and span.high < extent }
