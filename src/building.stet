@@ -16,6 +16,7 @@ pub fn assemble(written: [Feature]) -> List<Feature> {
   claim if succeeds { plan_promises.keeps_each(:doorway, written, result) }
   claim if succeeds { plan_promises.keeps_each(:label, written, result) }
   claim if succeeds { promises.is_sound(result) }
+  claim if succeeds { plan_promises.doors_are_apart(result) }
   claim if plan_promises.is_faultless(written) { succeeds }
 
   walls = written.filter(feature => feature.kind is :wall)
@@ -205,15 +206,15 @@ fn check_doorway(doorway: Feature, earlier: [Feature], walls: [Feature]) {
   proved require is_line(doorway.box), every wall in walls { wall.kind is :wall }
   proved require are_lines(:doorway, earlier)
   claim succeeds
-    == (promises.is_open_between_posts(doorway.box, walls) and every other in earlier {
-      not (plan_promises.are_parallel(other.box, doorway.box) and obstructs(other.box, doorway.box))
-    })
+    == (promises.is_open_between_posts(doorway.box, walls)
+      and every other in earlier { not plan_promises.clash(other.box, doorway.box) })
 
   line = doorway.line
   track = track_of(doorway.box)
   for other in earlier {
-    if track_of(other.box) == track and blocks(other.box, doorway.box) {
-      fail Mistake { line, message: "this door overlaps the one on line {other.line}" }
+    if blocks(other.box, doorway.box) and blocks(doorway.box, other.box) {
+      verb = if track_of(other.box) == track { "overlaps" } else { "crosses" }
+      fail Mistake { line, message: "this door {verb} the one on line {other.line}" }
     }
   }
 

@@ -31,14 +31,17 @@ test "a door may stand in a gap that the walls already leave" {
     == [Box.between(0, 0, 1000, 0), Box.between(2000, -1000, 2000, 1000)]
 }
 
-// The claims allow this plan to be refused, since each wall runs into the other's door.
-test "two doors may cross, if each is cut out of its own wall" {
-  expect walls_of("wall 0 2 4 2\nwall 2 0 2 4\ndoor 1 2 3 2\ndoor 2 1 2 3") == [
-    Box.between(0, 2000, 1000, 2000),
-    Box.between(3000, 2000, 4000, 2000),
-    Box.between(2000, 0, 2000, 1000),
-    Box.between(2000, 3000, 2000, 4000),
-  ]
+test "two doors may not cross, even if each is cut out of its own wall" {
+  expect refusal("wall 0 2 4 2\nwall 2 0 2 4\ndoor 1 2 3 2\ndoor 2 1 2 3")
+    == "4: this door crosses the one on line 3"
+  expect refusal("room 0 0 10 10\ndoor 0 5 10 5\ndoor 5 0 5 10")
+    == "3: this door crosses the one on line 2"
+}
+
+test "doors that only meet don't cross" {
+  expect refusal("room 0 0 4 4\ndoor 0 0 1 0\ndoor 0 0 0 1") == "accepted"
+  expect refusal("wall 0 2 4 2\nwall 2 0 2 2\ndoor 2 1 2 2\ndoor 1 2 3 2")
+    == "4: a wall runs into the middle of this door"
 }
 
 test "a plan that contradicts itself is refused" {

@@ -67,11 +67,13 @@ pub spec fn is_faultless(written: [Feature]) -> Bool {
 pub spec fn doors_are_apart(written: [Feature]) -> Bool {
   every i in 0..written.size, j in 0..i {
     if written[i].kind is :doorway and written[j].kind is :doorway {
-      not (are_parallel(written[j].box, written[i].box)
-        and obstructs(written[j].box, written[i].box))
+      not clash(written[j].box, written[i].box)
     }
   }
 }
+
+// Two doors overlap or cross.
+pub spec fn clash(a: Box, b: Box) -> Bool { obstructs(a, b) and obstructs(b, a) }
 
 pub spec fn stands_at(x: Int, y: Int, written: [Feature]) -> Bool {
   every bit: Box {
