@@ -24,8 +24,8 @@ br: Bunk room, line 6, cells 6 to 7.
 ki: Kitchen, line 6, cells 16 to 17.
 
 Doorways
-Doorway: lines 5 to 7, cell 13.
-Way in: line 9, cells 4 to 7.
+Doorway: lines 5 to 7, cell 13. Left: Bunk room. Right: Kitchen.
+Way in: line 9, cells 4 to 7. Above: Bunk room. Below: outside.
 
 ⠍⠁⠏⠀⠼⠁⠀⠕⠋⠀⠼⠁
 

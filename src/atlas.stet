@@ -7,6 +7,7 @@ import ./codes { Codes }
 import ./drawing { Mark }
 import ./file_promises
 import ./fitting { Settings, Sheet }
+import ./floor { Floor }
 import ./geometry { Axis, Box, Span }
 import ./layout { Dots, Style }
 import ./page_promises
@@ -18,6 +19,7 @@ import ./spelling
 pub type Atlas {
   pub readonly title: Text?,
   pub readonly marks: List<Mark>,
+  pub readonly floor: Floor,
   pub readonly sheets: List<Sheet>,
   pub readonly settings: Settings,
 }
@@ -62,7 +64,7 @@ pub fn make(plan: Plan, settings: Settings) -> Atlas {
     labels_keep_to_room(room, features, best.boxes, settings.gap, settings.door)
   }
 
-  Atlas { title: plan.title, marks, sheets: best.sheets, settings }
+  Atlas { title: plan.title, marks, floor: Floor(features), sheets: best.sheets, settings }
 }
 
 // Returns the lines of the page for the sheet at `index`.

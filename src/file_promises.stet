@@ -18,9 +18,8 @@ pub spec fn is_read(words: [Str], line: Int, plan: Plan) -> Bool {
       any room in plan.rooms {
         has_corners(room, arguments, 0)
           and has_sides(plan.features, room)
-          and (arguments.size == 4 or any name in plan.features {
-            name.line == line and name.kind is :label and name.box == room
-          })
+          and (arguments.size == 4
+            or any name in plan.features { name.line == line and is_name_of(name, room) })
       }
     })
     and (if words[0] == "door" {
@@ -53,7 +52,7 @@ spec fn comes_from(feature: Feature, words: [Str], rooms: [Box]) -> Bool {
     or (words[0] == "room" and any room in rooms {
       has_corners(room, arguments, 0)
         and ((feature.kind is :wall and is_side(feature.box, room))
-          or (feature.kind is :label and feature.box == room and arguments.size > 4))
+          or (is_name_of(feature, room) and arguments.size > 4))
     })
 }
 
@@ -76,8 +75,13 @@ spec fn is_door_of(door: Feature, arguments: [Str]) -> Bool {
   door.kind is :doorway and is_line(door.box) and has_corners(door.box, arguments, 0)
 }
 
+spec fn is_name_of(name: Feature, room: Box) -> Bool {
+  name.kind is :label and name.is_room_name and name.box == room
+}
+
 spec fn is_label_of(label: Feature, arguments: [Str]) -> Bool {
   label.kind is :label
+    and not label.is_room_name
     and arguments.size >= 2
     and has_ends(label.box.across, arguments[0], arguments[0])
     and has_ends(label.box.down, arguments[1], arguments[1])

@@ -36,9 +36,9 @@ test "an office that's drawn round its lifts has its name on its own floor" with
     to: Toilets, line 9, cells 19 to 20.
 
     Doorways
-    Doorway: line 11, cells 12 to 14.
-    Doorway: line 11, cells 17 to 20.
-    Way in: line 14, cells 14 to 16.
+    Doorway: line 11, cells 12 to 14. Above: Lifts. Below: Open office.
+    Doorway: line 11, cells 17 to 20. Above: Toilets. Below: Open office.
+    Way in: line 14, cells 14 to 16. Above: Open office. Below: outside.
     """
   map = """
     ⠍⠁⠏.⠼⠁.⠕⠋.⠼⠁
@@ -179,7 +179,7 @@ test "a name stays at a middle that's clear, and a label stays in an inner room"
     ta: Tap, line 6, cells 7 to 8.
 
     Doorways
-    Doorway: line 7, cells 4 to 6.
+    Doorway: line 7, cells 4 to 6. Above: Shower. Below: Bedroom.
     """
   map = """
     ⠍⠁⠏.⠼⠁.⠕⠋.⠼⠁

@@ -1,15 +1,15 @@
-// Words the key, which tells the reader how the maps join and where each label and doorway is.
+// Words the key, which tells the reader how the maps join, where each label and doorway is, and
+// where the doorways lead.
 import ./atlas { Atlas }
 import ./drawing { Mark }
 import ./fitting { Sheet, doorpost_dots, heading_lines }
+import ./floor { Doorway }
 import ./geometry { Axis, Span }
 
 // Returns a line for each entry, and an empty one between sections.
 pub fn entries(maps: Atlas) -> List<Text> {
   labels = maps.marks.filter(mark => mark.kind is :label).sorted_by(label => label.code[..])
-  doorways = maps.marks
-    .filter(mark => mark.kind is :doorway)
-    .sorted_by(doorway => (doorway.dots.down.low, doorway.dots.across.low))
+  doorways = maps.floor.doorways
 
   var lines: List<Text> = [
     maps.title else "Floor plan",
@@ -22,10 +22,18 @@ pub fn entries(maps: Atlas) -> List<Text> {
     "{label.code}: {label.name}, {places(label, maps.sheets)}."
   }))
 
-  lines + section("Doorways", doorways.map(doorway => {
-    name = if doorway.name == "" { "Doorway" } else { doorway.name[..] }
-    "{name}: {places(doorway, maps.sheets)}."
-  }))
+  lines + section("Doorways", doorways.map(doorway => doorway_entry(doorway, maps)))
+}
+
+fn doorway_entry(doorway: Doorway, maps: Atlas) -> Text {
+  mark = maps.marks[doorway.feature]
+  name = if doorway.name == "" { "Doorway" } else { doorway.name[..] }
+  var entry = "{name}: {places(mark, maps.sheets)}."
+  for index, side in Side.all.filter(side => side.axis != mark.dots.direction()) {
+    entry += " {side.title}: {doorway.sides[index].name}."
+  }
+
+  entry
 }
 
 fn section(heading: Str, lines: [Text]) -> List<Text> {

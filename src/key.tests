@@ -16,7 +16,7 @@ test "the key of a single map" {
     "to: Tools, line 4, cells 4 to 5.",
     "",
     "Doorways",
-    "Way in: line 5, cells 2 to 5.",
+    "Way in: line 5, cells 2 to 5. Above: Tools. Below: outside.",
   ]
 }
 
@@ -55,7 +55,7 @@ test "a doorway that two maps have is listed on the one with wall beyond its end
     """
   maps = atlas.make(plan_file.parse(plan), Settings { cells: 12, lines: 12 })
   expect entries(maps).filter(entry => entry.starts_with("Hatch"))
-    == ["Hatch: map 2, line 5, cells 2 to 4."]
+    == ["Hatch: map 2, line 5, cells 2 to 4. Above: Office. Below: Store."]
 }
 
 test "a long doorway is listed once, though two rows of maps have it" {

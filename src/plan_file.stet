@@ -13,8 +13,15 @@ const max_thousandths = 1_000_000_000_000_000
 pub type Kind = wall | doorway | label
 
 // A wall or a doorway is a line across or down, and a label is a point. `name` may be empty, except
-// on a label. `line` is where the file gives the feature, for messages.
-pub data Feature { kind: Kind, box: Box, name: Text = "", line: Int = 0 }
+// on a label. `line` is where the file gives the feature, for messages. `is_room_name` tells a
+// label that a `room` line gave.
+pub data Feature {
+  kind: Kind,
+  box: Box,
+  name: Text = "",
+  line: Int = 0,
+  is_room_name: Bool = false,
+}
 
 // `rooms` has the outline of every room, named or not.
 pub data Plan { title: Text?, features: List<Feature>, rooms: List<Box> }
@@ -162,7 +169,8 @@ fn Statement.room(self, room: Box) -> List<Feature> {
   ]
   var features = sides.map(box => Feature { kind: :wall, box, line: @line })
   if @arguments.size > 4 {
-    features.push(Feature { kind: :label, box: room, name: @name_from(4), line: @line })
+    name = @name_from(4)
+    features.push(Feature { kind: :label, box: room, name, line: @line, is_room_name: true })
   }
 
   features

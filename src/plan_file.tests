@@ -12,8 +12,13 @@ test "a wall can turn corners, and its ends can come in either order" {
 
 test "a room is four walls, and a label in the middle if it has a name" {
   expect boxes("room 0 0 4 3").size == 4
-  expect parse("room 4 3 0 0 Waiting \t room").features[4]
-    == Feature { kind: :label, box: Box.point(2000, 1500), name: "Waiting room", line: 1 }
+  expect parse("room 4 3 0 0 Waiting \t room").features[4] == Feature {
+    kind: :label,
+    box: Box.point(2000, 1500),
+    name: "Waiting room",
+    line: 1,
+    is_room_name: true,
+  }
 }
 
 test "comments, blank lines, CR LF and a byte-order mark are skipped" {

@@ -16,7 +16,7 @@ fn numbers_in(text: Str) -> List<Int> {
 
 // The numbers of a phrase such as "line 3" or "cells 4 to 6".
 fn run_after(place: Str, noun: Str) -> Dot {
-  numbers = numbers_in((place.cut_text(noun).1 else panic("no {noun}")).cut(',').0)
+  numbers = numbers_in((place.cut_text(noun).1 else panic("no {noun}")).cut(',').0.cut('.').0)
   (numbers[0], numbers[numbers.size - 1])
 }
 

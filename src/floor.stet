@@ -1,0 +1,61 @@
+// Works out which space each label is in, and where each doorway leads.
+import ./geometry { Box, Span }
+import ./plan_file { Feature }
+import ./walls { Walls, outside }
+
+// Here and in a Doorway, `feature` is an index into the building's features, and the atlas's marks.
+pub data Label { feature: Size, name: Text, point: Box, is_room_name: Bool, space: Int }
+
+pub data Side { space: Int, name: Text }
+
+// The first side is above the doorway, or left of it.
+pub data Doorway { feature: Size, name: Text, sides: [Side; 2] }
+
+// Labels are in the file's order, and doorways are in the key's.
+pub data Floor { labels: List<Label>, doorways: List<Doorway> }
+
+pub fn Floor.new(features: [Feature]) -> Floor {
+  walls = Walls(features.filter(feature => feature.kind is not :label).map(feature => feature.box))
+  var labels = List<Label>(), openings = List<Size>()
+  for index, Feature { kind, box, name, is_room_name, .. } in features {
+    match kind {
+      :label => {
+        labels.push(Label {
+          feature: index,
+          name,
+          point: box,
+          is_room_name,
+          space: walls.space_at(box),
+        })
+      }
+      :doorway => openings.push(index)
+      :wall => {}
+    }
+  }
+
+  openings.sort_by(index => (features[index].box.down.low, features[index].box.across.low))
+  doorways = openings.map(index => {
+    Feature { box, name, .. } = features[index]
+    sides = walls.sides_of(box).map(space => Side { space, name: side_name(box, space, labels) })
+    Doorway { feature: index, name, sides: [sides[0], sides[1]] }
+  })
+
+  Floor { labels, doorways }
+}
+
+fn side_name(doorway: Box, space: Int, labels: [Label]) -> Text {
+  if space == outside { return "outside" }
+
+  best = labels
+    .filter(label => label.space == space)
+    .min_by(label => (not label.is_room_name, doubled_distance(label.point, doorway)))
+  best?.name else "an unnamed space"
+}
+
+// From middle to middle, across plus down. It's doubled, since a middle may fall on a half.
+fn doubled_distance(a: Box, b: Box) -> Int {
+  (doubled_middle(a.across) - doubled_middle(b.across)).abs()
+    + (doubled_middle(a.down) - doubled_middle(b.down)).abs()
+}
+
+fn doubled_middle(span: Span) -> Int { span.low + span.high }
