@@ -1,12 +1,12 @@
 // Works out which space each label is in, and where each doorway leads.
 import ./geometry { Box, Span }
 import ./plan_file { Feature }
-import ./walls { Walls, outside }
+import ./walls { Hand, Spot, Walls, outside }
 
 // Here and in a Doorway, `feature` is an index into the building's features, and the atlas's marks.
 pub data Label { feature: Size, name: Text, point: Box, is_room_name: Bool, space: Int }
 
-pub data Side { space: Int, name: Text }
+pub data Side { spot: Spot, name: Text }
 
 // The first side is above the doorway, or left of it.
 pub data Doorway { feature: Size, name: Text, sides: [Side; 2] }
@@ -36,11 +36,19 @@ pub fn Floor.new(features: [Feature]) -> Floor {
   openings.sort_by(index => (features[index].box.down.low, features[index].box.across.low))
   doorways = openings.map(index => {
     Feature { box, name, .. } = features[index]
-    sides = walls.sides_of(box).map(space => Side { space, name: side_name(box, space, labels) })
+    sides = walls.sides_of(box).map(spot => Side { spot, name: side_name(box, spot.space, labels) })
     Doorway { feature: index, name, sides: [sides[0], sides[1]] }
   })
 
   Floor { labels, doorways }
+}
+
+// How many times `hand` passes a doorway on its way along the wall, `from` one `to` another.
+pub fn Floor.doorways_between(self, from: Spot, to: Spot, hand: Hand) -> Int {
+  whole = from.wall_to(to, hand) else panic("a wall leads there")
+  @doorways.sum(doorway => {
+    doorway.sides.count(side => from.wall_to(side.spot, hand) is some(part) and 0 < part < whole)
+  })
 }
 
 fn side_name(doorway: Box, space: Int, labels: [Label]) -> Text {

@@ -25,15 +25,29 @@ fn Face.end(self) -> (Int, Int) {
   }
 }
 
-// `faces` is in reading order, and `spaces` has the space that each of them looks onto.
-pub type Walls { faces: List<Face>, spaces: List<Int?> }
+pub type Hand = left | right
+
+// The middle of a face, which looks onto `space`. A hand can follow the wall between spots that are
+// on the same `round`. That's `around` long, and the left hand meets this spot `along` the way.
+// Both are doubled, since a middle may fall on a half.
+pub data Spot { space: Int, round: Int, along: i128, around: i128 }
+
+// The doubled length of wall that `hand` follows to `other`, if any wall leads there.
+pub fn Spot.wall_to(self, other: Spot, hand: Hand) -> i128? {
+  if other.round != @round { return none }
+  ahead = if hand is :left { other.along - @along } else { @along - other.along }
+  if ahead < 0 { ahead + @around } else { ahead }
+}
+
+// `faces` is in reading order, and `spots` has the middle of each.
+pub type Walls { faces: List<Face>, spots: List<Spot?> }
 
 // `lines` has the walls and the doorways. They may meet and cross, but not overlap.
 pub fn Walls.new(lines: [Box]) -> Walls {
   faces = faces_of(lines)
-  var walls = Walls { faces, spaces: List.filled(faces.size, none) }, enclosed = 0
+  var walls = Walls { faces, spots: List.filled(faces.size, none) }, enclosed = 0
   for first in 0..walls.faces.size {
-    if walls.spaces[first] is not none { continue }
+    if walls.spots[first] is not none { continue }
 
     // A walker turns right overall inside a space, and left round walls that stand free in one.
     // Those are first met at their top, when all that's above them is done.
@@ -41,7 +55,13 @@ pub fn Walls.new(lines: [Box]) -> Walls {
     if right_turns > 0 { enclosed += 1 }
     Face { x, y, .. } = walls.faces[first]
     space = if right_turns > 0 { enclosed } else { walls.space_under_wall(x, y) }
-    for index in round { walls.spaces[index] = space }
+    around = round.sum(index => 2 * i128(walls.faces[index].length))
+    var walked: i128 = 0
+    for index in round {
+      length = walls.faces[index].length
+      walls.spots[index] = Spot { space, round: first, along: walked + length, around }
+      walked += 2 * length
+    }
   }
 
   walls
@@ -52,15 +72,15 @@ pub fn Walls.space_at(self, point: Box) -> Int {
   @space_under_wall(point.across.low, point.down.low)
 }
 
-// The spaces above and below a doorway, or left and right of it.
-pub fn Walls.sides_of(self, doorway: Box) -> List<Int> {
+// The middle of a doorway from above and below, or from the left and the right.
+pub fn Walls.sides_of(self, doorway: Box) -> List<Spot> {
   Box { across, down } = doorway
   faces = match doorway.direction() {
     :across => [@find(across.high, down.low, :left), @find(across.low, down.low, :right)]
     :down => [@find(across.low, down.low, :down), @find(across.low, down.high, :up)]
   }
 
-  faces.map(face => @space_of(face else panic("a doorway has two faces")))
+  faces.map(face => @spot(face else panic("a doorway has two faces")))
 }
 
 // Looks straight up for the underside of a wall. It looks from just right of the point, so that it
@@ -68,10 +88,10 @@ pub fn Walls.sides_of(self, doorway: Box) -> List<Int> {
 fn Walls.space_under_wall(self, x: Int, y: Int) -> Int {
   above = @faces[..@faces.partition_point(face => face.y < y)]
   nearest = above.find_last_where(face => face.heading is :right and face.x <= x < face.end().0)
-  if nearest is some(index) { @space_of(index) } else { outside }
+  if nearest is some(index) { @spot(index).space } else { outside }
 }
 
-fn Walls.space_of(self, index: Size) -> Int { @spaces[index] else panic("it has been walked") }
+fn Walls.spot(self, index: Size) -> Spot { @spots[index] else panic("it has been walked") }
 
 // Returns the faces that a hand passes from `first` on, and the right turns less the left ones.
 fn Walls.go_round(self, first: Size) -> (List<Size>, Int) {

@@ -51,7 +51,7 @@ test "the spaces of any plan are those that a flood finds" (seed: u64) {
     (from, to) = (site.point(door.from), site.point(door.to))
     sides = walls.sides_of(Box.between(from.0, from.1, to.0, to.1))
     for (first, second) in door.borders() {
-      pairs.extend([(sides[0], flooded.get(first)), (sides[1], flooded.get(second))])
+      pairs.extend([(sides[0].space, flooded.get(first)), (sides[1].space, flooded.get(second))])
     }
   }
 
