@@ -1,13 +1,14 @@
-// Words the key, which tells the reader how the maps join, where each label and doorway is, and
-// where the doorways lead.
+// Words the key, which tells the reader how the maps join, where each label and doorway is, where
+// the doorways lead, and how to walk each route.
 import ./atlas { Atlas }
 import ./drawing { Mark }
 import ./fitting { Sheet, doorpost_dots, heading_lines }
 import ./floor { Doorway }
 import ./geometry { Axis, Span }
+import ./routes { Route }
 
 // Returns a line for each entry, and an empty one between sections.
-pub fn entries(maps: Atlas) -> List<Text> {
+pub fn entries(maps: Atlas, routes: [Route] = []) -> List<Text> {
   labels = maps.marks.filter(mark => mark.kind is :label).sorted_by(label => label.code[..])
   doorways = maps.floor.doorways
 
@@ -22,7 +23,8 @@ pub fn entries(maps: Atlas) -> List<Text> {
     "{label.code}: {label.name}, {places(label, maps.sheets)}."
   }))
 
-  lines + section("Doorways", doorways.map(doorway => doorway_entry(doorway, maps)))
+  lines += section("Doorways", doorways.map(doorway => doorway_entry(doorway, maps)))
+  lines + routes.flat_map(route => directions(route, maps))
 }
 
 fn doorway_entry(doorway: Doorway, maps: Atlas) -> Text {
@@ -34,6 +36,25 @@ fn doorway_entry(doorway: Doorway, maps: Atlas) -> Text {
   }
 
   entry
+}
+
+fn directions(route: Route, maps: Atlas) -> List<Text> {
+  floor = maps.floor
+  var lines: List<Text> = ["Go through to {route.start.to(floor).name}."]
+  for step in route.steps {
+    approach: Text = match step.approach {
+      :along_wall(hand, passed) =>
+        "Follow the {hand.name} wall, pass {passed.with_noun("doorway", "doorways")}"
+      :across_floor => "Cross open floor"
+    }
+
+    doorway = places(maps.marks[floor.doorways[step.passage.doorway].feature], maps.sheets)
+    lines.push("{approach}, and go through to {step.passage.to(floor).name}: {doorway}.")
+  }
+
+  label = floor.labels[route.label]
+  lines.push("{label.name} is here: {places(maps.marks[label.feature], maps.sheets)}.")
+  section("Route from {floor.doorways[route.start.doorway].name} to {label.name}", lines)
 }
 
 fn section(heading: Str, lines: [Text]) -> List<Text> {

@@ -80,8 +80,12 @@ test "damaged input doesn't hang or crash the program" (position: u16, new_byte:
   var input = copy hut.bytes
   index = Int(position) % input.size
   if new_byte is some(byte) { input[index] = byte } else { input.truncate(index) }
+  options = each(
+    Options { file: none, brf: true, from: none, to: [] },
+    Options { file: none, brf: true, from: "Way in", to: ["Stove"] },
+  )
   _ = tasks.isolated(limits: tasks.Limits { cpu: :total(1s), memory: 1 << 28 }, () => {
-    convert(input, Options { file: none, brf: true }).size catch _ { 0 }
+    convert(input, options).size catch _ { 0 }
   })
 }
 
@@ -151,7 +155,7 @@ test "the page has to hold a doorway that's as wide as the gap" with scenarios {
 test "a BRF file has the whole key and every map, however many pages they take" with scenarios {
   rooms = List.filled_by(30, i => "room {i} 0 {i + 1} 1 Room {i}\ndoor {i}.3 1 {i}.6 1 Door {i}")
   with_tool(() => {
-    options = "--cells {each(12, 40)} --lines 5"
+    options = "--cells {each(12, 40)} --lines 5 {each("", "--from 'Door 3' --to 'Room 3'")}"
     text = run_command(options, input: rooms.join("\n")).stdout
       .split('\u{c}')
       .list()
@@ -165,5 +169,44 @@ test "a BRF file has the whole key and every map, however many pages they take" 
     expect pages[key_pages..] == text[1..]
     expect pages[..key_pages].join("").replace("\n", "").replace("\u{2800}", "")
       == text[0].words().map(word => braille.to_unicode(spelling.spell_word(word))).join("")
+  })
+}
+
+fn refusal(arguments: Str, plan: Str = hut) -> (Int, Text) {
+  outcome = run_command(arguments, input: plan)
+  expect outcome.stdout == ""
+  (outcome.exit_code, outcome.stderr.trim_prefix("touchplan: ").trim_end())
+}
+
+test "a route that can't be given is refused, by the name at fault" with scenarios {
+  with_tool(() => {
+    expect refusal("--from 'Way in'") == (2, "--from Way in needs a --to")
+    expect refusal("--to Stove") == (2, "--to Stove needs a --from")
+    expect refusal("--from Hatch --to Stove") == (2, "no doorway is named Hatch")
+    expect refusal("--from 'Way in' --to Stove --to Loft") == (2, "no room or label is named Loft")
+    expect refusal("--from 'Way in' --to Stove", hut + "\ndoor 1 0 2 0 Way in")
+      == (2, "more than one doorway is named Way in")
+    expect refusal("--from Gate --to Stove", hut + "\nwall 0 9 4 9\ndoor 1 9 2 9 Gate")
+      == (1, "the doorway Gate has the same space on both sides")
+    expect refusal("--from 'Way in' --to Stove --to Shed", hut + "\nroom 8 0 9 1 Shed")
+      == (1, "there's no route to Shed")
+  })
+}
+
+test "a mistake in the plan is reported before a fault in a name" with scenarios {
+  with_tool(() => {
+    expect refusal("--from Hatch --to Loft", hut + "\nlabel 0 0 Post")
+      == (1, "line 7: the label Post is on a wall, so give it another place")
+    expect refusal("--from Hatch --to Loft --brf", hut + "\nlabel 1 1 門")
+      == (1, "--brf has no braille for 門, so respell that name")
+  })
+}
+
+test "an accent matches whether it's one character or two" with scenarios {
+  (written, asked) = (each("é", "e\u{301}"), each("é", "e\u{301}"))
+  with_tool(() => {
+    plan = "room 0 0 4 3 Caf{written}\ndoor 1 3 2 3 Entr{written}e"
+    printed = run_command("--from 'Entr{asked}e' --to 'Caf{asked}'", input: plan).stdout
+    expect printed.contains("\nRoute from Entrée to Café\n")
   })
 }

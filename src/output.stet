@@ -4,11 +4,12 @@ import ./braille { Cell }
 import ./fitting { Cells }
 import ./key
 import ./page_promises { is_on_paper, too_many_maps }
+import ./routes { Route }
 import ./spelling
 
 // The key is ordinary text, and the maps are Unicode braille.
-pub fn as_text(maps: Atlas) -> Text {
-  var text = key.entries(maps).join("\n") + "\n"
+pub fn as_text(maps: Atlas, routes: [Route] = []) -> Text {
+  var text = key.entries(maps, routes).join("\n") + "\n"
   for index in 0..maps.sheets.size {
     text.add("\u{c}")
     for line in maps.page(index) { text.add("{braille.to_unicode(line)}\n") }
@@ -18,12 +19,12 @@ pub fn as_text(maps: Atlas) -> Text {
 }
 
 // A Braille Ready File for an embosser, with the key spelled in braille too.
-pub fn as_brf(maps: Atlas) -> Text {
+pub fn as_brf(maps: Atlas, routes: [Route] = []) -> Text {
   claim before brf_page(page) {
     maps.sheets.size >= too_many_maps or is_on_paper(page, maps.settings)
   }
 
-  key_lines = key.entries(maps).flat_map(entry => wrap(entry, maps.settings.cells))
+  key_lines = key.entries(maps, routes).flat_map(entry => wrap(entry, maps.settings.cells))
   var text = ""
   for page in key_lines.chunks(maps.settings.lines) { text.add(brf_page(page)) }
   for index in 0..maps.sheets.size { text.add(brf_page(maps.page(index))) }
