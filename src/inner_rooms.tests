@@ -1,18 +1,6 @@
 // Whole runs of the command, on plans that have rooms within rooms.
-import server/scenarios { CommandResult, run_command }
-import ./main
-
-fn expect_run(arguments: Str, plan: Str, expected: CommandResult) {
-  scenarios.run(main.main, autostart: false, () => {
-    expect run_command(arguments, input: plan) == expected
-  })
-}
-
-// A full stop in `map` stands for a blank cell.
-fn printed(key: Str, map: Str) -> CommandResult {
-  cells = map.replace(".", "\u{2800}")
-  CommandResult { exit_code: 0, stdout: "{key}\n\u{c}{cells}\n" }
-}
+import server/scenarios { CommandResult }
+import ./running { expect_run, printed }
 
 test "an office that's drawn round its lifts has its name on its own floor" with scenarios {
   plan = """
