@@ -102,6 +102,12 @@ fn Site.add_room(edit self, across: (Int, Int), down: (Int, Int), name: Str) {
   @walls += [left, right].map(x => Line { from: (x, top), to: (x, bottom) })
 }
 
+fn Site.add_door(edit self, from: Square, to: Square) {
+  door = Line { from, to, name: "Door {@doors.size}" }
+  @text += "door {@corners(door)} {door.name}\n"
+  @doors.push(door)
+}
+
 // There are few names, so that several spaces often hold the same one.
 fn Site.add_something(edit self, edit rng: random.Rng, kind: Int) {
   name = "Place {rng.below(8)}"
@@ -120,10 +126,15 @@ fn Site.add_something(edit self, edit rng: random.Rng, kind: Int) {
       middle = ((@across[x] + @across[x + 1]) / 2, (@down[y] + @down[y + 1]) / 2)
       @text += "label {middle.0}e-3 {middle.1}e-3 {name}\n"
     }
+    // A booth often stands free, so that no wall leads to its doorway.
+    4 => {
+      (across, down) = (random_ends(edit rng, 1), random_ends(edit rng, 1))
+      @add_room(across, down, name)
+      @add_door((across.0, down.0), (across.1, down.0))
+    }
     else => {
-      door = Line { ..random_line(edit rng, 2), name: "Door {@doors.size}" }
-      @text += "door {@corners(door)} {door.name}\n"
-      @doors.push(door)
+      line = random_line(edit rng, 2)
+      @add_door(line.from, line.to)
     }
   }
 }
@@ -143,7 +154,7 @@ pub fn random_site(seed: u64) -> Site {
   early = 2 + rng.below(14)
   for count in 0..early + rng.below(70) {
     var longer = site
-    longer.add_something(edit rng, if count < early { rng.below(4) } else { 3 + rng.below(7) })
+    longer.add_something(edit rng, if count < early { rng.below(4) } else { 3 + rng.below(12) })
     _ = building.assemble(plan_file.parse(longer.text).features) catch _ { continue }
     site = longer
   }
