@@ -1,6 +1,7 @@
 // Works out which space each label is in, and where each doorway leads.
 import ./geometry { Box, Span }
 import ./plan_file { Feature }
+import ./route_promises
 import ./walls { Hand, Spot, Walls, outside }
 
 // Here and in a Doorway, `feature` is an index into the building's features, and the atlas's marks.
@@ -15,6 +16,10 @@ pub data Doorway { feature: Size, name: Text, sides: [Side; 2] }
 pub data Floor { labels: List<Label>, doorways: List<Doorway> }
 
 pub fn Floor.new(features: [Feature]) -> Floor {
+  claim every doorway in result.doorways, side in doorway.sides {
+    route_promises.is_name_for(side.name, side.spot.space, result.labels)
+  }
+
   walls = Walls(features.filter(feature => feature.kind is not :label).map(feature => feature.box))
   var labels = List<Label>(), openings = List<Size>()
   for index, Feature { kind, box, name, is_room_name, .. } in features {
@@ -52,6 +57,8 @@ pub fn Floor.doorways_between(self, from: Spot, to: Spot, hand: Hand) -> Int {
 }
 
 fn side_name(doorway: Box, space: Int, labels: [Label]) -> Text {
+  claim route_promises.is_name_for(result, space, labels)
+
   if space == outside { return "outside" }
 
   best = labels
