@@ -14,6 +14,7 @@ import ./page_promises
 import ./plan_file { Feature, Plan }
 import ./plan_promises
 import ./promises
+import ./route_promises
 import ./spelling
 
 pub type Atlas {
@@ -43,6 +44,10 @@ pub fn make(plan: Plan, settings: Settings) -> Atlas {
         settings.gap,
       )
     }
+  }
+
+  claim if building.assemble(plan.features) returns features {
+    succeeds and route_promises.has_each(features, result.floor)
   }
 
   features = building.assemble(plan.features)

@@ -1,6 +1,6 @@
 // Works out which space each label is in, and where each doorway leads.
 import ./geometry { Box, Span }
-import ./plan_file { Feature }
+import ./plan_file { Feature, Kind }
 import ./route_promises
 import ./walls { Hand, Spot, Walls, outside }
 
@@ -16,36 +16,35 @@ pub data Doorway { feature: Size, name: Text, sides: [Side; 2] }
 pub data Floor { labels: List<Label>, doorways: List<Doorway> }
 
 pub fn Floor.new(features: [Feature]) -> Floor {
+  claim route_promises.has_each(features, result)
   claim every doorway in result.doorways, side in doorway.sides {
     route_promises.is_name_for(side.name, side.spot.space, result.labels)
   }
 
   walls = Walls(features.filter(feature => feature.kind is not :label).map(feature => feature.box))
-  var labels = List<Label>(), openings = List<Size>()
-  for index, Feature { kind, box, name, is_room_name, .. } in features {
-    match kind {
-      :label => {
-        labels.push(Label {
-          feature: index,
-          name,
-          point: box,
-          is_room_name,
-          space: walls.space_at(box),
-        })
-      }
-      :doorway => openings.push(index)
-      :wall => {}
-    }
-  }
+  labels = indexes_of(:label, features).map(index => {
+    Feature { box, name, is_room_name, .. } = features[index]
+    Label { feature: index, name, point: box, is_room_name, space: walls.space_at(box) }
+  })
 
-  openings.sort_by(index => (features[index].box.down.low, features[index].box.across.low))
-  doorways = openings.map(index => {
+  in_order = indexes_of(:doorway, features)
+    .sorted_by(index => (features[index].box.down.low, features[index].box.across.low))
+  doorways = in_order.map(index => {
     Feature { box, name, .. } = features[index]
     sides = walls.sides_of(box).map(spot => Side { spot, name: side_name(box, spot.space, labels) })
     Doorway { feature: index, name, sides: [sides[0], sides[1]] }
   })
 
   Floor { labels, doorways }
+}
+
+fn indexes_of(kind: Kind, features: [Feature]) -> List<Size> {
+  claim every index in result { index < features.size and features[index].kind == kind }
+  claim every index, feature in features {
+    if feature.kind == kind { result.has(index) }
+  }
+
+  List.filled_by(features.size, index => Size(index)).filter(index => features[index].kind == kind)
 }
 
 // How many times `hand` passes a doorway on its way along the wall, `from` one `to` another.

@@ -57,7 +57,11 @@ pub fn best_paths(floor: Floor, start: Size) -> Map<Int, Path> {
   var paths = List.filled_by(2, side => Path { passages: [Passage { doorway: start, side }] })
   spec var doorways = 1
   while not paths.is_empty() {
+    // `best` has the spaces that take fewer `doorways`, and `paths` reach those that take that
+    // many.
     invariant doorways >= 1 and are_walks(best, doorways - 1, start, floor)
+
+    // So no space gets a best path twice.
     invariant are_next(paths, best, doorways, start, floor)
     invariant misses_nothing(best, paths, doorways, start, floor)
 

@@ -2,8 +2,31 @@
 // and share no logic with the code that they judge.
 import ./floor { Floor, Label }
 import ./paths { Passage, Path }
+import ./plan_file { Feature }
 import ./routes { Route }
 import ./walls { outside }
+
+// The floor has every label and doorway of the building, by its own name, and no others.
+pub spec fn has_each(features: [Feature], floor: Floor) -> Bool {
+  (every label in floor.labels {
+    features.get(label.feature) is some(feature)
+      and feature.kind is :label
+      and feature.name == label.name
+  })
+    and (every doorway in floor.doorways {
+      features.get(doorway.feature) is some(feature)
+        and feature.kind is :doorway
+        and feature.name == doorway.name
+    })
+    and every index, feature in features {
+      (if feature.kind is :label {
+        any label in floor.labels { label.feature == index }
+      })
+        and (if feature.kind is :doorway {
+          any doorway in floor.doorways { doorway.feature == index }
+        })
+    }
+}
 
 // A side is named after a label in its own space, and is only unnamed if that has none.
 pub spec fn is_name_for(name: Str, space: Int, labels: [Label]) -> Bool {
