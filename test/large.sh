@@ -22,6 +22,26 @@ tr -d '\r' < out.brf | awk 'BEGIN { RS = "\f"; FS = "\n" } {
   for (i = 1; i <= NF; i++) if (length($i) > 40) exit 1
 }'
 
+# A route from the top left to every room. Each takes a step for each row and each column on the way.
+sed '2s/$/ Way in/' plan > visited
+set --
+for row in $(seq 0 39); do
+  for column in $(seq 0 39); do set -- "$@" --to "Room $row-$column"; done
+done
+"$PROGRAM" visited --from 'Way in' "$@" > routes.out
+[ "$(grep -c '^Room .* is here: map ' routes.out)" = 1600 ]
+[ "$(grep -c '^Follow the ' routes.out)" = $((1600 * 39)) ]
+
+# The longest route that 1,600 rooms can have goes through them all.
+awk 'BEGIN {
+  for (at = 0; at < 1600; at++) {
+    print "room", 2 * at, 0, 2 * at + 2, 2, "Room", at
+    print "door", 2 * at, 0.5, 2 * at, 1.5, "Door", at
+  }
+}' > row
+"$PROGRAM" row --from 'Door 0' --to 'Room 1599' > row.out
+[ "$(grep -c '^Follow the left wall, pass 0 doorways, ' row.out)" = 1599 ]
+
 # A hall round a row of 1,600 booths that runs corner to corner, and one more at its middle. They cut
 # its floor into ten million pieces, and the name has to be drawn in the largest, at the top right.
 awk 'BEGIN {
