@@ -61,7 +61,8 @@
   from the left. Two that begin at the same corner are in the file's order.
 - A courtyard is enclosed, so it isn't "outside", and a route may pass through it.
 - `--from` and `--to` match a name as the key prints it, with one space between words. An accent
-  matches whether it's typed as one character or two. A doorway with no name can't be a start.
+  matches whether it's typed as one character or two. A doorway with no name can't be a start. If
+  `--from` is repeated, the last one counts, as for the other options.
 - `--from` without `--to`, or the reverse, is reported before the plan is read. Of the faults in
   names, those that exit with 2 come first, and otherwise the start's and then each `--to`'s in order.
 - Only a BRF file's key is wrapped to the page. It breaks between words, or inside one that's too

@@ -45,10 +45,45 @@ Way in: line 9, cells 4 to 7. Above: Bunk room. Below: outside.
 | `--gap N` | 2 | Fewest blank dots between separate walls, and around a label |
 | `--door N` | 3 | Fewest blank dots in a doorway, which is never narrower than a gap |
 | `--brf` | | Write a Braille Ready File for an embosser, with the key in uncontracted UEB |
+| `--from NAME` | | The doorway that routes start at |
+| `--to NAME` | | A room or a label to give a route to. It may be repeated |
 
 With no file, it reads standard input. It exits with 1 for a mistake in the plan, 2 for a wrong
 option or a file that can't be read, and 3 if the output couldn't be written. A closed pipe, as with
 `| head`, ends it quietly with 141.
+
+## Sides and routes
+
+With every doorway shut, the walls divide the plan into *spaces*. Touching at a corner doesn't join
+them. A doorway's entry ends with its two sides. One that isn't enclosed is "outside". Any other
+takes the nearest room's name in its space, or else the nearest `label` there, or else is "an
+unnamed space". Distance is across plus down from the doorway's middle, and the earlier line wins a
+tie.
+
+Each `--to` adds a route at the end of the key:
+
+    out/touchplan examples/clinic.plan --from "Main entrance" --to Doctor
+
+```
+Route from Main entrance to Doctor
+Go through to Waiting room.
+Follow the left wall, pass 2 doorways, and go through to Doctor: line 10, cells 7 to 9.
+Doctor is here: line 6, cells 5 to 6.
+```
+
+- Left and right are the walker's. Having come through a doorway, turn that way and keep that hand on
+  the wall, round every corner and loose end. Treat doorways as shut, and count one each time that
+  the hand passes it. If no wall leads to the next doorway, the step says "Cross open floor".
+- A route starts through its doorway in either direction. It ends on entering any space that holds
+  the name, and gives the place of the earliest such label there. It may end outside, but never
+  passes through outside.
+- It has the fewest doorways, then the fewest crossings of open floor, and then the least wall to
+  follow. On a tie, it takes the first differing doorway that's earlier in the key, and then the left
+  wall.
+
+Names have to match exactly. It exits with 2 if either option comes without the other, if `--from`
+doesn't name exactly one doorway, or if a `--to` names nothing. Otherwise it exits with 1 if the
+start has the same space on both sides, or a destination has no route. No pages are printed then.
 
 ## Writing a plan
 
@@ -67,7 +102,7 @@ door 1 3 2 3 Way in
 | `title NAME` | The key's first line |
 | `wall X Y X Y [X Y]...` | A wall from point to point, straight across or straight down |
 | `room X Y X Y [NAME]` | Four walls, given two opposite corners, with any name as a label on its own floor |
-| `door X Y X Y [NAME]` | A doorway, cut out of any wall along it. Both of its ends have to be on a wall |
+| `door X Y X Y [NAME]` | A doorway, cut out of any wall along it. Both of its ends have to be on a wall, and it may not cross another |
 | `label X Y NAME` | A short label at that point, which the key explains |
 | `# ...` | A comment, on a line of its own |
 
@@ -106,10 +141,9 @@ only tested.
   nothing else is added.
 - The walls are exactly those that were written, less the inside of each door, down to a gap of
   0.001. Every doorway and label is kept.
-- A plan is refused if a doorway is blocked or lacks a wall at either end, or if a label touches
-  anything. Once its lines are read and its rooms' names are placed, maps are made of any plan whose
-  walls, doors and labels have none of the faults in NOTES.md. That two doors may cross is only
-  tested.
+- A plan is refused if a doorway is blocked, overlaps or crosses another, or lacks a wall at either
+  end, or if a label touches anything. Once its lines are read and its rooms' names are placed, maps
+  are made of any plan whose walls, doors and labels have none of the faults in NOTES.md.
 
 **Proved** of the point that's chosen for a room's name (src/promises.stet):
 
@@ -142,8 +176,20 @@ only tested.
   a BRF file. That proof assumes fewer than ten million maps, since a longer number wouldn't fit in
   a heading of 12 cells.
 
+**Proved** of sides and routes (src/route_promises.stet), given the space that was found for each
+label and each side of a doorway. Finding those spaces is only tested.
+
+- A side is "outside" if its space is. Otherwise it's named after a label in its own space, and is
+  "an unnamed space" if that has none.
+- A route starts through the one doorway of that name, and leaves each space by one of that space's
+  own doorways. It never passes through outside, and ends in a space that holds the name.
+- No route has fewer doorways, and a destination is refused for having no route only if it has none.
+
 **Only tested:**
 
+- Which space each label and side is in, and which of a space's labels names a side or ends a route.
+- Which hand a step uses, how many doorways it passes, and when it crosses open floor. So is the
+  choice among routes with equally few doorways, and every other refusal of `--from` and `--to`.
 - Splitting the file into lines and words, reading names and the title, refusing just the lines that
   are malformed, and the wording of each refusal. The proofs and the code read a decimal with the
   same library call.
@@ -158,7 +204,12 @@ Two tests read the printed pages as a person would, and join the maps as the key
 finger round generated blocks of rooms, and checks that it gets between just those that connect. The
 other runs the command on ragged plans, with loose walls, rooms within rooms, overlapping maps and
 blank pages left out, and measures every gap, doorway, label and the order of the walls on the dots.
-A script draws a building of 1,600 rooms and a hall with 1,600 inner rooms, which take about a
-second each.
+
+Another test draws buildings on squared paper, floods them to find their spaces, and has a walker
+feel along the walls and try every way from each doorway to each name. The key has to give the same
+sides and the same routes, word for word.
+
+A script draws a building of 1,600 rooms, with a route to each, and a hall with 1,600 inner rooms,
+which take a second or two each.
 
 The output hasn't been tried on an embosser, or by a braille reader.
