@@ -1,10 +1,11 @@
 # Notes
 
 ## Open questions
-- **Which way does a route go if both sides of its start hold the name?** Neither has a second doorway
-  or a wall to break the tie. We go through to the side that the key gives first, above or left.
-- **Is a name that `--brf` can't spell "a mistake in the plan"?** We say yes, since it's mended in the
-  plan and exits with 1. So it's reported before any fault in `--from` or `--to`.
+- **Which way does a route go if both sides of its start hold the name?** Neither has a second
+  doorway or a wall to break the tie. We go through to the side that the key gives first, above or
+  left.
+- **Is a name that `--brf` can't spell "a mistake in the plan"?** We say yes, since it's mended in
+  the plan and exits with 1. So it's reported before any fault in `--from` or `--to`.
 
 ## Rules that must always hold
 1. Walls that meet in the building meet under my finger.
@@ -64,7 +65,8 @@
   matches whether it's typed as one character or two. A doorway with no name can't be a start. If
   `--from` is repeated, the last one counts, as for the other options.
 - `--from` without `--to`, or the reverse, is reported before the plan is read. Of the faults in
-  names, those that exit with 2 come first, and otherwise the start's and then each `--to`'s in order.
+  names, those that exit with 2 come first, and otherwise the start's and then each `--to`'s in
+  order.
 - Only a BRF file's key is wrapped to the page. It breaks between words, or inside one that's too
   long for its line, and never puts a space in a word. It never breaks inside one character's sign,
   or a number that fits on a line. A longer number has a new number sign on each line.

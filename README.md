@@ -71,15 +71,15 @@ Follow the left wall, pass 2 doorways, and go through to Doctor: line 10, cells 
 Doctor is here: line 6, cells 5 to 6.
 ```
 
-- Left and right are the walker's. Having come through a doorway, turn that way and keep that hand on
-  the wall, round every corner and loose end. Treat doorways as shut, and count one each time that
-  the hand passes it. If no wall leads to the next doorway, the step says "Cross open floor".
+- Left and right are the walker's. Having come through a doorway, turn that way and keep that hand
+  on the wall, round every corner and loose end. Treat doorways as shut, and count one each time
+  that the hand passes it. If no wall leads to the next doorway, the step says "Cross open floor".
 - A route starts through its doorway in either direction. It ends on entering any space that holds
   the name, and gives the place of the earliest such label there. It may end outside, but never
   passes through outside.
 - It has the fewest doorways, then the fewest crossings of open floor, and then the least wall to
-  follow. On a tie, it takes the first differing doorway that's earlier in the key, and then the left
-  wall.
+  follow. On a tie, it takes the first differing doorway that's earlier in the key, and then the
+  left wall.
 
 Names have to match exactly. It exits with 2 if either option comes without the other, if `--from`
 doesn't name exactly one doorway, or if a `--to` names nothing. Otherwise it exits with 1 if the
