@@ -1,11 +1,15 @@
 # Notes
 
 ## Open questions
-- **Which way does a route go if both sides of its start hold the name?** Neither has a second
-  doorway or a wall to break the tie. We go through to the side that the key gives first, above or
-  left.
-- **Is a name that `--brf` can't spell "a mistake in the plan"?** We say yes, since it's mended in
-  the plan and exits with 1. So it's reported before any fault in `--from` or `--to`.
+- **What if a number is too long for a line of the page?** With its sign, a number of 12 digits
+  doesn't fit in 12 cells. Cutting it would break rules 5 and 13, and a longer line rule 7. We give
+  that name letters, and don't refuse the plan. It chooses after the other names, so it takes none
+  of theirs, but it counts toward the 576.
+- **Should two names with the same number be told apart on the map?** We say no. Room 5 and Ward 5
+  are both 5, as on their doors, and the key lists them in the file's order.
+- **Where do two-cell labels lie if they'd have three letters without `--numbers`?** That takes more
+  than 576 names. They can't lie on just the same cells, so we lay the plan out for two, and its
+  walls may move.
 
 ## Rules that must always hold
 1. Walls that meet in the building meet under my finger.
@@ -25,6 +29,8 @@
 11. I'm refused for having no route only when there is none, and no other has fewer doorways than
     the one I'm given.
 12. A doorway's side is never named after a label in another space.
+13. A number under my finger is the very number in that place's name.
+14. Without `--numbers`, every page is just as it was before there was such an option.
 
 ## Other rules
 - A line of a plan ends at LF, CR LF, CR or any other of Unicode's line breaks, such as a form feed.
@@ -55,12 +61,22 @@
   of its ends. Scale comes first, so spreading can stretch a very wide doorway until a post is one
   dot at the edge.
 - A page with nothing on it is left out. Maps are numbered in reading order.
-- A label has two letters, taken from its name where they can be, or three if there are more than
-  576 names. One of them is from k to z, so that it doesn't feel like a wall. The same name always
-  has the same label.
+- A label has two letters, taken from its name where they can be, or three if more than 576 names
+  need letters. One of them is from k to z, so that it doesn't feel like a wall. The same name
+  always has the same label.
+- With `--numbers`, a name whose last word is only the digits 0 to 9 is labeled by the number sign
+  and those digits, with any leading zeros. Other names get the letters that they'd have if the
+  numbered names weren't in the plan.
+- The key lists numbers first, from the lowest, and of two that are equal the one with fewer digits.
+  Letters follow. Entries with the same label are in the file's order.
+- Each label takes only its own cells. So if all have two, `--numbers` moves nothing.
+- Labels that are one above another are centered on each other. Whole cells can't center an odd
+  number of cells on an even number, so there the odd one is one dot to the right.
 - A doorway's name is only in the key, which lists every doorway once, from the top down and then
   from the left. Two that begin at the same corner are in the file's order.
 - A courtyard is enclosed, so it isn't "outside", and a route may pass through it.
+- If both sides of a route's start hold the name, it goes through to the side that the key gives
+  first, above or left.
 - `--from` and `--to` match a name as the key prints it, with one space between words. An accent
   matches whether it's typed as one character or two. A doorway with no name can't be a start. If
   `--from` is repeated, the last one counts, as for the other options.
@@ -71,4 +87,5 @@
   long for its line, and never puts a space in a word. It never breaks inside one character's sign,
   or a number that fits on a line. A longer number has a new number sign on each line.
 - `--brf` refuses a name that it can't spell: it knows ASCII, English curly quotes, typographic
-  hyphens and dashes, and the common accents. A single quote is spelled as an apostrophe.
+  hyphens and dashes, and the common accents. A single quote is spelled as an apostrophe. That's a
+  mistake in the plan, so it's reported before any fault in the names for `--from` or `--to`.
