@@ -9,7 +9,7 @@ import ./file_promises
 import ./fitting { Settings, Sheet }
 import ./floor { Floor }
 import ./geometry { Axis, Box, Span }
-import ./layout { Dots, Style }
+import ./layout { Style }
 import ./page_promises
 import ./plan_file { Feature, Plan }
 import ./plan_promises
@@ -53,12 +53,13 @@ pub fn make(plan: Plan, settings: Settings) -> Atlas {
   features = building.assemble(plan.features)
   labels = features.filter(feature => feature.kind is :label)
   codes = codes.assign(labels.map(label => label.name))
-  style = Style { gap: settings.gap, door: settings.door, letters: Dots(codes.letters) }
+  label_cells = List.filled(features.size, Size(codes.letters))
+  style = Style { gap: settings.gap, door: settings.door, label_cells }
   best = fitting.fit(features, style, settings)
   marks = List.filled_by(features.size, i => mark_for(features[i], best.boxes[i], codes))
   prove marks.map(mark => mark.dots) == best.boxes
   prove every mark in marks {
-    if mark.kind is :label { mark.code.size == style.letters }
+    if mark.kind is :label { mark.code.size == codes.letters }
   }
 
   proof posts_are_drawn(features, best.boxes, marks)

@@ -8,14 +8,16 @@ import ./spacing { Need, Stop, asks, asks_as_much }
 
 pub type Dots = Int where 1 <= it <= 1000
 
-// `gap` and `door` are the fewest blank dots between separate things, and in a doorway. `letters`
-// is the length of every label.
-pub data Style { gap: Dots, door: Dots, letters: Dots }
+// `gap` and `door` are the fewest blank dots between separate things, and in a doorway.
+// `label_cells` has an entry for each feature, which is its length if it's a label.
+pub data Style { gap: Dots, door: Dots, label_cells: List<Size> }
 
 // Returns the dots that each feature takes up, counted from the top left of the whole drawing.
 // `choose_length` picks each axis's scale, and can try as many as it likes on the Ruler.
 pub fn arrange(features: [Feature], style: Style, choose_length: fn(Ruler) -> Size) -> List<Box> {
   require every feature in features { feature.kind is not :label or feature.box.is_point() }
+  require style.label_cells.size == features.size
+  require every i, feature in features { feature.kind is not :label or style.label_cells[i] > 0 }
   claim result.size == features.size
   claim every box in result { box.across.low >= 0 and box.down.low >= 0 }
   claim promises.keeps_joints(features, result)
@@ -25,7 +27,7 @@ pub fn arrange(features: [Feature], style: Style, choose_length: fn(Ruler) -> Si
   claim promises.keeps_label_order(features, result)
   claim promises.keeps_doorways(features, result, style.door)
   claim promises.keeps_doorways_open(features, result)
-  claim promises.keeps_labels_on_cells(features, result, style.letters)
+  claim promises.keeps_labels_on_cells(features, result, style.label_cells)
 
   // Things that are level with each other can only be kept apart across. Any that are still too
   // near after that, such as two corners, are kept apart down.
@@ -42,7 +44,15 @@ type Crowding { spans: [Span], blanks: Size }
 
 // A feature along one axis. `stops` has the indexes of its two coordinates, and `beside` is where
 // it is on the other axis. A label spreads `before` and `after` dots from its one coordinate.
-data Item { kind: Kind, stops: Span, beside: Span, before: Size, after: Size }
+// That's where its middle dot is, unless it `is_shifted`, which puts it one dot further on.
+data Item {
+  kind: Kind,
+  stops: Span,
+  beside: Span,
+  before: Size = 0,
+  after: Size = 0,
+  is_shifted: Bool = false,
+}
 
 fn place(
   features: [Feature],
@@ -52,12 +62,13 @@ fn place(
   choose_length: fn(Ruler) -> Size,
 ) -> List<Span> {
   proved require crowding.spans.size == features.size
-  proved require labels_are_points(features, axis)
+  proved require labels_are_points(features, axis), labels_have_cells(features, style)
   claim is_placed(features, result, axis, crowding.spans, crowding.blanks, style)
 
   coordinates = coordinates_of(features, axis)
+  even_columns = columns_of_even_labels(features, style)
   items = List.filled_by(features.size, i => {
-    item_for(features[i], axis, coordinates, crowding.spans[i], style)
+    item_for(features[i], style.label_cells[i], axis, coordinates, crowding.spans[i], even_columns)
   })
 
   stops = List.filled_by(coordinates.size, at => stop_at(at, items, axis, crowding.blanks, style))
@@ -122,11 +133,30 @@ fn coordinates_of(features: [Feature], axis: Axis) -> List<Int> {
   coordinates
 }
 
-fn item_for(feature: Feature, axis: Axis, coordinates: [Int], beside: Span, style: Style) -> Item {
+// The coordinates across that have a label with an even number of cells.
+fn columns_of_even_labels(features: [Feature], style: Style) -> Set<Int> {
+  var columns = Set<Int>()
+  for index, feature in features {
+    if feature.kind is :label and style.label_cells[index] % 2 == 0 {
+      columns.add(feature.box.across.low)
+    }
+  }
+
+  columns
+}
+
+fn item_for(
+  feature: Feature,
+  cells: Size,
+  axis: Axis,
+  coordinates: [Int],
+  beside: Span,
+  even_columns: Set<Int>,
+) -> Item {
   proved require rises(coordinates)
   proved require coordinates.has(feature.box.span(axis).low),
     coordinates.has(feature.box.span(axis).high)
-  claim describes(result, feature, coordinates, axis, beside, style)
+  claim describes(result, feature, cells, coordinates, axis, beside)
 
   real = feature.box.span(axis)
   stops = Span {
@@ -134,13 +164,16 @@ fn item_for(feature: Feature, axis: Axis, coordinates: [Int], beside: Span, styl
     high: coordinates.partition_point(coordinate => coordinate < real.high),
   }
 
-  (before, after) = if feature.kind is :label { label_margins(axis, style) } else { (0, 0) }
-  Item { kind: feature.kind, stops, beside, before, after }
-}
+  item = Item { kind: feature.kind, stops, beside }
+  if feature.kind is not :label { return item }
+  if axis is :down { return Item { ..item, before: 1, after: 1 } }
 
-// The dots of a label before and after its middle one.
-fn label_margins(axis: Axis, style: Style) -> (Size, Size) {
-  if axis is :across { (style.letters, style.letters - 1) } else { (1, 1) }
+  // An odd label and an even one can't both be on whole cells and have the same middle dot.
+  if cells % 2 == 1 and even_columns.has(real.low) {
+    Item { ..item, before: cells - 1, after: cells, is_shifted: true }
+  } else {
+    Item { ..item, before: cells, after: cells - 1 }
+  }
 }
 
 // Collects every constraint on the coordinate whose index is `at`.
@@ -154,9 +187,14 @@ fn stop_at(at: Size, items: [Item], axis: Axis, blanks: Size, style: Style) -> S
     if item.stops.low == at {
       keep_clear(edit stop, item, items, blanks, style.gap)
       if item.kind is :label {
-        stop.first = label_margins(axis, style).0
+        stop.first = max(stop.first, item.before)
         stop.step = axis.cell_dots
       }
+    }
+
+    // A shifted label's middle mustn't pass what's right of it.
+    if item.is_shifted and item.stops.high < at {
+      stop.add(Need { from: item.stops.high, dots: 1 })
     }
 
     if item.kind is :doorway and item.stops.low < at and item.stops.high == at {

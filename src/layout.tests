@@ -1,10 +1,11 @@
 import ./building
 import ./plan_file
 
-const usual = Style { gap: 2, door: 3, letters: 2 }
-
+// Here a label has a cell for each letter of its name.
 fn boxes_of(text: Str, length: Size = 0) -> List<Box> {
-  arrange(building.assemble(plan_file.parse(text).features), usual, _ => length)
+  features = building.assemble(plan_file.parse(text).features)
+  style = Style { gap: 2, door: 3, label_cells: features.map(feature => Size(feature.name.size)) }
+  arrange(features, style, _ => length)
 }
 
 test "a long wall shrinks, and a hairline gap and a tiny door grow" {
@@ -27,9 +28,30 @@ test "walls that are far apart down don't push each other across" {
 }
 
 test "a room grows to hold its label on whole cells" {
-  boxes = boxes_of("room 0 0 0.01 0.01 Cupboard")
+  boxes = boxes_of("room 0 0 0.01 0.01 cu")
   expect boxes[4] == Box.between(4, 3, 7, 5)
   expect boxes[1] == Box.between(0, 8, 10, 8)
+}
+
+test "each room grows only as much as its own label needs" {
+  boxes = boxes_of("room 0 0 1 1 ab\nroom 1 0 2 1 abcde")
+  expect boxes.map(box => (box.across.low, box.across.high))
+    == [(0, 26), (0, 26), (0, 0), (10, 10), (26, 26), (4, 7), (14, 23)]
+}
+
+// The first dot across of each label, after a wall at the far left.
+fn label_starts(labels: Str) -> List<Int> {
+  boxes_of("wall 0 -1 0 0\n{labels}")[1..].map(box => box.across.low)
+}
+
+test "labels one above another are centered, as nearly as whole cells allow" {
+  expect label_starts("label 1 1 ab\nlabel 1 2 abcdef") == [4, 0]
+  expect label_starts("label 1 1 abcde\nlabel 1 2 abc") == [0, 2]
+  expect label_starts("label 1 1 abcd\nlabel 1 2 abc") == [0, 2]
+}
+
+test "a label that's off center doesn't pass one that's just right of it" {
+  expect label_starts("label 1 1 abcd\nlabel 1 2 abc\nlabel 1.001 3 ab") == [0, 2, 4]
 }
 
 test "a drawing is to scale, apart from what has to be wider" {
@@ -40,7 +62,7 @@ test "a drawing is to scale, apart from what has to be wider" {
 type Position = Int where 0 <= it <= 7
 type Few = Int where 1 <= it <= 4
 
-data Stroke { kind: Kind, direction: Axis, x: Position, y: Position, end: Position }
+data Stroke { kind: Kind, direction: Axis, x: Position, y: Position, end: Position, cells: Few }
 
 fn Stroke.feature(self) -> Feature {
   box = match (@kind, @direction) {
@@ -57,10 +79,9 @@ test "any jumble of features keeps the promises" (
   strokes: List<Stroke>,
   gap: Few,
   door: Few,
-  letters: Few,
   length: u8,
 ) {
-  boxes =
-    arrange(strokes.map(stroke => stroke.feature()), Style { gap, door, letters }, _ => length)
+  style = Style { gap, door, label_cells: strokes.map(stroke => Size(stroke.cells)) }
+  boxes = arrange(strokes.map(stroke => stroke.feature()), style, _ => length)
   expect boxes.all(box => box.across.low >= 0 and box.down.low >= 0)
 }

@@ -8,6 +8,12 @@ spec fn labels_are_points(features: [Feature], axis: Axis) -> Bool {
   }
 }
 
+spec fn labels_have_cells(features: [Feature], style: Style) -> Bool {
+  style.label_cells.size == features.size and every i in 0..features.size {
+    if features[i].kind is :label { style.label_cells[i] > 0 }
+  }
+}
+
 spec fn rises(coordinates: [Int]) -> Bool {
   every a in 0..coordinates.size, b in a + 1..coordinates.size { coordinates[a] < coordinates[b] }
 }
@@ -15,19 +21,25 @@ spec fn rises(coordinates: [Int]) -> Bool {
 spec fn describes(
   item: Item,
   feature: Feature,
+  cells: Int,
   coordinates: [Int],
   axis: Axis,
   beside: Span,
-  style: Style,
 ) -> Bool {
+  shift = if item.is_shifted { 1 } else { 0 }
   item.kind == feature.kind
     and item.beside == beside
     and 0 <= item.stops.low
     and item.stops.high < coordinates.size
     and coordinates[item.stops.low] == feature.box.span(axis).low
     and coordinates[item.stops.high] == feature.box.span(axis).high
-    and item.before == (if item.kind is :label { label_margins(axis, style).0 } else { 0 })
-    and item.after == (if item.kind is :label { label_margins(axis, style).1 } else { 0 })
+    and (if item.kind is not :label {
+      item.before == 0 and item.after == 0 and shift == 0
+    } else if axis is :down {
+      item.before == 1 and item.after == 1 and shift == 0
+    } else {
+      item.before == cells - shift and item.after == cells - 1 + shift
+    })
 }
 
 spec fn is_built_at(item: Item, at: Int) -> Bool {
@@ -55,8 +67,11 @@ spec fn constrains(
 ) -> Bool {
   (if item.stops.low == at { clears(stop, item, items, blanks, style.gap) })
     and (if item.stops.low == at and item.kind is :label {
-      stop.first == label_margins(axis, style).0 and stop.step == axis.cell_dots
+      stop.step == axis.cell_dots
+        and stop.first >= item.before
+        and (stop.first - item.before) % axis.cell_dots == 0
     })
+    and (if item.is_shifted and item.stops.high < at { asks(stop, item.stops.high, 1) })
     and (if item.kind is :doorway and item.stops.low < at and item.stops.high == at {
       asks(stop, item.stops.low, style.door + 1)
     })
@@ -115,7 +130,7 @@ spec fn item_is_spaced(item: Item, dots: [Int], axis: Axis, style: Style) -> Boo
       dots[item.stops.high] - dots[item.stops.low] > style.door
     })
     and (if item.kind is :label {
-      start = dots[item.stops.low] - label_margins(axis, style).0
+      start = dots[item.stops.low] - item.before
       start >= 0 and start % axis.cell_dots == 0
     })
 }
@@ -159,14 +174,18 @@ spec fn is_at(span: Span, item: Item, dots: [Int]) -> Bool {
     and span.high == dots[item.stops.high] + item.after
 }
 
-spec fn feature_is_placed(feature: Feature, drawn: Span, axis: Axis, style: Style) -> Bool {
+spec fn feature_is_placed(
+  feature: Feature,
+  cells: Int,
+  drawn: Span,
+  axis: Axis,
+  door: Int,
+) -> Bool {
   drawn.low >= 0
-    and (if feature.kind is :doorway {
-      promises.is_wide(feature.box.span(axis), drawn, style.door)
-    })
+    and (if feature.kind is :doorway { promises.is_wide(feature.box.span(axis), drawn, door) })
     and (if feature.kind is :label {
       if axis is :across {
-        promises.fills_cells(drawn, 2, style.letters)
+        promises.fills_cells(drawn, 2, cells)
       } else {
         promises.fills_cells(drawn, 3, 1)
       }
@@ -181,6 +200,7 @@ spec fn pair_is_placed(
   axis: Axis,
   is_crowded: Bool,
   gap: Int,
+  is_mixed: Bool,
 ) -> Bool {
   (real_a, real_b) = (a.box.span(axis), b.box.span(axis))
   promises.not_reversed(real_a, real_b, drawn_a, drawn_b)
@@ -188,7 +208,7 @@ spec fn pair_is_placed(
       promises.same_order(real_a, real_b, drawn_a, drawn_b)
     })
     and (if a.kind is :label {
-      promises.label_keeps_side(real_a, real_b, drawn_a, drawn_b, promises.is_built(b))
+      promises.label_keeps_side(real_a, real_b, drawn_a, drawn_b, promises.is_built(b), is_mixed)
     })
     and (if is_crowded and real_a.high < real_b.low { drawn_a.high + gap < drawn_b.low })
 }
@@ -203,7 +223,10 @@ spec fn is_placed(
 ) -> Bool {
   spans.size == features.size
     and beside.size == features.size
-    and (every i in 0..features.size { feature_is_placed(features[i], spans[i], axis, style) })
+    and style.label_cells.size == features.size
+    and (every i in 0..features.size {
+      feature_is_placed(features[i], style.label_cells[i], spans[i], axis, style.door)
+    })
     and every i in 0..features.size, j in 0..features.size {
       pair_is_placed(
         features[i],
@@ -213,6 +236,7 @@ spec fn is_placed(
         axis,
         not promises.apart(beside[i], beside[j], blanks),
         style.gap,
+        axis is :across and promises.mixes_lengths(features[i].box.across.low, features, spans),
       )
     }
 }
@@ -230,9 +254,9 @@ proof fn spacing_places_features(
 ) {
   require items.size == features.size, spans.size == features.size, beside.size == features.size
   require dots.size == coordinates.size, rises(coordinates), never_falls(dots)
-  require labels_are_points(features, axis)
+  require labels_are_points(features, axis), labels_have_cells(features, style)
   require every i in 0..features.size {
-    describes(items[i], features[i], coordinates, axis, beside[i], style)
+    describes(items[i], features[i], style.label_cells[i], coordinates, axis, beside[i])
   }
 
   require every i in 0..features.size { is_at(spans[i], items[i], dots) }

@@ -94,7 +94,10 @@ pub spec fn never_reverses(features: [Feature], boxes: [Box]) -> Bool {
 }
 
 // A label's middle dot never passes the end of a wall or a doorway, or the middle of another label.
+// It's in line with those that its point is in line with, or within a dot of them where labels of
+// odd and even lengths are one above another.
 pub spec fn keeps_label_order(features: [Feature], boxes: [Box]) -> Bool {
+  columns = boxes.map(box => box.across)
   every i in 0..features.size, j in 0..features.size {
     if features[i].kind is :label {
       label_keeps_side(
@@ -103,6 +106,7 @@ pub spec fn keeps_label_order(features: [Feature], boxes: [Box]) -> Bool {
         boxes[i].across,
         boxes[j].across,
         is_built(features[j]),
+        mixes_lengths(features[i].box.across.low, features, columns),
       )
         and label_keeps_side(
           features[i].box.down,
@@ -110,8 +114,22 @@ pub spec fn keeps_label_order(features: [Feature], boxes: [Box]) -> Bool {
           boxes[i].down,
           boxes[j].down,
           is_built(features[j]),
+          false,
         )
     }
+  }
+}
+
+// Of the labels at `x`, one is drawn on an odd number of cells, and another on an even number.
+pub spec fn mixes_lengths(x: Int, features: [Feature], columns: [Span]) -> Bool {
+  has_label_at(x, 0, features, columns) and has_label_at(x, 1, features, columns)
+}
+
+pub spec fn has_label_at(x: Int, parity: Int, features: [Feature], columns: [Span]) -> Bool {
+  columns.size == features.size and any i in 0..features.size {
+    features[i].kind is :label
+      and features[i].box.across.low == x
+      and (columns[i].high - columns[i].low + 1) / 2 % 2 == parity
   }
 }
 
@@ -136,11 +154,11 @@ pub spec fn keeps_doorways_open(features: [Feature], boxes: [Box]) -> Bool {
   }
 }
 
-// A label takes up `letters` whole cells of one line.
-pub spec fn keeps_labels_on_cells(features: [Feature], boxes: [Box], letters: Int) -> Bool {
-  every i in 0..features.size {
+// Each label takes up its own number of whole `cells`, on one line.
+pub spec fn keeps_labels_on_cells(features: [Feature], boxes: [Box], cells: [Size]) -> Bool {
+  cells.size == features.size and every i in 0..features.size {
     if features[i].kind is :label {
-      fills_cells(boxes[i].across, 2, letters) and fills_cells(boxes[i].down, 3, 1)
+      fills_cells(boxes[i].across, 2, cells[i]) and fills_cells(boxes[i].down, 3, 1)
     }
   }
 }
@@ -179,20 +197,22 @@ pub spec fn label_keeps_side(
   drawn_label: Span,
   drawn_other: Span,
   is_other_built: Bool,
+  is_mixed: Bool,
 ) -> Bool {
   middle = middle_dot(drawn_label)
   if is_other_built {
-    not_swapped(label.low, other.low, middle, drawn_other.low)
-      and not_swapped(label.low, other.high, middle, drawn_other.high)
+    not_swapped(label.low, other.low, middle, drawn_other.low, is_mixed)
+      and not_swapped(label.low, other.high, middle, drawn_other.high, is_mixed)
   } else {
-    not_swapped(label.low, other.low, middle, middle_dot(drawn_other))
+    not_swapped(label.low, other.low, middle, middle_dot(drawn_other), is_mixed)
   }
 }
 
 spec fn middle_dot(drawn: Span) -> Int { drawn.low + (drawn.high - drawn.low + 1) / 2 }
 
-spec fn not_swapped(a: Int, b: Int, drawn_a: Int, drawn_b: Int) -> Bool {
-  (if a <= b { drawn_a <= drawn_b }) and (if b <= a { drawn_b <= drawn_a })
+spec fn not_swapped(a: Int, b: Int, drawn_a: Int, drawn_b: Int, is_mixed: Bool) -> Bool {
+  play = if a == b and is_mixed { 1 } else { 0 }
+  (if a <= b { drawn_a <= drawn_b + play }) and (if b <= a { drawn_b <= drawn_a + play })
 }
 
 pub spec fn obstructs(wall: Box, doorway: Box) -> Bool {
