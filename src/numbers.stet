@@ -1,0 +1,22 @@
+// Finds the number in a name such as Room 101, and spells it for the map.
+
+// A name's number is its last word, if that's only digits. It stays as text, since it may have
+// leading zeros, and be too large for an Int.
+pub fn number_in(name: Str) -> Text? {
+  (first, last) = name.cut_last(' ')
+  word = last else first
+  if word != "" and word.bytes.all(byte => byte is '0'..='9') { word } else { none }
+}
+
+// The number sign and then each digit's letter, in Braille ASCII.
+pub fn signs_for(digits: Str) -> Text {
+  var signs = "#"
+  for digit in digits.bytes { signs.push_char(Char("jabcdefghi"[digit - '0'])) }
+  signs
+}
+
+// Sorts numbers from the lowest, and those that are equal by how many digits they have.
+pub fn rank(digits: Str) -> (Int, Str, Int) {
+  significant = digits[digits.bytes.skip(0, "0")..]
+  (significant.size, significant, digits.size)
+}
