@@ -10,6 +10,7 @@ import ./fitting { Settings, Sheet }
 import ./floor { Floor }
 import ./geometry { Axis, Box, Span }
 import ./layout { Style }
+import ./numbers
 import ./page_promises
 import ./plan_file { Feature, Plan }
 import ./plan_promises
@@ -52,16 +53,14 @@ pub fn make(plan: Plan, settings: Settings) -> Atlas {
 
   features = building.assemble(plan.features)
   labels = features.filter(feature => feature.kind is :label)
-  codes = codes.assign(labels.map(label => label.name))
-  label_cells = List.filled(features.size, Size(codes.letters))
+  letters = codes.assign(names_for_letters(labels.map(label => label.name), settings))
+  label_cells = features.map(feature => Size(code_for(feature, letters, settings).size))
   style = Style { gap: settings.gap, door: settings.door, label_cells }
   best = fitting.fit(features, style, settings)
-  marks = List.filled_by(features.size, i => mark_for(features[i], best.boxes[i], codes))
+  marks =
+    List.filled_by(features.size, i => mark_for(features[i], best.boxes[i], letters, settings))
   prove marks.map(mark => mark.dots) == best.boxes
-  prove every mark in marks {
-    if mark.kind is :label { mark.code.size == codes.letters }
-  }
-
+  prove every i in 0..marks.size { marks[i].code.size == style.label_cells[i] }
   proof posts_are_drawn(features, best.boxes, marks)
   prove every room in plan.rooms {
     promises.keeps_labels_in_room(room, features, best.boxes, settings.gap)
@@ -92,11 +91,34 @@ fn spell_number(number: Int) -> List<Cell> {
   spelling.spell_word("{number}") catch _ { panic("digits have signs") }
 }
 
-fn mark_for(feature: Feature, dots: Box, codes: Codes) -> Mark {
-  var mark = Mark { kind: feature.kind, dots, name: feature.name }
-  if feature.kind is :label {
-    mark.code = codes.by_name.get(feature.name) else panic("every label has a code")
+fn mark_for(feature: Feature, dots: Box, letters: Codes, settings: Settings) -> Mark {
+  Mark {
+    kind: feature.kind,
+    dots,
+    name: feature.name,
+    code: code_for(feature, letters, settings),
+    number: if feature.kind is :label { number_for(feature.name, settings) } else { none },
   }
+}
 
-  mark
+fn code_for(feature: Feature, letters: Codes, settings: Settings) -> Text {
+  if feature.kind is not :label { return "" }
+  if number_for(feature.name, settings) is some(digits) { return numbers.signs_for(digits) }
+  letters.by_name.get(feature.name) else panic("every name has a number or letters")
+}
+
+// The number that labels a name. Part of a number would read as another room's, so one that a line
+// can't hold with its sign isn't used.
+fn number_for(name: Str, settings: Settings) -> Text? {
+  if not settings.numbers { return none }
+  digits = try numbers.number_in(name)
+  if digits.size < settings.cells { digits } else { none }
+}
+
+// Names choose their letters in this order. Those whose numbers are too long come last, so that
+// they take none from the rest.
+fn names_for_letters(names: [Text], settings: Settings) -> List<Text> {
+  names
+    .filter(name => number_for(name, settings) is none)
+    .sorted_by(name => settings.numbers and numbers.number_in(name) is not none)
 }

@@ -84,6 +84,27 @@ test "on the shortest page, one label beside a doorway can make it too long" {
   expect maps.sheets.count(sheet => hatch.shows_in(sheet.window)) == pages
 }
 
+fn code_of(name: Str, maps: Atlas) -> Text {
+  maps.marks.first_where(mark => mark.name == name)?.code else panic("it's lost")
+}
+
+test "numbered names don't count toward the 576 that two letters are enough for" {
+  labels = List.filled_by(576, i => "label {i % 24} {i / 24} Room {i}")
+  plan = "room -2 -2 -1 -1 Robing\n{labels.join("\n")}"
+  expect code_of("Robing", atlas_of(plan, Settings {})).size == 3
+  expect code_of("Robing", atlas_of(plan, Settings { numbers: true })) == "ro"
+}
+
+test "numbers of one digit move nothing" {
+  plan = "{terrace(each(1..=10))}\nroom 0 1 3 2 Corridor\nlabel 0.5 3 Gate 4"
+  settings = each(small, Settings {}, Settings { gap: 1 })
+  lettered = atlas_of(plan, settings)
+  numbered = atlas_of(plan, Settings { ..settings, numbers: true })
+  expect code_of("Gate 4", numbered) == "#d"
+  expect numbered.marks.map(mark => mark.dots) == lettered.marks.map(mark => mark.dots)
+  expect numbered.sheets == lettered.sheets
+}
+
 // Few positions, so that inner rooms often share walls, overlap, or fill the hall.
 type Position = Int where 0 <= it <= 4
 data Stretch { from: Position, to: Position } where from < to

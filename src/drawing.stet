@@ -7,8 +7,9 @@ import ./page_promises { fills_window, is_raised }
 import ./plan_file { Kind }
 import ./promises { has_point }
 
-// A feature in its place on the dots. Only a label has a `code`.
-pub data Mark { kind: Kind, dots: Box, name: Text = "", code: Text = "" }
+// A feature in its place on the dots. Only a label has a `code`, which is its cells in Braille
+// ASCII. If those spell a number, `number` has its digits.
+pub data Mark { kind: Kind, dots: Box, name: Text = "", code: Text = "", number: Text? = none }
 
 // Windows are measured in cells. Part of a label would read as some other label, so one that the
 // window cuts is left out.

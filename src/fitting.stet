@@ -20,7 +20,13 @@ pub const doorpost_dots = 2
 pub type Cells = Int where 12 <= it <= 1000
 pub type Lines = Int where 5 <= it <= 1000
 
-pub data Settings { cells: Cells = 40, lines: Lines = 25, gap: Dots = 2, door: Dots = 3 }
+pub data Settings {
+  cells: Cells = 40,
+  lines: Lines = 25,
+  gap: Dots = 2,
+  door: Dots = 3,
+  numbers: Bool = false,
+}
 
 // The cells that a page has for its map.
 fn Settings.room(self, axis: Axis) -> Size {

@@ -5,11 +5,12 @@ import ./drawing { Mark }
 import ./fitting { Sheet, doorpost_dots, heading_lines }
 import ./floor { Doorway }
 import ./geometry { Axis, Span }
+import ./numbers
 import ./routes { Route }
 
 // Returns a line for each entry, and an empty one between sections.
 pub fn entries(maps: Atlas, routes: [Route] = []) -> List<Text> {
-  labels = maps.marks.filter(mark => mark.kind is :label).sorted_by(label => label.code[..])
+  labels = maps.marks.filter(mark => mark.kind is :label).sorted_by(label => rank(label))
   doorways = maps.floor.doorways
 
   var lines: List<Text> = [
@@ -20,11 +21,20 @@ pub fn entries(maps: Atlas, routes: [Route] = []) -> List<Text> {
   ]
   if maps.sheets.size > 1 { lines += section("Maps", joins(maps.sheets)) }
   lines += section("Labels", labels.map(label => {
-    "{label.code}: {label.name}, {places(label, maps.sheets)}."
+    "{label.number else label.code}: {label.name}, {places(label, maps.sheets)}."
   }))
 
   lines += section("Doorways", doorways.map(doorway => doorway_entry(doorway, maps)))
   lines + routes.flat_map(route => directions(route, maps))
+}
+
+// Numbers come before letters.
+fn rank(label: Mark) -> (Bool, (Int, Str, Int)) {
+  if label.number is some(digits) {
+    (false, numbers.rank(digits))
+  } else {
+    (true, (0, label.code[..], 0))
+  }
 }
 
 fn doorway_entry(doorway: Doorway, maps: Atlas) -> Text {

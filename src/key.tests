@@ -1,4 +1,4 @@
-import ./fitting { Settings }
+import ./fitting { Cells, Settings }
 import ./geometry { Box }
 import ./plan_file
 
@@ -18,6 +18,35 @@ test "the key of a single map" {
     "Doorways",
     "Way in: line 5, cells 2 to 5. Above: Tools. Below: outside.",
   ]
+}
+
+// Each label's entry, up to its place, for names that are written down the page in this order.
+fn numbered_labels(names: [Str], cells: Cells = 40) -> List<Text> {
+  labels = List.filled_by(names.size, i => "label 1 {i} {names[i]}")
+  plan = plan_file.parse("wall 0 0 0 1\n{labels.join("\n")}")
+  lines = entries(atlas.make(plan, Settings { cells, numbers: true }))
+  lines.last_items(names.size).map(line => Text(line.cut(',').0))
+}
+
+test "numbers go from the lowest, then the shortest, then in the file's order, and before letters" {
+  expect numbered_labels(["Art", "Room 10", "Ward 9", "Room 009", "Bay 9", "Ward 9", "Room 09"])
+    == [
+      "9: Ward 9",
+      "9: Bay 9",
+      "9: Ward 9",
+      "09: Room 09",
+      "009: Room 009",
+      "10: Room 10",
+      "ar: Art",
+    ]
+}
+
+test "a number that's too long for a line gets letters, and takes none from another name" {
+  names = ["Room 123456789012", "Room 12345678901", "Robing"]
+  expect numbered_labels(names, 12)
+    == ["12345678901: Room 12345678901", "rm: Room 123456789012", "ro: Robing"]
+  expect numbered_labels(names, 13)
+    == ["12345678901: Room 12345678901", "123456789012: Room 123456789012", "ro: Robing"]
 }
 
 test "each map names its neighbors, and what it shares with them" {

@@ -25,6 +25,7 @@ data Options {
   lines: Lines = 25,  // lines on the page
   gap: Dots = 2,      // fewest blank dots between separate walls, and around a label
   door: Dots = 3,     // fewest blank dots in a doorway, which is never narrower than a gap
+  numbers: Bool,      // label a room by the number that ends its name, in place of letters
   brf: Bool,          // write a Braille Ready File for an embosser, with the key in braille too
   from: Text?,        // the doorway that routes start at
   to: List<Text>,     // a room or a label to give a route to
@@ -35,8 +36,9 @@ Options is cli.Cli { file as "FILE", from as "--from NAME", to as "--to NAME" }
 fn Options.settings(self) -> Settings {
   claim result.cells == @cells and result.lines == @lines and result.gap == @gap
   claim result.door >= @door and result.door >= @gap
+  claim result.numbers == @numbers
 
-  Settings { cells: @cells, lines: @lines, gap: @gap, door: max(@door, @gap) }
+  Settings { cells: @cells, lines: @lines, gap: @gap, door: max(@door, @gap), numbers: @numbers }
 }
 
 fn Options.missing_option(self) -> Text? {

@@ -81,8 +81,9 @@ test "damaged input doesn't hang or crash the program" (position: u16, new_byte:
   index = Int(position) % input.size
   if new_byte is some(byte) { input[index] = byte } else { input.truncate(index) }
   options = each(
-    Options { file: none, brf: true, from: none, to: [] },
-    Options { file: none, brf: true, from: "Way in", to: ["Stove"] },
+    Options { file: none, numbers: false, brf: true, from: none, to: [] },
+    Options { file: none, numbers: false, brf: true, from: "Way in", to: ["Stove"] },
+    Options { file: none, numbers: true, brf: true, from: none, to: [] },
   )
   _ = tasks.isolated(limits: tasks.Limits { cpu: :total(1s), memory: 1 << 28 }, () => {
     convert(input, options).size catch _ { 0 }
