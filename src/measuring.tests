@@ -1,6 +1,6 @@
 // Runs the command on ragged plans, with loose walls, rooms within rooms and blank pages, and
-// measures rules 1 to 8 of NOTES.md on the printed dots. The program is only asked which lines of a
-// plan it accepts.
+// measures rules 1 to 8 and 13 of NOTES.md on the printed dots. The program is only asked which
+// lines of a plan it accepts.
 import random
 import server/scenarios { run_command }
 import ./building
@@ -15,6 +15,9 @@ type Corner = Int where 0 <= it <= 6
 type Position = Int where 0 <= it < grid_lines
 type Few = Int where 1 <= it <= 4
 type Extra = Int where 0 <= it <= 15
+
+// The longest numbers don't fit on the narrowest pages.
+type Digits = Int where 1 <= it <= 13
 
 data Stretch { from: Corner, to: Corner } where from != to
 
@@ -71,14 +74,20 @@ fn Area.sides(self) -> List<Area> {
   ]
 }
 
-// A plan's text, and what it says in lines of the grid. Names count from 0, as in "Room 0".
+// A plan's text, and what it says in lines of the grid. Names count from 0, as in "Room 0", and
+// take turns to be padded to each length in `digits`.
 data Sketch {
   grid: Grid,
+  digits: [Digits; 3],
   text: Text = "",
   walls: List<Area> = [],
   doors: List<Area> = [],
   labels: List<Area> = [],
   rooms: List<(Area, Bool)> = [],
+}
+
+fn Sketch.name(self, noun: Str, index: Size) -> Text {
+  "{noun} {index.zero_pad(@digits[index % 3])}"
 }
 
 fn Grid.point(self, x: Int, y: Int) -> Text {
@@ -95,7 +104,8 @@ fn Sketch.add(edit self, stroke: Stroke) {
   match stroke {
     :room(across, down, is_named) => {
       room = Area.around([(4 * across.from, 4 * down.from), (4 * across.to, 4 * down.to)])
-      @text += "room {@grid.corners(room)} {if is_named { "Room {@rooms.size}" } else { "" }}\n"
+      name: Text = if is_named { @name("Room", @rooms.size) } else { "" }
+      @text += "room {@grid.corners(room)} {name}\n"
       @walls += room.sides()
       @rooms.push((room, is_named))
     }
@@ -113,7 +123,7 @@ fn Sketch.add(edit self, stroke: Stroke) {
       @doors.push(door)
     }
     :label(x, y) => {
-      @text += "label {@grid.point(x, y)} Spot {@labels.size}\n"
+      @text += "label {@grid.point(x, y)} {@name("Spot", @labels.size)}\n"
       @labels.push(Area.around([(x, y)]))
     }
   }
@@ -135,8 +145,13 @@ fn door_in(wall: Area, offset: Int, length: Int) -> Area {
 }
 
 // Leaves out each stroke that would have the plan refused, such as a label on a wall.
-fn sketch(grid: Grid, first: Stretch, strokes: [Stroke]) -> Sketch {
-  var plan = Sketch { grid }
+fn sketch(
+  grid: Grid,
+  first: Stretch,
+  strokes: [Stroke],
+  digits: [Digits; 3] = [1, 1, 1],
+) -> Sketch {
+  var plan = Sketch { grid, digits }
   plan.add(:wall(first, at: first.to, is_across: true))
   for stroke in strokes {
     var longer = plan
@@ -297,20 +312,45 @@ fn measure_door(name: Str, drawn: Area, dots: Set<Dot>, maps: Table, options: Op
   }
 }
 
-// Rule 3, for the label at `spot`. Its middle dot is on the same side of each landmark as it is.
+fn Area.cells(self) -> Int { (@right - @left + 1) / 2 }
+
+fn Area.middle_column(self) -> Int { @left + @cells() }
+
+// Rule 3, for the label at `spot`. Its middle dot is on the same side of each landmark as it is. If
+// it has an odd number of cells, it may be one dot right of what it's in line with.
 fn measure_order(spot: Area, drawn: Area, scale: Scale) {
-  axes = [(scale.across, spot.left, drawn.left + 2), (scale.down, spot.top, drawn.top + 1)]
-  for (landmarks_by_line, own_line, middle) in axes {
-    for line, dot in landmarks_by_line {
-      expect (line > own_line or dot <= middle) and (line < own_line or dot >= middle)
-    }
+  axes = [
+    (scale.across, spot.left, drawn.middle_column(), drawn.cells() % 2),
+    (scale.down, spot.top, drawn.top + 1, 0),
+  ]
+  for (landmarks_by_line, own_line, middle, play) in axes {
+    for line, dot in landmarks_by_line { expect_order(own_line, line, middle, dot, play) }
   }
 }
 
-data Options { cells: Int, lines: Int, gap: Int, door: Int }
+// The dots are in the same order as their lines of the grid. If those are the same line, `dot` may
+// be past `other_dot` by `play`.
+fn expect_order(line: Int, other_line: Int, dot: Int, other_dot: Int, play: Int) {
+  expect line < other_line or dot >= other_dot
+  expect line > other_line or dot <= other_dot + if line == other_line { play } else { 0 }
+}
+
+data Options { cells: Int, lines: Int, gap: Int, door: Int, numbers: Bool = false }
 
 fn Options.text(self) -> Text {
-  "--cells {@cells} --lines {@lines} --gap {@gap} --door {@door}"
+  numbers = if @numbers { "--numbers" } else { "" }
+  "--cells {@cells} --lines {@lines} --gap {@gap} --door {@door} {numbers}"
+}
+
+// Rules 5 and 13. The label is the name's number just if that was asked for and a line can hold it.
+fn measure_label(name: Str, maps: Table, options: Options) -> Area {
+  number = name.cut(' ').1 else panic("every name has a number")
+  is_numbered = options.numbers and 1 + number.size <= options.cells
+  expect maps.key.any(line => line.starts_with("{number}: {name},")) == is_numbered
+
+  drawn = Area.around(maps.read_label(name))
+  expect drawn.cells() == if is_numbered { 1 + number.size } else { 2 }
+  drawn
 }
 
 // Returns the maps, so that a test can check what it has tried.
@@ -320,11 +360,11 @@ fn measure(plan: Sketch, options: Options) -> Table {
   maps = Table(printed)
 
   // Each label reads as the key says. Once they're lifted off, only walls are left.
-  spots = List.filled_by(plan.labels.size, i => Area.around(maps.read_label("Spot {i}")))
+  spots = List.filled_by(plan.labels.size, i => measure_label(plan.name("Spot", i), maps, options))
   var names = List<(Area, Area)>(), dots = maps.dots()
   for index, (room, is_named) in plan.rooms {
     if is_named {
-      names.push((room, Area.around(maps.read_label("Room {index}"))))
+      names.push((room, measure_label(plan.name("Room", index), maps, options)))
     }
   }
 
@@ -346,8 +386,10 @@ fn measure(plan: Sketch, options: Options) -> Table {
   for index, spot in plan.labels {
     measure_order(spot, spots[index], scale)
     for other, other_spot in plan.labels {
-      expect spot.left > other_spot.left or spots[index].left <= spots[other].left
-      expect spot.top > other_spot.top or spots[index].top <= spots[other].top
+      (own, others) = (spots[index], spots[other])
+      play = if spot.left == other_spot.left { own.cells() % 2 - others.cells() % 2 } else { 0 }
+      expect spot.left > other_spot.left or own.middle_column() <= others.middle_column() + play
+      expect spot.top > other_spot.top or own.top <= others.top
     }
 
     for (room, _) in plan.rooms {
@@ -390,9 +432,34 @@ test "the printed dots of any ragged plan keep the rules" (
   })
 }
 
+test "so do those of any ragged plan with numbers of all lengths" (
+  grid: Grid,
+  first: Stretch,
+  strokes: List<Stroke>,
+  digits: [Digits; 3],
+  gap: Few,
+  door: Few,
+  extra_cells: Extra,
+  extra_lines: Extra,
+) with scenarios {
+  set_time_limit(120s)
+  plan = sketch(grid, first, strokes, digits)
+  (cells, lines) = (12 + extra_cells, 5 + extra_lines / 2)
+  with_tool(() => {
+    _ = measure(plan, Options { cells, lines, gap, door, numbers: true })
+  })
+}
+
 fn random_stretch(edit rng: random.Rng) -> Stretch {
   from = rng.below(7)
   Stretch { from, to: (from + 1 + rng.below(6)) % 7 }
+}
+
+fn random_grid(edit rng: random.Rng) -> Grid {
+  var grid = Grid { across: [:short; grid_lines], down: [:short; grid_lines] }
+  for edit step in grid.across { step = Step.all[rng.below(3)] }
+  for edit step in grid.down { step = Step.all[rng.below(3)] }
+  grid
 }
 
 fn random_stroke(edit rng: random.Rng) -> Stroke {
@@ -410,9 +477,7 @@ test "so do those of crowded plans, with every kind of page break" with scenario
   with_tool(() => {
     var rng = random.new(1), left_out = 0, overlapping = 0, cut_doorways = 0, inner_rooms = 0
     for _ in 0..60 {
-      var grid = Grid { across: [:short; grid_lines], down: [:short; grid_lines] }
-      for edit step in grid.across { step = Step.all[rng.below(3)] }
-      for edit step in grid.down { step = Step.all[rng.below(3)] }
+      grid = random_grid(edit rng)
       strokes = List.filled_by(8 + rng.below(40), _ => random_stroke(edit rng))
       plan = sketch(grid, random_stretch(edit rng), strokes)
       (gap, door) = (1 + rng.below(4), 1 + rng.below(5))
@@ -429,5 +494,34 @@ test "so do those of crowded plans, with every kind of page break" with scenario
     }
 
     expect [left_out, overlapping, cut_doorways, inner_rooms].all(count => count >= 10)
+  })
+}
+
+// Whether labels of odd and even lengths are one above another.
+fn has_mixed_column(plan: Sketch, maps: Table) -> Bool {
+  cells = List.filled_by(plan.labels.size, i => maps.read_label(plan.name("Spot", i)).size / 6)
+  any i in 0..cells.size, j in 0..i {
+    plan.labels[i].left == plan.labels[j].left and cells[i] % 2 != cells[j] % 2
+  }
+}
+
+test "so do those of crowded plans, with numbers that fill a line or are too long" with scenarios {
+  set_time_limit(120s)
+  with_tool(() => {
+    var rng = random.new(2), mixed = 0, full_lines = 0, lettered = 0
+    for _ in 0..40 {
+      strokes = List.filled_by(8 + rng.below(24), _ => random_stroke(edit rng))
+        + List.filled_by(8, _ => Stroke.label(rng.below(6), rng.below(grid_lines)))
+      digits: [Digits; 3] = [1 + rng.below(4), 1 + rng.below(13), 10 + rng.below(3)]
+      plan = sketch(random_grid(edit rng), random_stretch(edit rng), strokes, digits)
+      (gap, door) = (1 + rng.below(4), 1 + rng.below(5))
+      maps = measure(plan, Options { cells: 12, lines: 5 + rng.below(8), gap, door, numbers: true })
+
+      if has_mixed_column(plan, maps) { mixed += 1 }
+      if digits.has(11) { full_lines += 1 }
+      if digits.has(12) { lettered += 1 }
+    }
+
+    expect [mixed, full_lines, lettered].all(count => count >= 10)
   })
 }

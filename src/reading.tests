@@ -113,12 +113,21 @@ pub fn Table.look_up(self, place: Str) -> (List<Char>, List<Dot>) {
   (cells, dots)
 }
 
-// Finds `name` in the key, checks that its letters are where the key says, and returns their dots.
+// Finds `name` in the key, checks that its label is where the key says, and returns its dots. A
+// number has to be the one that ends the name.
 pub fn Table.read_label(self, name: Str) -> List<Dot> {
   alphabet = "⠁⠃⠉⠙⠑⠋⠛⠓⠊⠚⠅⠇⠍⠝⠕⠏⠟⠗⠎⠞⠥⠧⠺⠭⠽⠵".char_list()
   entry = @key.first_where(line => line.contains(": {name},")) else panic("no label for {name}")
   (cells, area) = @look_up(entry)
-  expect cells == entry.cut(':').0.bytes.map(letter => alphabet[letter - 'a'])
+  code = entry.cut(':').0
+  if code[0].is_digit() {
+    digits = "⠚⠁⠃⠉⠙⠑⠋⠛⠓⠊".char_list()
+    expect name.words().last() == code
+    expect cells[0] == '⠼' and cells[1..] == code.bytes.map(digit => digits[digit - '0'])
+  } else {
+    expect cells == code.bytes.map(letter => alphabet[letter - 'a'])
+  }
+
   area
 }
 
