@@ -43,7 +43,7 @@ proof fn walls_enclose(room: Box, written: [Feature], features: [Feature]) {
 }
 
 proof fn labels_keep_to_room(room: Box, features: [Feature], boxes: [Box], gap: Int, door: Int) {
-  require is_enclosed(room, features), promises.is_sound(features), gap >= 0
+  require is_enclosed(room, features), promises.is_sound(features), gap >= 1
   require promises.is_faithful(features, boxes, gap, door)
   claim promises.keeps_labels_in_room(room, features, boxes, gap)
 
@@ -98,7 +98,7 @@ proof fn label_keeps_to_room(
   gap: Int,
   door: Int,
 ) {
-  require is_enclosed(room, features), promises.is_sound(features), gap >= 0
+  require is_enclosed(room, features), promises.is_sound(features), gap >= 1
   require promises.is_faithful(features, boxes, gap, door)
   require promises.is_drawn_as(room, drawn, features, boxes)
   require 0 <= i < features.size, features[i].kind is :label

@@ -1,5 +1,6 @@
 // Chooses the short label that stands for each name on the map.
 import unicode
+import ./page_promises { is_letters }
 
 // Every code has `letters` letters, and no two names have the same one.
 pub data Codes { letters: Int, by_name: Map<Text, Text> }
@@ -10,7 +11,7 @@ const alphabet = "abcdefghijklmnopqrstuvwxyz"
 pub fn assign(names: [Text]) -> Codes {
   claim 2 <= result.letters <= 12
   claim every name in names { result.by_name.has(name) }
-  claim every _, code in result.by_name { code.size == result.letters }
+  claim every _, code in result.by_name { code.size == result.letters and is_letters(code) }
   claim every name, code in result.by_name {
     every other, other_code in result.by_name { code != other_code or name == other }
   }
@@ -26,6 +27,7 @@ pub fn assign(names: [Text]) -> Codes {
   var by_name = Map<Text, Text>(), taken = Set<Text>(), serial = 0
   for name in distinct_names {
     invariant every _, given in by_name { given.size == letters and taken.has(given) }
+    invariant every _, given in by_name { is_letters(given) }
     invariant every one, given in by_name {
       every other, other_code in by_name { given != other_code or one == other }
     }
@@ -33,7 +35,7 @@ pub fn assign(names: [Text]) -> Codes {
     var code: Text =
       reminders(name, letters).first_where(each_code => is_free(each_code, taken)) else ""
     while not is_free(code, taken) {
-      invariant code == "" or code.size == letters
+      invariant (code == "" or code.size == letters) and is_letters(code)
 
       code = spell(serial, letters)
       serial += 1
@@ -55,18 +57,22 @@ fn is_free(code: Str, taken: Set<Text>) -> Bool {
 // Codes that would remind a reader of the name, best first: its initials, its first letters, and
 // then its first letters with another ending.
 fn reminders(name: Str, letters: Int) -> List<Text> {
-  claim every code in result { code.size == letters }
+  claim every code in result { code.size == letters and is_letters(code) }
 
   words = unicode.nfd(name).split(' ').map(word => letters_of(word)).filter(word => word != "")
   initials = words.map(word => Text(word[..1])).join("")
   spelling = words.join("")
+  prove every word in words { is_letters(word) }
+  prove is_letters(initials)
+  prove is_letters(spelling)
   var codes = List<Text>()
   if initials.size >= letters { codes.push(initials[..letters]) }
   if spelling.size >= letters - 1 {
     stem = spelling[..letters - 1]
     prove every word in words { word.is_ascii() }
     for ending in (spelling[letters - 1..] + alphabet).chars {
-      invariant _rest.is_ascii()
+      invariant _rest.is_ascii() and is_letters(_rest)
+      invariant every code in codes { code.size == letters and is_letters(code) }
 
       codes.push("{stem}{ending}")
     }
@@ -76,7 +82,7 @@ fn reminders(name: Str, letters: Int) -> List<Text> {
 }
 
 fn letters_of(word: Str) -> Text {
-  claim result.is_ascii()
+  claim result.is_ascii() and is_letters(result)
 
   var letters = ""
   for c in word.lower_ascii().chars {
@@ -89,6 +95,7 @@ fn letters_of(word: Str) -> Text {
 // Counts aa, ab, ac and so on.
 fn spell(serial: Int, letters: Int) -> Text {
   claim letters < 0 or result.size == letters
+  claim is_letters(result)
 
   var code = ""
   for place in reverse 0..letters { code.push_char(Char(alphabet[serial / 26.pow(place) % 26])) }

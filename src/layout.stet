@@ -35,7 +35,9 @@ pub fn arrange(features: [Feature], style: Style, choose_length: fn(Ruler) -> Si
   columns = place(features, :across, Crowding { spans: real_rows, blanks: 0 }, style, choose_length)
   rows =
     place(features, :down, Crowding { spans: columns, blanks: style.gap }, style, choose_length)
-  List.filled_by(features.size, i => Box { across: columns[i], down: rows[i] })
+  boxes = List.filled_by(features.size, i => Box { across: columns[i], down: rows[i] })
+  prove boxes.map(box => box.across) == columns
+  boxes
 }
 
 // Where each feature is on the other axis. Two with fewer than `blanks` between them there have to
@@ -71,6 +73,7 @@ fn place(
     item_for(features[i], style.label_cells[i], axis, coordinates, crowding.spans[i], even_columns)
   })
 
+  proof shifts_make_labels_agree(features, coordinates, items, axis, crowding.spans, style)
   stops = List.filled_by(coordinates.size, at => stop_at(at, items, axis, crowding.blanks, style))
   ruler = Ruler { axis, coordinates, items, stops }
   dots = spacing.solve(ruler.stops, strides(ruler.coordinates, choose_length(ruler)))
@@ -135,8 +138,17 @@ fn coordinates_of(features: [Feature], axis: Axis) -> List<Int> {
 
 // The coordinates across that have a label with an even number of cells.
 fn columns_of_even_labels(features: [Feature], style: Style) -> Set<Int> {
+  proved require style.label_cells.size == features.size
+  claim every x: Int {
+    result.has(x) == has_even_label_at(x, features, style.label_cells)
+  }
+
   var columns = Set<Int>()
   for index, feature in features {
+    invariant every x: Int {
+      columns.has(x) == any i in 0..index { is_even_label_at(x, features[i], style.label_cells[i]) }
+    }
+
     if feature.kind is :label and style.label_cells[index] % 2 == 0 {
       columns.add(feature.box.across.low)
     }
@@ -156,7 +168,13 @@ fn item_for(
   proved require rises(coordinates)
   proved require coordinates.has(feature.box.span(axis).low),
     coordinates.has(feature.box.span(axis).high)
+  proved require feature.kind is not :label or cells > 0
   claim describes(result, feature, cells, coordinates, axis, beside)
+  claim result.is_shifted
+    == (feature.kind is :label
+      and axis is :across
+      and cells % 2 == 1
+      and even_columns.has(feature.box.across.low))
 
   real = feature.box.span(axis)
   stops = Span {
@@ -178,11 +196,16 @@ fn item_for(
 
 // Collects every constraint on the coordinate whose index is `at`.
 fn stop_at(at: Size, items: [Item], axis: Axis, blanks: Size, style: Style) -> Stop {
+  proved require labels_agree(items, axis)
   claim is_constrained(result, at, items, axis, blanks, style)
 
   var stop = Stop {}, is_built = false
   for done, item in items {
     invariant every i in 0..done { constrains(items[i], stop, at, items, axis, blanks, style) }
+
+    invariant stop.first == 0 or any other in items {
+      other.kind is :label and other.stops.low == at and other.before == stop.first
+    }
 
     if item.stops.low == at {
       keep_clear(edit stop, item, items, blanks, style.gap)

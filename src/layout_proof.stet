@@ -42,6 +42,51 @@ spec fn describes(
     })
 }
 
+spec fn is_even_label_at(x: Int, feature: Feature, cells: Int) -> Bool {
+  feature.kind is :label and feature.box.across.low == x and cells % 2 == 0
+}
+
+spec fn has_even_label_at(x: Int, features: [Feature], cells: [Size]) -> Bool {
+  cells.size == features.size
+    and any i in 0..features.size { is_even_label_at(x, features[i], cells[i]) }
+}
+
+// Just those labels are shifted that have an odd length, and are in line with an even one.
+spec fn shifts_odd_labels(items: [Item], features: [Feature], axis: Axis, cells: [Size]) -> Bool {
+  items.size == features.size and cells.size == features.size and every i in 0..features.size {
+    items[i].is_shifted
+      == (features[i].kind is :label
+        and axis is :across
+        and cells[i] % 2 == 1
+        and has_even_label_at(features[i].box.across.low, features, cells))
+  }
+}
+
+// Labels that share a stop begin at the same place in a cell.
+spec fn labels_agree(items: [Item], axis: Axis) -> Bool {
+  every a in items, b in items {
+    if a.kind is :label and b.kind is :label and a.stops.low == b.stops.low {
+      if axis is :across { a.before % 2 == b.before % 2 } else { a.before == b.before }
+    }
+  }
+}
+
+proof fn shifts_make_labels_agree(
+  features: [Feature],
+  coordinates: [Int],
+  items: [Item],
+  axis: Axis,
+  beside: [Span],
+  style: Style,
+) {
+  require beside.size == features.size, shifts_odd_labels(items, features, axis, style.label_cells)
+  require every i in 0..features.size {
+    describes(items[i], features[i], style.label_cells[i], coordinates, axis, beside[i])
+  }
+
+  claim labels_agree(items, axis)
+}
+
 spec fn is_built_at(item: Item, at: Int) -> Bool {
   item.kind is not :label and (item.stops.low == at or item.stops.high == at)
 }
@@ -118,6 +163,10 @@ spec fn pair_is_spaced(a: Item, b: Item, dots: [Int], blanks: Int, gap: Int) -> 
     and rises_between(a, a.stops.low, b, b.stops.high, dots)
     and rises_between(a, a.stops.high, b, b.stops.low, dots)
     and rises_between(a, a.stops.high, b, b.stops.high, dots)
+    and (if a.is_shifted {
+      (a.stops.high >= b.stops.low or dots[a.stops.high] < dots[b.stops.low])
+        and (a.stops.high >= b.stops.high or dots[a.stops.high] < dots[b.stops.high])
+    })
     and (if a.stops.high < b.stops.low and not promises.apart(a.beside, b.beside, blanks) {
       dots[a.stops.high] + a.after + gap < dots[b.stops.low] - b.before
     })
@@ -261,5 +310,16 @@ proof fn spacing_places_features(
 
   require every i in 0..features.size { is_at(spans[i], items[i], dots) }
   require is_spaced(items, dots, axis, blanks, style)
+  require shifts_odd_labels(items, features, axis, style.label_cells)
   claim is_placed(features, spans, axis, beside, blanks, style)
+
+  prove every i in 0..features.size {
+    feature_is_placed(features[i], style.label_cells[i], spans[i], axis, style.door)
+  }
+
+  prove every i in 0..features.size {
+    if items[i].is_shifted {
+      promises.mixes_lengths(features[i].box.across.low, features, spans)
+    }
+  }
 }

@@ -1,8 +1,14 @@
 // Finds the number in a name such as Room 101, and spells it for the map.
+import ./page_promises { is_number_of, number_starts_at, spells_number }
 
 // A name's number is its last word, if that's only digits. It stays as text, since it may have
 // leading zeros, and be too large for an Int.
 pub fn number_in(name: Str) -> Text? {
+  claim if result is some(digits) { is_number_of(digits, name) }
+  claim every start in 0..name.size {
+    if number_starts_at(start, name) { result is some(digits) and digits.size == name.size - start }
+  }
+
   (first, last) = name.cut_last(' ')
   word = last else first
   if word != "" and word.bytes.all(byte => byte is '0'..='9') { word } else { none }
@@ -10,6 +16,9 @@ pub fn number_in(name: Str) -> Text? {
 
 // The number sign and then each digit's letter, in Braille ASCII.
 pub fn signs_for(digits: Str) -> Text {
+  proved require every digit in digits.bytes { '0' <= digit <= '9' }
+  claim spells_number(result, digits)
+
   var signs = "#"
   for digit in digits.bytes { signs.push_char(Char("jabcdefghi"[digit - '0'])) }
   signs

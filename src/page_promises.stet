@@ -23,6 +23,8 @@ pub spec fn is_atlas_of(maps: Atlas, features: [Feature], settings: Settings) ->
     and doorways_have_posts(maps.marks)
     and labels_are_whole(maps)
     and codes_tell_names_apart(maps.marks)
+    and numbers_are_true(maps.marks)
+    and numbers_are_as_asked(maps.marks, settings)
 }
 
 // Every doorway has a wall's dot at each end, and none between them.
@@ -55,6 +57,59 @@ pub spec fn codes_tell_names_apart(marks: [Mark]) -> Bool {
         and (if a.code == b.code and a.number is none { a.name == b.name })
     }
   }
+}
+
+// A label is either the very number that ends its name, or only letters, which can't be read as
+// one.
+pub spec fn numbers_are_true(marks: [Mark]) -> Bool {
+  every label in marks {
+    if label.kind is :label {
+      if label.number is some(digits) {
+        is_number_of(digits, label.name) and spells_number(label.code, digits)
+      } else {
+        is_letters(label.code)
+      }
+    }
+  }
+}
+
+// A label is a number just if numbers were asked for, and its name has one that a line can hold.
+pub spec fn numbers_are_as_asked(marks: [Mark], settings: Settings) -> Bool {
+  every label in marks {
+    if label.kind is :label {
+      (label.number is not none)
+        == (settings.numbers and has_number(label.name, settings.cells - 1))
+    }
+  }
+}
+
+pub spec fn has_number(name: Str, most_digits: Int) -> Bool {
+  any start in 0..name.size {
+    number_starts_at(start, name) and name.size - start <= most_digits
+  }
+}
+
+pub spec fn is_number_of(digits: Str, name: Str) -> Bool {
+  start = name.size - digits.size
+  number_starts_at(start, name) and every at in 0..digits.size { digits[at] == name[start + at] }
+}
+
+// A word begins at `start`, and there are only digits from there to the end.
+pub spec fn number_starts_at(start: Int, name: Str) -> Bool {
+  0 <= start < name.size
+    and (start == 0 or name[start - 1] == ' ')
+    and every at in start..name.size { '0' <= name[at] <= '9' }
+}
+
+// After the number sign, the letters a to i are 1 to 9, and j is 0.
+pub spec fn spells_number(code: Str, digits: Str) -> Bool {
+  code.size == digits.size + 1 and code[0] == '#' and every at in 0..digits.size {
+    if digits[at] == '0' { code[at + 1] == 'j' } else { code[at + 1] - 'a' == digits[at] - '1' }
+  }
+}
+
+pub spec fn is_letters(code: Str) -> Bool {
+  every byte in code.bytes { 'a' <= byte <= 'z' }
 }
 
 // No map has more than `cells` on a line, or more than `lines` with its heading and the blank line.
