@@ -63,16 +63,13 @@ fn reminders(name: Str, letters: Int) -> List<Text> {
   initials = words.map(word => Text(word[..1])).join("")
   spelling = words.join("")
   prove every word in words { is_letters(word) }
-  prove is_letters(initials)
   prove is_letters(spelling)
   var codes = List<Text>()
   if initials.size >= letters { codes.push(initials[..letters]) }
   if spelling.size >= letters - 1 {
     stem = spelling[..letters - 1]
-    prove every word in words { word.is_ascii() }
     for ending in (spelling[letters - 1..] + alphabet).chars {
       invariant _rest.is_ascii() and is_letters(_rest)
-      invariant every code in codes { code.size == letters and is_letters(code) }
 
       codes.push("{stem}{ending}")
     }

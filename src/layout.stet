@@ -201,8 +201,10 @@ fn stop_at(at: Size, items: [Item], axis: Axis, blanks: Size, style: Style) -> S
 
   var stop = Stop {}, is_built = false
   for done, item in items {
+    // Later items only add to what the stop asks.
     invariant every i in 0..done { constrains(items[i], stop, at, items, axis, blanks, style) }
 
+    // The longest label sets `first`, and that puts the others on whole cells too.
     invariant stop.first == 0 or any other in items {
       other.kind is :label and other.stops.low == at and other.before == stop.first
     }
