@@ -22,6 +22,26 @@ tr -d '\r' < out.brf | awk 'BEGIN { RS = "\f"; FS = "\n" } {
   for (i = 1; i <= NF; i++) if (length($i) > 40) exit 1
 }'
 
+# The same rooms, with numbers of one to four digits. The key has them in order, and each is on the
+# cells that the key gives.
+awk '$1 == "room" { $7 = rooms++ * 7 % 1600 } { print }' plan > numbered
+"$PROGRAM" numbered --numbers > numbered.out
+seq 0 1599 > numbers
+sed -n 's/^\([0-9]*\): Room \1, map .*/\1/p' numbered.out | cmp - numbers
+LC_ALL=C awk 'BEGIN { RS = "\f"; FS = "\n"; split("⠚ ⠁ ⠃ ⠉ ⠙ ⠑ ⠋ ⠛ ⠓ ⠊", digit, " ") }
+  { for (i = 1; i <= NF; i++) line[NR - 1, i] = $i }
+  END {
+    for (i = 1; (0, i) in line; i++) {
+      if (line[0, i] !~ /^[0-9]+: /) continue
+      split(line[0, i], word, /[:,. ]+/)  # 7 Room 7 map 1 line 5 cells 5 to 6
+      signs = "⠼"
+      for (at = 1; at <= length(word[1]); at++) signs = signs digit[substr(word[1], at, 1) + 1]
+      cells = word[11] - word[9] + 1
+      if (substr(line[word[5], word[7]], 3 * word[9] - 2, 3 * cells) == signs) found++
+    }
+    exit found != 1600
+  }' numbered.out
+
 # A route from the top left to every room. Each takes a step for each row and each column on the way.
 sed '2s/$/ Way in/' plan > visited
 set --
