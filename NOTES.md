@@ -85,7 +85,8 @@
   order.
 - Only a BRF file's key is wrapped to the page. It breaks between words, or inside one that's too
   long for its line, and never puts a space in a word. It never breaks inside one character's sign,
-  or a number that fits on a line. A longer number has a new number sign on each line.
+  or a number that fits on an indented line. A longer number that's broken has a new number sign on
+  each line.
 - `--brf` refuses a name that it can't spell: it knows ASCII, English curly quotes, typographic
   hyphens and dashes, and the common accents. A single quote is spelled as an apostrophe. That's a
   mistake in the plan, so it's reported before any fault in the names for `--from` or `--to`.

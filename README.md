@@ -44,6 +44,7 @@ Way in: line 9, cells 4 to 7. Above: Bunk room. Below: outside.
 | `--lines N` | 25 | Lines on the page, of which a map's heading takes two |
 | `--gap N` | 2 | Fewest blank dots between separate walls, and around a label |
 | `--door N` | 3 | Fewest blank dots in a doorway, which is never narrower than a gap |
+| `--numbers` | | Label a room by the number that ends its name, in place of letters |
 | `--brf` | | Write a Braille Ready File for an embosser, with the key in uncontracted UEB |
 | `--from NAME` | | The doorway that routes start at |
 | `--to NAME` | | A room or a label to give a route to. It may be repeated |
@@ -51,6 +52,30 @@ Way in: line 9, cells 4 to 7. Above: Bunk room. Below: outside.
 With no file, it reads standard input. It exits with 1 for a mistake in the plan, 2 for a wrong
 option or a file that can't be read, and 3 if the output couldn't be written. A closed pipe, as with
 `| head`, ends it quietly with 141.
+
+## Room numbers
+
+With `--numbers`, a room has the number that's on its door. A name's number is its last word, if
+that's only the digits 0 to 9. So "Room 101" and "101" have one, and "Room 2B", "Bay 1.5" and
+"Level 2 lobby" don't. That goes for `room` and `label` lines alike. The map has the number sign and
+then the digits as written, and the key lists numbers first, from the lowest:
+
+```
+Labels
+9: Room 9, line 5, cells 12 to 13.
+101: Room 101, line 5, cells 3 to 6.
+ar: Art, line 5, cells 21 to 22.
+```
+```
+⠏⠉⠉⠉⠉⠉⠉⠉⠏⠉⠉⠉⠉⠉⠉⠉⠹⠉⠉⠉⠉⠉⠉⠉⠉⠇
+⠇⠀⠀⠀⠀⠀⠀⠀⠇⠀⠀⠀⠀⠀⠀⠀⠸⠀⠀⠀⠀⠀⠀⠀⠀⠇
+⠇⠀⠼⠁⠚⠁⠀⠀⠇⠀⠀⠼⠊⠀⠀⠀⠸⠀⠀⠀⠁⠗⠀⠀⠀⠇
+⠇⠀⠀⠀⠀⠀⠀⠀⠇⠀⠀⠀⠀⠀⠀⠀⠸⠀⠀⠀⠀⠀⠀⠀⠀⠇
+⠓⠒⠂⠀⠒⠒⠒⠒⠓⠒⠒⠒⠒⠒⠒⠒⠚⠒⠒⠒⠒⠒⠒⠒⠒⠃
+```
+
+Other names get letters, and so does one whose number, with its sign, is longer than a line of the
+page. Longer labels can take more pages. Sides, routes and `--to` still use whole names.
 
 ## Sides and routes
 
@@ -157,10 +182,11 @@ only tested.
 - Walls, doorways and labels that don't meet have at least the chosen gap between them, even corner
   to corner.
 - The ends of walls and doorways keep exactly their order, across and down. A label's middle never
-  passes one of those ends, or another label's middle.
+  passes one of those ends, or another label's middle. Where labels of odd and even lengths are one
+  above another, their middles may be one dot out of line with what's straight above or below.
 - Every doorway is at least the chosen width, with a wall's dot at each end and none between.
-- Every label is on whole cells of one line, and two labels have the same letters just if they have
-  the same name.
+- Every label is on whole cells of one line. A name always has the same label, and no other name has
+  its letters.
 - A label's dots are inside every room that its point is in, and outside every other room. So a
   room's name is drawn in that room, and clear of its inner rooms.
 
@@ -170,8 +196,11 @@ only tested.
 - Every label is whole on some map. So is every doorway, with both of its ends, unless it falls in
   more cells or lines than a page has. Spreading a plan out never makes one that long. That the
   layout before spreading keeps doorways short is only tested.
-- On each map, a whole label's cells are its letters, and any other dot is raised just where a wall
-  is.
+- On each map, a whole label's cells are its letters or its number, and any other dot is raised just
+  where a wall is.
+- A number on a map is the number sign and then every digit of its own name's last word. Any other
+  label is only letters. A label is a number just if `--numbers` was given, and its name has one
+  that a line can hold.
 - No map has more lines than the page, or a line that's too long, and nor has any page of the key in
   a BRF file. That proof assumes fewer than ten million maps, since a longer number wouldn't fit in
   a heading of 12 cells.
@@ -194,22 +223,25 @@ label and each side of a doorway. Finding those spaces is only tested.
   are malformed, and the wording of each refusal. The proofs and the code read a decimal with the
   same library call.
 - Which piece of floor a name takes, and which letters stand for it.
+- That numbers of one digit move nothing, and that pages without `--numbers` are as they were.
 - How few pages a plan takes, how near to scale it is, leaving out blank pages, and the two dots of
   wall that are kept beside a doorway.
-- All that the key and the headings say, including how the maps join and which map a doorway is
-  listed on, their spelling in braille, and where a BRF key's lines break.
+- All that the key and the headings say, including the labels' numbers and order, how the maps join
+  and which map a doorway is listed on, their spelling in braille, and where a BRF key's lines
+  break.
 - Passing the options on, and writing each map's cells out as Unicode or Braille ASCII.
 
 Two tests read the printed pages as a person would, and join the maps as the key says. One slides a
 finger round generated blocks of rooms, and checks that it gets between just those that connect. The
 other runs the command on ragged plans, with loose walls, rooms within rooms, overlapping maps and
 blank pages left out, and measures every gap, doorway, label and the order of the walls on the dots.
+It does that with letters, and with numbers of 1 to 13 digits.
 
 Another test draws buildings on squared paper, floods them to find their spaces, and has a walker
 feel along the walls and try every way from each doorway to each name. The key has to give the same
 sides and the same routes, word for word.
 
-A script draws a building of 1,600 rooms, with a route to each, and a hall with 1,600 inner rooms,
-which take a second or two each.
+A script draws a building of 1,600 rooms, with a route to each and with their numbers, and a hall
+with 1,600 inner rooms, which take a second or two each.
 
 The output hasn't been tried on an embosser, or by a braille reader.
