@@ -157,18 +157,24 @@ a name can land in one. There, leave the room unnamed and use `label`, which nev
 ## What's proved, and what's tested
 
 The proofs run from the words of a plan file to the braille cells of each map, for every plan and
-every choice of options. They're about runs that finish: that the command never crashes or hangs is
-only tested.
+every choice of options. Three things that a reader always relies on are only tested:
+
+- That the command finishes, and never crashes.
+- That the key tells the truth. No proof covers its words, such as a room's number, the place of a
+  label or a doorway, or how the maps join.
+- That each letter, each digit and the number sign has the right dots. The proofs and the code look
+  those up in the same table.
 
 **Proved** of the building that's drawn (src/file_promises.stet, src/plan_promises.stet):
 
 - Every `wall`, `room`, `door` and `label` line is read, at the coordinates that it gives, and
   nothing else is added.
-- The walls are exactly those that were written, less the inside of each door, down to a gap of
-  0.001. Every doorway and label is kept.
+- The walls are exactly those that were written, with each door cut out. Even a gap of 0.001 stays a
+  gap. Every doorway and label is kept.
 - A plan is refused if a doorway is blocked, overlaps or crosses another, or lacks a wall at either
-  end, or if a label touches anything. Once its lines are read and its rooms' names are placed, maps
-  are made of any plan whose walls, doors and labels have none of the faults in NOTES.md.
+  end, or if a label touches anything.
+- A plan with none of those faults gets its maps, so long as it has a wall, its lines can be read,
+  and each named room has floor of its own. `--brf` may still refuse a name that it can't spell.
 
 **Proved** of the point that's chosen for a room's name (src/promises.stet):
 
@@ -181,26 +187,29 @@ only tested.
 - Walls that meet still meet.
 - Walls, doorways and labels that don't meet have at least the chosen gap between them, even corner
   to corner.
-- The ends of walls and doorways keep exactly their order, across and down. A label's middle never
-  passes one of those ends, or another label's middle. Where labels of odd and even lengths are one
-  above another, their middles may be one dot out of line with what's straight above or below.
+- The ends of walls and doorways keep exactly their order, across and down.
+- A label's middle never passes one of those ends, or another label's middle. It stays in line with
+  any that's straight above or below it, or within one dot if labels of odd and even lengths are in
+  that line.
 - Every doorway is at least the chosen width, with a wall's dot at each end and none between.
 - Every label is on whole cells of one line. A name always has the same label, and no other name has
-  its letters.
+  its letters. Two names may share a number, as Room 5 and Ward 5 do.
 - A label's dots are inside every room that its point is in, and outside every other room. So a
-  room's name is drawn in that room, and clear of its inner rooms.
+  room's name is drawn in that room, and clear of its inner rooms. It can still land in a space
+  that `wall` lines enclose, or in a room that only partly overlaps.
 
 **Proved** of the finished maps (src/page_promises.stet):
 
 - Every dot of every wall and doorway is on some map, even when blank pages are left out.
-- Every label is whole on some map. So is every doorway, with both of its ends, unless it falls in
-  more cells or lines than a page has. Spreading a plan out never makes one that long. That the
-  layout before spreading keeps doorways short is only tested.
+- Every label is whole on some map. So is every doorway, with both of its ends, unless it's drawn
+  too long for one map. Spreading a plan out to fill its pages never makes a doorway too long. That
+  doorways are kept short before that is only tested.
 - On each map, a whole label's cells are its letters or its number, and any other dot is raised just
   where a wall is.
 - A number on a map is the number sign and then every digit of its own name's last word. Any other
-  label is only letters. A label is a number just if `--numbers` was given, and its name has one
-  that a line can hold.
+  label is only letters.
+- With `--numbers`, every name that has a number is labeled by it, if a line can hold it. Without
+  the option, none is.
 - No map has more lines than the page, or a line that's too long, and nor has any page of the key in
   a BRF file. That proof assumes fewer than ten million maps, since a longer number wouldn't fit in
   a heading of 12 cells.
@@ -214,7 +223,7 @@ label and each side of a doorway. Finding those spaces is only tested.
   own doorways. It never passes through outside, and ends in a space that holds the name.
 - No route has fewer doorways, and a destination is refused for having no route only if it has none.
 
-**Only tested:**
+**Also only tested:**
 
 - Which space each label and side is in, and which of a space's labels names a side or ends a route.
 - Which hand a step uses, how many doorways it passes, and when it crosses open floor. So is the
@@ -226,10 +235,8 @@ label and each side of a doorway. Finding those spaces is only tested.
 - That numbers of one digit move nothing, and that pages without `--numbers` are as they were.
 - How few pages a plan takes, how near to scale it is, leaving out blank pages, and the two dots of
   wall that are kept beside a doorway.
-- All that the key and the headings say, including the labels' numbers and order, how the maps join
-  and which map a doorway is listed on, their spelling in braille, and where a BRF key's lines
-  break.
-- Passing the options on, and writing each map's cells out as Unicode or Braille ASCII.
+- The maps' headings, the key's order, its spelling in braille, and where a BRF key's lines break.
+- Passing the options on, and printing every map as Unicode or Braille ASCII.
 
 Two tests read the printed pages as a person would, and join the maps as the key says. One slides a
 finger round generated blocks of rooms, and checks that it gets between just those that connect. The
