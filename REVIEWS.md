@@ -41,3 +41,49 @@ is first. A `/` separates the lines of a plan.
    ... 15, with `--cells 12 --lines 5`. Map 5 has no dot under its heading. NOTES.md says that a page
    with nothing on it is left out. This one repeats a line of the long doorway's opening, which the
    key lists on maps 1 to 3. I only saw it on pages smaller than the default.
+
+## 2027-01-07, of d523ff4: no bug found
+This second review looked where the one above didn't.
+
+### What I tried
+- About 19,000 random floors with `--gap` up to 12 and `--door` up to 30, on pages up to 70 by 45. A
+  separate reader turned each BRF key back into print, with symbols, accents and broken words in its
+  names, and compared that with the text key. It also checked that maps join and overlap as the key
+  says, and that a doorway has its width, and room for two more dots of wall beyond each end.
+- 6,000 floors of 2 to 50 rooms on ordinary paper, for pages and scale. None had a blank map or a
+  sliver of one, and none took more maps on larger paper or with a smaller gap.
+- 10,000 plans of rooms within rooms, against the same plans with a `label` at the point that
+  README.md's rule gives.
+- Odd options and values, names that look like options, a terminal, named pipes, closed streams, a
+  limit on file size, and a reader or a writer that stalls for two minutes.
+- Other large shapes: 1,600 uneven rooms, 400 rooms one inside another, a wall with 10,000 corners,
+  5,000 labels, a route through halls with 4,500 doors, a name of 200,000 letters, and pages of
+  1,000 by 1,000. None took over 4 s.
+
+### For the owner to decide
+The tickets, README.md or NOTES.md allow each of these, or can be read to, but a reader could be
+hurt. The worst is first. A `/` separates the lines of a plan.
+
+1. **A route doesn't say which way to start, if both sides of its doorway have the same name.** Take
+   `room 0 0 10 2 Corridor / room 10 0 20 2 Corridor / room 2 2 8 6 Office /
+   room 12 -4 18 0 Boiler room / door 10 0.5 10 1.5 Fire door / door 4 2 5 2 / door 14 0 15 0`, with
+   `--from "Fire door" --to Office --to "Boiler room"`. The two routes go opposite ways, yet both say
+   "Go through to Corridor. Follow the left wall, pass 0 doorways". So a reader who wants the office
+   can follow the words into the boiler room. Only the next doorway's place on the map shows the way.
+   This is the nearest to a bug, because of rule 10 in NOTES.md, but the words are just those that
+   the ticket on routes asked for.
+2. **A door that's as wide as its corridor can't be felt.** `room 0 0 20 2 / door 10 0 10 2 Fire door`
+   gives the same map, dot for dot, as the room with no door. The key lists the door, but it also says
+   that doorways are breaks in walls, and there's no break. Two rooms whose whole shared wall is a
+   door feel like one room too.
+3. **With `--gap 1`, a wall can read as a label's first letter.** Take `room 0 0 4 4 Art /
+   room 4 0 8 4 Bar / room 8 0 12 4 Lab`, with `--gap 1 --cells 13 --lines 5`. The labels' line is
+   ⠇⠁⠗⠀⠇⠃⠗⠀⠇⠇⠁⠀⠇, which is just how "lar lbr lla l" is spelled.
+4. **A label can spell another room's whole name.** With `room 0 0 4 4 Wine cellar /
+   room 4 0 8 4 WC`, the cellar is wc and the WC is wa. Only the key warns the reader.
+5. **Invisible characters in a pasted name change what happens.** With `--numbers`, `Room 101` and
+   then a zero-width space (U+200B) is labeled ro, with no warning. A right-to-left mark (U+200F),
+   which is common in Hebrew and Arabic, has the plan refused for "a control character", and the
+   message doesn't say which.
+6. **In a BRF key, a question mark that stands alone reads as an opening quote.** `Room ?` and
+   `Room “` are both spelled `,ROOM 8`. UEB puts a grade 1 indicator before such a question mark.
