@@ -349,3 +349,125 @@ test "doorways that cross are refused" with scenarios {
   stderr = "touchplan: line 3: this door crosses the one on line 2\n"
   expect_run("", plan, CommandResult { exit_code: 1, stderr })
 }
+
+test "a route says which way to start, if both sides have the same name" with scenarios {
+  plan = """
+    room 0 0 10 2 Corridor
+    room 10 0 20 2 Corridor
+    room 2 2 8 6 Office
+    room 12 -4 18 0 Boiler room
+    door 10 0.5 10 1.5 Fire door
+    door 4 2 5 2
+    door 14 0 15 0
+    """
+  key = """
+    Floor plan
+    1 map, 3 doorways. Not to scale.
+    Raised lines are walls. Doorways are breaks in them.
+    Count lines from the map's heading, which is line 1.
+
+    Labels
+    br: Boiler room, line 5, cells 27 to 28.
+    co: Corridor, line 8, cells 9 to 10.
+    co: Corridor, line 8, cells 27 to 28.
+    of: Office, line 12, cells 9 to 10.
+
+    Doorways
+    Doorway: line 7, cells 25 to 28. Above: Boiler room. Below: Corridor.
+    Fire door: lines 8 to 9, cell 18. Left: Corridor. Right: Corridor.
+    Doorway: line 10, cells 8 to 10. Above: Corridor. Below: Office.
+
+    Route from Fire door to Office
+    Go through to Corridor, toward the map's left.
+    Follow the left wall, pass 0 doorways, and go through to Office: line 10, cells 8 to 10.
+    Office is here: line 12, cells 9 to 10.
+
+    Route from Fire door to Boiler room
+    Go through to Corridor, toward the map's right.
+    Follow the left wall, pass 0 doorways, and go through to Boiler room: line 7, cells 25 to 28.
+    Boiler room is here: line 5, cells 27 to 28.
+    """
+  map = """
+    ⠍⠁⠏.⠼⠁.⠕⠋.⠼⠁
+
+    .....................⠏⠉⠉⠉⠉⠉⠉⠉⠉⠉⠉⠹....
+    .....................⠇..........⠸....
+    .....................⠇....⠃⠗....⠸....
+    .....................⠇..........⠸....
+    ⠏⠉⠉⠉⠉⠉⠉⠉⠉⠉⠉⠉⠉⠉⠉⠉⠉⠹⠉⠉⠉⠉⠉⠉⠉..⠉⠉⠉⠉⠉⠉⠉⠉⠉⠇
+    ⠇.......⠉⠕.......⠈........⠉⠕........⠇
+    ⠇................⠰..................⠇
+    ⠓⠒⠒⠲⠒⠒⠒⠂.⠒⠒⠒⠒⠒⠖⠒⠒⠚⠒⠒⠒⠒⠒⠒⠒⠒⠒⠒⠒⠒⠒⠒⠒⠒⠒⠒⠃
+    ...⠸..........⠇......................
+    ...⠸....⠕⠋....⠇......................
+    ...⠸..........⠇......................
+    ...⠈⠉⠉⠉⠉⠉⠉⠉⠉⠉⠉⠁......................
+    """
+  expect_run(
+    "--lines 14 --from 'Fire door' --to Office --to 'Boiler room'",
+    plan,
+    printed(key, map),
+  )
+}
+
+test "it does so too if neither side has a name" with scenarios {
+  plan = """
+    room 0 0 4 4 Store
+    room 0 4 4 8
+    room 0 8 4 12
+    room 0 12 4 16 Lab
+    door 1 4 2 4
+    door 1 8 2 8 Fire door
+    door 1 12 2 12
+    """
+  key = """
+    Floor plan
+    1 map, 3 doorways. Not to scale.
+    Raised lines are walls. Doorways are breaks in them.
+    Count lines from the map's heading, which is line 1.
+
+    Labels
+    la: Lab, line 16, cells 4 to 5.
+    st: Store, line 5, cells 4 to 5.
+
+    Doorways
+    Doorway: line 7, cells 2 to 5. Above: Store. Below: an unnamed space.
+    Fire door: line 10, cells 2 to 5. Above: an unnamed space. Below: an unnamed space.
+    Doorway: line 14, cells 2 to 5. Above: an unnamed space. Below: Lab.
+
+    Route from Fire door to Lab
+    Go through to an unnamed space, toward the map's bottom.
+    Follow the right wall, pass 0 doorways, and go through to Lab: line 14, cells 2 to 5.
+    Lab is here: line 16, cells 4 to 5.
+
+    Route from Fire door to Store
+    Go through to an unnamed space, toward the map's top.
+    Follow the left wall, pass 0 doorways, and go through to Store: line 7, cells 2 to 5.
+    Store is here: line 5, cells 4 to 5.
+    """
+  map = """
+    ⠍⠁⠏.⠼⠁.⠕⠋.⠼⠁
+
+    ⠏⠉⠉⠉⠉⠉⠹
+    ⠇.....⠸
+    ⠇..⠎⠞.⠸
+    ⠇.....⠸
+    ⠏⠉..⠉⠉⠹
+    ⠇.....⠸
+    ⠇.....⠸
+    ⠧⠤..⠤⠤⠼
+    ⠇.....⠸
+    ⠇.....⠸
+    ⠇.....⠸
+    ⠧⠤..⠤⠤⠼
+    ⠇.....⠸
+    ⠇..⠇⠁.⠸
+    ⠇.....⠸
+    ⠓⠒⠒⠒⠒⠒⠚
+    """
+  expect_run(
+    "--cells 16 --lines 18 --from 'Fire door' --to Lab --to Store",
+    plan,
+    printed(key, map),
+  )
+}
