@@ -104,3 +104,25 @@ test "a long doorway isn't listed on a map that only repeats one of its ends" {
   expect places(Mark { kind: :doorway, dots: Box.between(21, 0, 62, 0) }, sheets)
     == "map 2, line 3, cells 1 to 12; continues on map 3, line 3, cells 1 to 12"
 }
+
+// The first step from the doorway between two rooms, into the one on the right.
+fn first_step_between(left: Str, right: Str) -> Text {
+  plan = "room 0 0 4 4 {left}\nroom 4 0 8 4 {right}\ndoor 4 1 4 2 Door\nlabel 7 1 Desk"
+  maps = atlas.make(plan_file.parse(plan), Settings {})
+  entries(maps, routes.find(maps.floor, "Door", ["Desk"])).last_items(2)[0]
+}
+
+test "a first step gives the way just if a reader can't tell the two sides' words apart" {
+  (left, right, is_alike) = each(
+    ("門", "門", true),
+    ("門", "室", false),
+    ("", "an unnamed space", true),
+    ("Nurse's room", "Nurse’s room", true),
+    ("X-ray", "X\u{2011}ray", true),
+    ("Hall", "hall", false),
+    ("Hall", "Hall 2", false),
+    ("Bed room", "Bedroom", false),
+  )
+  way = if is_alike { ", toward the map's right" } else { "" }
+  expect first_step_between(left, right) == "Go through to {right}{way}."
+}

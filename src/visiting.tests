@@ -200,6 +200,18 @@ fn Building.directions(self, visit: Visit, name: Str, entries: [Text]) -> List<T
   lines + ["{name} is here:{entry.cut(',').1 else ""}"]
 }
 
+// The sides of a doorway, 0 or 1, that a reader could take a route's `first_step` to mean. All that
+// they have is the doorway's `entry`, which ends as in "Left: Hall. Right: Shop."
+fn sides_meant(first_step: Str, entry: Str) -> List<Int> {
+  ways = Map.of_pairs([("Left", "left"), ("Right", "right"), ("Above", "top"), ("Below", "bottom")])
+  (name, way) = first_step.trim_prefix("Go through to ").trim_suffix(".").cut(',')
+  sides = entry.trim_suffix(".").split_text(". ").list()[1..].map(side => side.cut_text(": "))
+  [0, 1].filter(index => {
+    (title, side_name) = sides[index]
+    side_name == name and (way is none or way == " toward the map's {ways.get(title) else ""}")
+  })
+}
+
 // Asks for a route from each doorway to each name, and returns what the key said.
 fn visit_all(site: Site) -> List<Text> {
   building = Building(site)
@@ -216,7 +228,13 @@ fn visit_all(site: Site) -> List<Text> {
         }
       } else if building.best_visit(start, name) is some(visit) {
         section = building.directions(visit, name, entries)
-        expect key.entries(maps, routes.find(maps.floor, door.name, [name])) == entries + section
+        with_route = key.entries(maps, routes.find(maps.floor, door.name, [name]))
+
+        // The words leave only one way through the first doorway, which is the walker's.
+        entry = entries.last_items(site.doors.size)[start]
+        side = if visit.entered[0].square() == first { 0 } else { 1 }
+        expect sides_meant(with_route[entries.size + 2], entry) == [side]
+        expect with_route == entries + section
         said += section
       } else {
         expect routes.find(maps.floor, door.name, [name]) fails Refusal { problem: :no_route, .. }
@@ -244,6 +262,10 @@ test "so is every route in these, which have every kind of step" {
     "right wall",
     "pass 3",
     "through to outside:",
+    "map's left",
+    "map's right",
+    "map's top",
+    "map's bottom",
   ] {
     expect said.count(line => line.contains(words)) >= 10
   }
