@@ -30,7 +30,9 @@
     the one I'm given.
 12. A doorway's side is never named after a label in another space.
 13. A number under my finger is the very number in that place's name.
-14. Without `--numbers`, every page is just as it was before there was such an option.
+14. Without `--numbers`, every page is just as it was before there was such an option, except where
+    a rule below needs it to differ.
+15. A route's words never leave me to guess which way to go through its first doorway.
 
 ## Other rules
 - A line of a plan ends at LF, CR LF, CR or any other of Unicode's line breaks, such as a form feed.
@@ -77,6 +79,8 @@
 - A courtyard is enclosed, so it isn't "outside", and a route may pass through it.
 - If both sides of a route's start hold the name, it goes through to the side that the key gives
   first, above or left.
+- Two sides count as having the same words if they're the same in print or in braille, as with a
+  straight apostrophe and a curly one. A capital letter tells them apart.
 - `--from` and `--to` match a name as the key prints it, with one space between words. An accent
   matches whether it's typed as one character or two. A doorway with no name can't be a start. If
   `--from` is repeated, the last one counts, as for the other options.

@@ -96,9 +96,12 @@ Follow the left wall, pass 2 doorways, and go through to Doctor: line 10, cells 
 Doctor is here: line 6, cells 5 to 6.
 ```
 
-- Left and right are the walker's. Having come through a doorway, turn that way and keep that hand
-  on the wall, round every corner and loose end. Treat doorways as shut, and count one each time
-  that the hand passes it. If no wall leads to the next doorway, the step says "Cross open floor".
+- If the key calls both sides of the first doorway by the same words, the first step gives the way,
+  as in "Go through to Corridor, toward the map's left." The others are right, top and bottom.
+- After that, left and right are the walker's. Having come through a doorway, turn that way and keep
+  that hand on the wall, round every corner and loose end. Treat doorways as shut, and count one
+  each time that the hand passes it. If no wall leads to the next doorway, the step says "Cross open
+  floor".
 - A route starts through its doorway in either direction. It ends on entering any space that holds
   the name, and gives the place of the earliest such label there. It may end outside, but never
   passes through outside.
@@ -226,8 +229,9 @@ label and each side of a doorway. Finding those spaces is only tested.
 **Also only tested:**
 
 - Which space each label and side is in, and which of a space's labels names a side or ends a route.
-- Which hand a step uses, how many doorways it passes, and when it crosses open floor. So is the
-  choice among routes with equally few doorways, and every other refusal of `--from` and `--to`.
+- Which way a first step says to go, which hand a step uses, how many doorways it passes, and when
+  it crosses open floor. So is the choice among routes with equally few doorways, and every other
+  refusal of `--from` and `--to`.
 - Splitting the file into lines and words, reading names and the title, refusing just the lines that
   are malformed, and the wording of each refusal. The proofs and the code read a decimal with the
   same library call.

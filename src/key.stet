@@ -6,7 +6,9 @@ import ./fitting { Sheet, doorpost_dots, heading_lines }
 import ./floor { Doorway }
 import ./geometry { Axis, Span }
 import ./numbers
+import ./paths { Passage }
 import ./routes { Route }
+import ./spelling
 
 // Returns a line for each entry, and an empty one between sections.
 pub fn entries(maps: Atlas, routes: [Route] = []) -> List<Text> {
@@ -41,16 +43,14 @@ fn doorway_entry(doorway: Doorway, maps: Atlas) -> Text {
   mark = maps.marks[doorway.feature]
   name = if doorway.name == "" { "Doorway" } else { doorway.name[..] }
   var entry = "{name}: {places(mark, maps.sheets)}."
-  for index, side in Side.all.filter(side => side.axis != mark.dots.direction()) {
-    entry += " {side.title}: {doorway.sides[index].name}."
-  }
+  for index, side in sides_of(mark) { entry += " {side.title}: {doorway.sides[index].name}." }
 
   entry
 }
 
 fn directions(route: Route, maps: Atlas) -> List<Text> {
   floor = maps.floor
-  var lines: List<Text> = ["Go through to {route.start.to(floor).name}."]
+  var lines: List<Text> = [first_step(route.start, maps)]
   for step in route.steps {
     approach: Text = match step.approach {
       :along_wall(hand, passed) =>
@@ -67,15 +67,30 @@ fn directions(route: Route, maps: Atlas) -> List<Text> {
   section("Route from {floor.doorways[route.start.doorway].name} to {label.name}", lines)
 }
 
+// If the words for the two sides don't tell them apart, it gives the way to go.
+fn first_step(start: Passage, maps: Atlas) -> Text {
+  floor = maps.floor
+  name = start.to(floor).name
+  if not spelling.read_alike(name, start.from(floor).name) { return "Go through to {name}." }
+
+  side = sides_of(maps.marks[floor.doorways[start.doorway].feature])[start.side]
+  "Go through to {name}, toward the map's {side.edge}."
+}
+
 fn section(heading: Str, lines: [Text]) -> List<Text> {
   if lines.is_empty() { [] } else { ["", heading] + lines }
 }
 
-table Side | rows: Int | columns: Int | title: Str | axis: Axis {
-  left     | 0         | -1           | "Left"     | :across
-  right    | 0         | 1            | "Right"    | :across
-  above    | -1        | 0            | "Above"    | :down
-  below    | 1         | 0            | "Below"    | :down
+table Side | rows: Int | columns: Int | title: Str | edge: Str | axis: Axis {
+  left     | 0         | -1           | "Left"     | "left"    | :across
+  right    | 0         | 1            | "Right"    | "right"   | :across
+  above    | -1        | 0            | "Above"    | "top"     | :down
+  below    | 1         | 0            | "Below"    | "bottom"  | :down
+}
+
+// They're in the same order as the floor's sides of that doorway.
+fn sides_of(doorway: Mark) -> List<Side> {
+  Side.all.filter(side => side.axis != doorway.dots.direction())
 }
 
 // Describes each sheet's place and its neighbors.

@@ -33,6 +33,12 @@ pub fn spell_word(word: Str) -> List<Cell> {
   cells
 }
 
+// Whether two names are the same in print, or else in braille, which has one sign for all kinds of
+// apostrophe, and one for all hyphens.
+pub fn read_alike(a: Str, b: Str) -> Bool {
+  a == b or ((a.words().map(spell_word) == b.words().map(spell_word)) catch _ { false })
+}
+
 // Cuts a word into pieces of at most `width` cells. Each is spelled as a word of its own, so that
 // it reads right at the start of a line.
 pub fn spell_in_pieces(word: Str, width: Size) -> List<List<Cell>> {

@@ -60,6 +60,16 @@ data Touch { square: Square, beyond: Square }
 
 fn Touch.through(self) -> Touch { Touch { square: @beyond, beyond: @square } }
 
+// The way that the walker went, if they came from the square beyond.
+fn Touch.way(self) -> Str {
+  match (@square.0 - @beyond.0, @square.1 - @beyond.1) {
+    (-1, 0) => "left"
+    (1, 0) => "right"
+    (0, -1) => "top"
+    else => "bottom"
+  }
+}
+
 // Moves the hand on to the next border, round any corner or loose end.
 fn Building.slide(self, touch: Touch, hand: Str) -> Touch {
   ((x, y), (wall_x, wall_y)) = (touch.square, touch.beyond)
@@ -181,10 +191,13 @@ fn Building.best_visit(self, start: Int, name: Str) -> Visit? {
 fn Building.directions(self, visit: Visit, name: Str, entries: [Text]) -> List<Text> {
   doors = @doors()
   sides = visit.entered.map(face => @side_name(doors[face.door], face.square()))
+  start = visit.entered[0]
+  is_alike = sides[0] == @side_name(doors[start.door], start.through().square())
+  way: Text = if is_alike { ", toward the map's {start.touches[0].way()}" } else { "" }
   var lines: List<Text> = [
     "",
-    "Route from {doors[visit.entered[0].door].name} to {name}",
-    "Go through to {sides[0]}.",
+    "Route from {doors[start.door].name} to {name}",
+    "Go through to {sides[0]}{way}.",
   ]
   for at, approach in visit.approaches {
     entry = entries.last_items(doors.size)[visit.entered[at + 1].door]
