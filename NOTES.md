@@ -50,7 +50,7 @@
   between inner rooms does take the name, and is widened until it feels like a room.
 - A room with no floor of its own is reported after any line that can't be read, and before any
   mistake in where a door or a label is.
-- A doorway's two ends stay raised, so doors side by side have a post between them.
+- A doorway's two ends stay raised, so doors side by side have a dot between them.
 - A plan is refused if it has no walls, if two doors overlap or cross, if a wall runs into the
   middle of a door, or if a label is on a wall, a door or another label.
 - Coordinates are within a trillion of 0. A page has 12 to 1,000 cells and 5 to 1,000 lines, and has
@@ -60,7 +60,7 @@
 - Pages meet edge to edge, and end early to avoid cutting a doorway or a label. If that earlier cut
   would split another, they overlap, and the key says by how much.
 - Where there's room, the map that the key names for a doorway has two more dots of wall beyond each
-  of its ends. Scale comes first, so spreading can stretch a very wide doorway until a post is one
+  of its ends. Scale comes first, so spreading can stretch a very wide doorway until an end is one
   dot at the edge.
 - A page with nothing on it is left out. Maps are numbered in reading order.
 - A label has two letters, taken from its name where they can be, or three if more than 576 names

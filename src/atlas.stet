@@ -61,7 +61,7 @@ pub fn make(plan: Plan, settings: Settings) -> Atlas {
     List.filled_by(features.size, i => mark_for(features[i], best.boxes[i], letters, settings))
   prove marks.map(mark => mark.dots) == best.boxes
   prove every i in 0..marks.size { marks[i].code.size == style.label_cells[i] }
-  proof posts_are_drawn(features, best.boxes, marks)
+  proof ends_are_drawn(features, best.boxes, marks)
   prove every room in plan.rooms {
     promises.keeps_labels_in_room(room, features, best.boxes, settings.gap)
   } by {

@@ -24,7 +24,7 @@ test "every doorway and label is whole on some page" {
   }
 }
 
-test "a doorway's page has two more dots of wall beyond each of its posts" {
+test "a doorway's page has two more dots of wall beyond each of its ends" {
   maps = atlas_of(terrace(each(1..30)), Settings { cells: each(12..16), lines: 7 })
   last = maps.marks.map(mark => mark.dots.across.high).max() else panic("it has walls")
   for doorway in maps.marks.filter(mark => mark.kind is :doorway) {

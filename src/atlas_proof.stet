@@ -2,7 +2,7 @@
 part of atlas
 
 // A doorway's ends keep their order with those of the walls that they're on.
-proof fn posts_are_drawn(features: [Feature], boxes: [Box], marks: [Mark]) {
+proof fn ends_are_drawn(features: [Feature], boxes: [Box], marks: [Mark]) {
   require boxes.size == features.size, marks.size == features.size
   require every i in 0..marks.size {
     marks[i].kind == features[i].kind and marks[i].dots == boxes[i]
@@ -10,7 +10,7 @@ proof fn posts_are_drawn(features: [Feature], boxes: [Box], marks: [Mark]) {
 
   require promises.is_sound(features)
   require promises.keeps_order(features, boxes), promises.keeps_doorways_open(features, boxes)
-  claim page_promises.doorways_have_posts(marks)
+  claim page_promises.doorways_have_ends(marks)
 }
 
 spec fn is_built_on(bit: Box, features: [Feature]) -> Bool {

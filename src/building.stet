@@ -142,7 +142,7 @@ fn join(walls: [Feature]) -> List<Box> {
   joined
 }
 
-// A doorway's own ends stay standing, so a piece may be a single point: a doorpost.
+// A doorway's own ends stay standing, so a piece may be a single point.
 fn open_doorways(wall: Box, doorways: [Feature]) -> List<Feature> {
   proved require is_line(wall), are_lines(:doorway, doorways)
   claim every piece in result { piece.kind is :wall and covers(wall, piece.box) }
@@ -206,7 +206,7 @@ fn check_doorway(doorway: Feature, earlier: [Feature], walls: [Feature]) {
   proved require is_line(doorway.box), every wall in walls { wall.kind is :wall }
   proved require are_lines(:doorway, earlier)
   claim succeeds
-    == (promises.is_open_between_posts(doorway.box, walls)
+    == (promises.is_open_between_ends(doorway.box, walls)
       and every other in earlier { not plan_promises.clash(other.box, doorway.box) })
 
   line = doorway.line

@@ -21,7 +21,7 @@ test "two rooms share one wall, and a door opens it for both" {
   ]
 }
 
-test "doors side by side keep a post between them" {
+test "doors side by side keep a point of wall between them" {
   expect walls_of("wall 0 0 2 0\ndoor 1 0 2 0\ndoor 0 0 1 0")
     == [Box.point(0, 0), Box.point(1000, 0), Box.point(2000, 0)]
 }

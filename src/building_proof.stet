@@ -54,30 +54,30 @@ proof fn doorways_pass(written: [Feature], standing: [Feature], doorways: [Featu
   claim are_standing(standing, written, written)
   claim if plan_promises.is_faultless(written) { plan_promises.doors_are_apart(doorways) }
   claim if plan_promises.is_faultless(written) {
-    every doorway in doorways { promises.is_open_between_posts(doorway.box, standing) }
+    every doorway in doorways { promises.is_open_between_ends(doorway.box, standing) }
   }
 
   prove are_standing(standing, written, written)
 
   if plan_promises.is_faultless(written) {
-    prove every doorway in doorways { promises.is_open_between_posts(doorway.box, standing) } by {
+    prove every doorway in doorways { promises.is_open_between_ends(doorway.box, standing) } by {
       prove written.has(doorway)
 
-      // No door opens either end of this one, so a post stands at each.
-      has_post(doorway.box.across.low, doorway.box.down.low, written, standing)
-      has_post(doorway.box.across.high, doorway.box.down.high, written, standing)
+      // No door opens either end of this one, so a wall stands at each.
+      has_end(doorway.box.across.low, doorway.box.down.low, written, standing)
+      has_end(doorway.box.across.high, doorway.box.down.high, written, standing)
     }
   }
 }
 
-proof fn has_post(x: Int, y: Int, written: [Feature], standing: [Feature]) {
+proof fn has_end(x: Int, y: Int, written: [Feature], standing: [Feature]) {
   require Int.min_value() <= x <= Int.max_value(), Int.min_value() <= y <= Int.max_value()
   require are_standing(standing, written, written), plan_promises.stands_at(x, y, written)
   claim promises.has_wall_at(x, y, standing)
 
-  post = Box { across: Span { low: x, high: x }, down: Span { low: y, high: y } }
-  prove is_on(:wall, post, written) and not plan_promises.is_opened(post, written)
-  prove is_on(:wall, post, standing)
+  end = Box { across: Span { low: x, high: x }, down: Span { low: y, high: y } }
+  prove is_on(:wall, end, written) and not plan_promises.is_opened(end, written)
+  prove is_on(:wall, end, standing)
 }
 
 proof fn labels_pass(
@@ -105,12 +105,12 @@ proof fn parts_make_building(
   require are_standing(standing, written, written)
   require doorways == written.filter(feature => feature.kind is :doorway)
   require labels == written.filter(feature => feature.kind is :label)
-  require every doorway in doorways { promises.is_open_between_posts(doorway.box, standing) }
+  require every doorway in doorways { promises.is_open_between_ends(doorway.box, standing) }
   claim plan_promises.keeps_walls(written, standing + doorways + labels)
   claim plan_promises.keeps_each(:doorway, written, standing + doorways + labels)
   claim plan_promises.keeps_each(:label, written, standing + doorways + labels)
   claim every doorway in doorways {
-    promises.is_open_between_posts(doorway.box, standing + doorways + labels)
+    promises.is_open_between_ends(doorway.box, standing + doorways + labels)
   }
 
   prove plan_promises.keeps_walls(written, standing)

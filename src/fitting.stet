@@ -15,7 +15,7 @@ pub const heading_lines = 2
 
 // This much wall is kept on the page beside a doorway, since a lone dot at the edge is easy to
 // miss.
-pub const doorpost_dots = 2
+pub const flank_dots = 2
 
 pub type Cells = Int where 12 <= it <= 1000
 pub type Lines = Int where 5 <= it <= 1000
@@ -33,7 +33,7 @@ fn Settings.room(self, axis: Axis) -> Size {
   if axis is :across { @cells } else { @lines - heading_lines }
 }
 
-// Whether a page can hold a doorway and its two posts, wherever in a cell the first post falls.
+// Whether a page can hold a doorway and its two ends, wherever in a cell the first one falls.
 pub fn holds_doorway(cells: Cells, lines: Lines, door: Dots) -> Bool {
   door + 3 <= 2 * cells and door + 4 <= 3 * (lines - heading_lines)
 }
@@ -208,12 +208,12 @@ fn divide(features: [Feature], dots: [Span], axis: Axis, settings: Settings) -> 
 
     if features[index].kind is not :wall { keep.push(span.in_cells(axis)) }
     if features[index].kind is :doorway {
-      with_posts = Span {
-        low: max(span.low - doorpost_dots, 0),
-        high: min(span.high + doorpost_dots, last),
+      with_flanks = Span {
+        low: max(span.low - flank_dots, 0),
+        high: min(span.high + flank_dots, last),
       }
 
-      keep.push(with_posts.in_cells(axis))
+      keep.push(with_flanks.in_cells(axis))
       if span.in_cells(axis).size() > settings.room(axis) { cut_doorways.add(index) }
     }
   }

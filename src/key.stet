@@ -2,7 +2,7 @@
 // the doorways lead, and how to walk each route.
 import ./atlas { Atlas }
 import ./drawing { Mark }
-import ./fitting { Sheet, doorpost_dots, heading_lines }
+import ./fitting { Sheet, flank_dots, heading_lines }
 import ./floor { Doorway }
 import ./geometry { Axis, Span }
 import ./numbers
@@ -148,7 +148,7 @@ fn sheets_along(doorway: Mark, sheets: [Sheet], one: Sheet) -> List<Int> {
 // most of the wall that's kept beside a doorway.
 fn best_sheet(mark: Mark, sheets: [Sheet]) -> Int {
   cells = mark.dots.in_cells()
-  around = mark.dots.grown(if mark.kind is :doorway { doorpost_dots } else { 0 }).in_cells()
+  around = mark.dots.grown(if mark.kind is :doorway { flank_dots } else { 0 }).in_cells()
   best = sheets.find_max_by(sheet => {
     across = sheet.window.across.shared_with(around.across)?.size() else 0
     down = sheet.window.down.shared_with(around.down)?.size() else 0

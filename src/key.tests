@@ -70,7 +70,7 @@ test "a doorway is listed where it's whole, or else on every map that it crosses
     == "map 1, line 3, cells 2 to 12; continues on map 2, line 3, cells 1 to 11"
 }
 
-// Map 1 has all of the hatch too, but ends with the lone dot of its far post.
+// Map 1 has all of the hatch too, but ends with the lone dot of its far end.
 test "a doorway that two maps have is listed on the one with wall beyond its ends" {
   plan = """
     room 0 0 4 2 Hall

@@ -282,7 +282,7 @@ fn Options.has_room_for(self, area: Area) -> Bool {
   area.right / 2 - area.left / 2 < @cells and area.bottom / 3 - area.top / 3 < @lines - 2
 }
 
-// Rules 4 and 6, for the doorway whose dots from post to post are `drawn`.
+// Rules 4 and 6, for the doorway whose dots from end to end are `drawn`.
 fn measure_door(name: Str, drawn: Area, dots: Set<Dot>, maps: Table, options: Options) {
   points = drawn.points()
   expect points.filter(dot => dots.has(dot)) == [points[0], points[points.size - 1]]

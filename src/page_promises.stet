@@ -20,7 +20,7 @@ pub spec fn is_atlas_of(maps: Atlas, features: [Feature], settings: Settings) ->
     and promises.is_faithful(features, boxes, settings.gap, settings.door)
     and show_every_dot(maps.sheets, features, boxes)
     and keep_whole(maps.sheets, features, boxes, settings.cells, settings.lines)
-    and doorways_have_posts(maps.marks)
+    and doorways_have_ends(maps.marks)
     and labels_are_whole(maps)
     and codes_tell_names_apart(maps.marks)
     and numbers_are_true(maps.marks)
@@ -28,7 +28,7 @@ pub spec fn is_atlas_of(maps: Atlas, features: [Feature], settings: Settings) ->
 }
 
 // Every doorway has a wall's dot at each end, and none between them.
-pub spec fn doorways_have_posts(marks: [Mark]) -> Bool {
+pub spec fn doorways_have_ends(marks: [Mark]) -> Bool {
   every doorway in marks {
     if doorway.kind is :doorway {
       is_walled(doorway.dots.across.low, doorway.dots.down.low, marks)
@@ -133,7 +133,7 @@ pub spec fn show_all_of(sheets: [Sheet], box: Box) -> Bool {
   }
 }
 
-// Every doorway and label that a page can hold is whole on one. A doorway's ends are its posts.
+// Every doorway and label that a page can hold is whole on one. A doorway includes its ends.
 pub spec fn keep_whole(
   sheets: [Sheet],
   features: [Feature],

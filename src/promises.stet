@@ -7,7 +7,7 @@ import ./plan_file { Feature }
 // end, and every label is a point that touches nothing else.
 pub spec fn is_sound(features: [Feature]) -> Bool {
   (every feature in features {
-    if feature.kind is :doorway { is_open_between_posts(feature.box, features) }
+    if feature.kind is :doorway { is_open_between_ends(feature.box, features) }
   })
     and labels_are_alone(features)
     and are_straight(features)
@@ -24,7 +24,7 @@ pub spec fn are_straight(features: [Feature]) -> Bool {
   }
 }
 
-pub spec fn is_open_between_posts(doorway: Box, features: [Feature]) -> Bool {
+pub spec fn is_open_between_ends(doorway: Box, features: [Feature]) -> Bool {
   (every wall in features { not (wall.kind is :wall and obstructs(wall.box, doorway)) })
     and has_wall_at(doorway.across.low, doorway.down.low, features)
     and has_wall_at(doorway.across.high, doorway.down.high, features)

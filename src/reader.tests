@@ -92,11 +92,11 @@ fn Block.groups(self, passable: [Edge]) -> List<Int> {
 
 // Whether `area` has a straight run of `width` or more blanks with a raised dot at each end.
 fn has_opening(walls: Set<Dot>, area: [Dot], width: Int) -> Bool {
-  posts = area.filter(dot => walls.has(dot))
-  posts.any(a => posts.any(b => {
+  raised = area.filter(dot => walls.has(dot))
+  raised.any(a => raised.any(b => {
     (a.0 == b.0 or a.1 == b.1)
       and b.0 - a.0 + b.1 - a.1 > width
-      and posts.count(c => a.0 <= c.0 <= b.0 and a.1 <= c.1 <= b.1) == 2
+      and raised.count(c => a.0 <= c.0 <= b.0 and a.1 <= c.1 <= b.1) == 2
   }))
 }
 

@@ -125,7 +125,7 @@ fn Walls.find(self, x: Int, y: Int, heading: Heading) -> Size? {
 fn Face.order(self) -> (Int, Int, Int) { (@y, @x, Int(@heading)) }
 
 fn faces_of(lines: [Box]) -> List<Face> {
-  // A lone doorpost is only the end of its doorway.
+  // A lone point of wall is only the end of its doorway.
   level = lines.filter(line => not line.across.is_point())
   upright = lines.filter(line => not line.down.is_point())
   var faces = List<Face>()
