@@ -21,6 +21,7 @@ pub spec fn is_atlas_of(maps: Atlas, features: [Feature], settings: Settings) ->
     and show_every_dot(maps.sheets, features, boxes)
     and keep_whole(maps.sheets, features, boxes, settings.cells, settings.lines)
     and doorways_have_ends(maps.marks)
+    and doorways_can_be_felt(features, maps.marks, settings.door)
     and labels_are_whole(maps)
     and codes_tell_names_apart(maps.marks)
     and numbers_are_true(maps.marks)
@@ -38,6 +39,27 @@ pub spec fn doorways_have_ends(marks: [Mark]) -> Bool {
         }
     }
   }
+}
+
+// A doorway's two ends are raised, and so is one more dot inside each if it runs from wall to wall.
+// The rest of it is blank, and is at least `width` dots.
+pub spec fn doorways_can_be_felt(features: [Feature], marks: [Mark], width: Int) -> Bool {
+  marks.size == features.size and every i in 0..features.size {
+    if features[i].kind is :doorway {
+      raised = if promises.is_wall_to_wall(features[i].box, features) { 2 } else { 1 }
+      is_open_between(raised, marks[i].dots, marks, width)
+    }
+  }
+}
+
+// Just the first and the last few dots of the doorway are `raised`.
+pub spec fn is_open_between(raised: Int, doorway: Box, marks: [Mark], width: Int) -> Bool {
+  Box { across, down } = doorway
+  across.high - across.low + down.high - down.low + 1 >= width + 2 * raised
+    and every x in across.low..=across.high, y in down.low..=down.high {
+      is_walled(x, y, marks)
+        == (x - across.low + y - down.low < raised or across.high - x + down.high - y < raised)
+    }
 }
 
 // A label is never too long for a page.

@@ -1,6 +1,13 @@
 // The posts that show a doorway which is no break in any wall.
 import server/scenarios
+import ./atlas { Atlas }
+import ./fitting { Settings }
+import ./geometry { Box }
+import ./output
+import ./plan_file
+import ./reading { Dot, Table }
 import ./running { expect_run, printed }
+import ./squares { Line, Site, Square }
 
 test "a door across a corridor has posts" with scenarios {
   plan = """
@@ -69,4 +76,73 @@ test "so does a door that's a whole wall, but not one with a corner at just one 
     ⠉⠉⠉⠉⠉⠉⠉⠉⠉⠉⠉⠉⠉⠉⠉⠉⠉⠉⠉⠉⠉⠉⠉⠁
     """
   expect_run("--cells 24 --lines 14", plan, printed(key, map))
+}
+
+// Whether a wall stands on the one step of the grid between two corners.
+fn has_wall(site: Site, from: Square, to: Square) -> Bool {
+  border = Line { from, to }.borders()[0]
+  site.walls.any(wall => wall.borders().has(border))
+    and not site.doors.any(door => door.borders().has(border))
+}
+
+// How many of a door's ends have a wall at right angles to it.
+fn square_ends(door: Line, site: Site) -> Int {
+  (dx, dy) = if door.from.1 == door.to.1 { (0, 1) } else { (1, 0) }
+  [door.from, door.to].count(((x, y)) => {
+    has_wall(site, (x - dx, y - dy), (x, y)) or has_wall(site, (x, y), (x + dx, y + dy))
+  })
+}
+
+// The raised dots of all the printed maps, each in its place in the whole drawing.
+fn printed_dots(maps: Atlas) -> Set<Dot> {
+  origins = maps.sheets.map(sheet => (sheet.window.across.low, sheet.window.down.low))
+  Table { ..Table(output.as_text(maps)), origins }.dots()
+}
+
+// What a finger finds along a line, with an o for a raised dot and a space for a blank.
+fn feel(line: Box, dots: Set<Dot>) -> Text {
+  var felt = ""
+  for x in line.across.low..=line.across.high {
+    for y in line.down.low..=line.down.high {
+      felt += if dots.has((x, y)) { "o" } else { " " }
+    }
+  }
+
+  felt
+}
+
+fn feel_doorways(site: Site, settings: Settings) {
+  maps = atlas.make(plan_file.parse(site.text), settings)
+  dots = printed_dots(maps)
+  for door in site.doors {
+    mark = maps.marks.first_where(mark => mark.name == door.name) else panic("it's lost")
+    felt = feel(mark.dots, dots)
+    end = if square_ends(door, site) == 2 { "oo" } else { "o" }
+    blanks = felt.count(" ")
+    expect felt == "{end}{" ".repeat(blanks)}{end}"
+    expect blanks >= settings.door
+  }
+}
+
+type Few = Int where 1 <= it <= 3
+
+test "every doorway has posts just if it runs from wall to wall, and its width is blank" (
+  seed: u64,
+  gap: Few,
+  extra_door: Few,
+  is_small: Bool,
+) {
+  set_time_limit(120s)
+  (cells, lines) = if is_small { (12, 5) } else { (40, 25) }
+  settings = Settings { cells, lines, gap, door: gap + extra_door - 1 }
+  feel_doorways(squares.random_site(seed), settings)
+}
+
+test "so does every doorway of these, which have every kind of end" {
+  set_time_limit(120s)
+  sites = List.filled_by(40, seed => squares.random_site(u64(seed)))
+  for site in sites { feel_doorways(site, Settings {}) }
+
+  ends = sites.flat_map(site => site.doors.map(door => square_ends(door, site)))
+  expect [0, 1, 2].all(kind => ends.count(count => count == kind) >= 10)
 }

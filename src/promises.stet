@@ -34,6 +34,26 @@ pub spec fn has_wall_at(x: Int, y: Int, features: [Feature]) -> Bool {
   any wall in features { wall.kind is :wall and has_point(wall.box, x, y) }
 }
 
+// A wall at right angles to the doorway meets each of its ends, so it's no break in a wall.
+pub spec fn is_wall_to_wall(doorway: Box, features: [Feature]) -> Bool {
+  (any wall in features {
+    is_square_at(doorway.across.low, doorway.down.low, wall, doorway)
+  })
+    and any wall in features {
+      is_square_at(doorway.across.high, doorway.down.high, wall, doorway)
+    }
+}
+
+spec fn is_square_at(x: Int, y: Int, wall: Feature, doorway: Box) -> Bool {
+  wall.kind is :wall
+    and has_point(wall.box, x, y)
+    and if doorway.down.low == doorway.down.high {
+      wall.box.down.low < wall.box.down.high
+    } else {
+      wall.box.across.low < wall.box.across.high
+    }
+}
+
 pub spec fn labels_are_alone(features: [Feature]) -> Bool {
   every i in 0..features.size, j in 0..features.size {
     if features[i].kind is :label and i != j { not touch(features[i].box, features[j].box) }

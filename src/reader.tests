@@ -6,7 +6,7 @@ import ./output
 import ./plan_file
 import ./reading { Dot, Table }
 
-type Edge = wall | door | early_door | open
+type Edge = wall | door | early_door | whole_door | open
 type Width = Int where 1 <= it <= 40
 type Few = Int where 1 <= it <= 4
 
@@ -63,6 +63,7 @@ fn Block.plan(self) -> Text {
     if border.edge is not :open { text += "wall {border.point(0)} {border.point(100)}\n" }
     if border.edge is :door { text += "door {border.point(45)} {border.point(55)}\n" }
     if border.edge is :early_door { text += "door {border.point(0)} {border.point(50)}\n" }
+    if border.edge is :whole_door { text += "door {border.point(0)} {border.point(100)}\n" }
   }
 
   for room in 0..side * side {
@@ -138,11 +139,11 @@ fn explore(block: Block, settings: Settings) {
 
   starts.push((-5, -5))
   expect first_alike(reachable_groups(walls, starts, settings.gap))
-    == first_alike(block.groups([:open, :door, :early_door]))
+    == first_alike(block.groups([:open, :door, :early_door, :whole_door]))
 
   // Every doorway is whole and wide where the key says, and shutting them all seals the rooms.
   doorways = maps.key.filter(line => line.starts_with("Doorway:"))
-  expect doorways.size == block.borders().count(border => border.edge is :door | :early_door)
+  expect doorways.size == block.borders().count(border => border.edge is not :wall | :open)
   var shut = copy walls
   for entry in doorways {
     area = entry.split(';').list().flat_map(place => maps.look_up(place).1)
