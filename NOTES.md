@@ -7,6 +7,9 @@
   of theirs, but it counts toward the 576.
 - **Should two names with the same number be told apart on the map?** We say no. Room 5 and Ward 5
   are both 5, as on their doors, and the key lists them in the file's order.
+- **Does a door at right angles to a doorway count as a wall, for its posts?** We say no. Only a
+  wall that's left standing does. Where two doors meet in a corner, the dot between them is the end
+  of both, and can be felt without a post.
 - **Where do two-cell labels lie if they'd have three letters without `--numbers`?** That takes more
   than 576 names. They can't lie on just the same cells, so we lay the plan out for two, and its
   walls may move.
@@ -33,6 +36,7 @@
 14. Without `--numbers`, every page is just as it was before there was such an option, except where
     a rule below needs it to differ.
 15. A route's words never leave me to guess which way to go through its first doorway.
+16. I can feel both ends of every doorway, with the width that I chose blank between them.
 
 ## Other rules
 - A line of a plan ends at LF, CR LF, CR or any other of Unicode's line breaks, such as a form feed.
@@ -54,7 +58,8 @@
 - A plan is refused if it has no walls, if two doors overlap or cross, if a wall runs into the
   middle of a door, or if a label is on a wall, a door or another label.
 - Coordinates are within a trillion of 0. A page has 12 to 1,000 cells and 5 to 1,000 lines, and has
-  to have room for one doorway of the chosen width.
+  to have room for one doorway of the chosen width. That leaves out posts, so on the smallest pages
+  a doorway that has them may run on over the edge.
 - A plan is spread out, as near to scale as it can be, to fill the pages that it needs, and never
   gets more pages for that. The number of pages is small, but isn't always the least possible.
 - Pages meet edge to edge, and end early to avoid cutting a doorway or a label. If that earlier cut

@@ -53,6 +53,18 @@ With no file, it reads standard input. It exits with 1 for a mistake in the plan
 option or a file that can't be read, and 3 if the output couldn't be written. A closed pipe, as with
 `| head`, ends it quietly with 141.
 
+## Posts
+
+A doorway that has a wall at right angles to it at both ends, such as a door across a corridor, is
+no break in a wall. So it gets *posts*: one more raised dot just inside each end. It's drawn wide
+enough to have the chosen width blank between them, and the key gives its place from wall to wall.
+
+```
+⠏⠉⠉⠉⠉⠉⠋⠉⠉⠉⠉⠹
+⠇⠀⠀⠀⠀⠀⠄⠀⠀⠀⠀⠸
+⠉⠉⠉⠉⠉⠉⠉⠉⠉⠉⠉⠉
+```
+
 ## Room numbers
 
 With `--numbers`, a room has the number that's on its door. A name's number is its last word, if

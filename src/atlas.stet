@@ -55,10 +55,13 @@ pub fn make(plan: Plan, settings: Settings) -> Atlas {
   labels = features.filter(feature => feature.kind is :label)
   letters = codes.assign(names_for_letters(labels.map(label => label.name), settings))
   label_cells = features.map(feature => Size(code_for(feature, letters, settings).size))
-  style = Style { gap: settings.gap, door: settings.door, label_cells }
+  has_posts = features.map(feature => building.needs_posts(feature, features))
+  style = Style { gap: settings.gap, door: settings.door, label_cells, has_posts }
   best = fitting.fit(features, style, settings)
-  marks =
-    List.filled_by(features.size, i => mark_for(features[i], best.boxes[i], letters, settings))
+  marks = List.filled_by(features.size, i => {
+    mark_for(features[i], best.boxes[i], style.has_posts[i], letters, settings)
+  })
+
   prove marks.map(mark => mark.dots) == best.boxes
   prove every i in 0..marks.size { marks[i].code.size == style.label_cells[i] }
   proof ends_are_drawn(features, best.boxes, marks)
@@ -91,13 +94,20 @@ fn spell_number(number: Int) -> List<Cell> {
   spelling.spell_word("{number}") catch _ { panic("digits have signs") }
 }
 
-fn mark_for(feature: Feature, dots: Box, letters: Codes, settings: Settings) -> Mark {
+fn mark_for(
+  feature: Feature,
+  dots: Box,
+  has_posts: Bool,
+  letters: Codes,
+  settings: Settings,
+) -> Mark {
   Mark {
     kind: feature.kind,
     dots,
     name: feature.name,
     code: code_for(feature, letters, settings),
     number: if feature.kind is :label { number_for(feature.name, settings) } else { none },
+    has_posts,
   }
 }
 

@@ -233,3 +233,19 @@ fn check_doorway(doorway: Feature, earlier: [Feature], walls: [Feature]) {
 fn blocks(box: Box, doorway: Box) -> Bool {
   box.meets(doorway) and extent_of(doorway).is_entered_by(box.span(doorway.direction()))
 }
+
+// A doorway that has a wall at right angles to it at both ends is no break in either, so it needs a
+// post inside each end to show it.
+pub fn needs_posts(feature: Feature, built: [Feature]) -> Bool {
+  if feature.kind is not :doorway { return false }
+
+  track = track_of(feature.box)
+  [extent_of(feature.box).low, extent_of(feature.box).high].all(end => {
+    point = track.box(end, end)
+    built.any(wall => {
+      wall.kind is :wall
+        and wall.box.meets(point)
+        and not wall.box.span(track.direction.other()).is_point()
+    })
+  })
+}

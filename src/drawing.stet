@@ -1,4 +1,4 @@
-// Raises the dots of walls and labels.
+// Raises the dots of walls, posts and labels.
 part drawing_proof
 
 import ./braille { Cell }
@@ -8,8 +8,16 @@ import ./plan_file { Kind }
 import ./promises { has_point }
 
 // A feature in its place on the dots. Only a label has a `code`, which is its cells in Braille
-// ASCII. If those spell a number, `number` has its digits.
-pub data Mark { kind: Kind, dots: Box, name: Text = "", code: Text = "", number: Text? = none }
+// ASCII. If those spell a number, `number` has its digits. A doorway that `has_posts` has a raised
+// dot just inside each end.
+pub data Mark {
+  kind: Kind,
+  dots: Box,
+  name: Text = "",
+  code: Text = "",
+  number: Text? = none,
+  has_posts: Bool = false,
+}
 
 // Windows are measured in cells. Part of a label would read as some other label, so one that the
 // window cuts is left out.
@@ -30,7 +38,7 @@ pub fn draw(marks: [Mark], window: Box) -> List<List<Cell>> {
     match mark.kind {
       :wall => draw_wall(edit lines, mark.dots, window)
       :label => write_label(edit lines, mark, window)
-      :doorway => {}
+      :doorway => if mark.has_posts { draw_posts(edit lines, mark.dots, window) }
     }
   }
 
@@ -56,6 +64,16 @@ fn draw_wall(edit lines: List<List<Cell>>, wall: Box, window: Box) {
       raise(edit lines[y / 3][x / 2], x % 2, y % 3)
     }
   }
+}
+
+fn draw_posts(edit lines: List<List<Cell>>, doorway: Box, window: Box) {
+  require doorway.across.is_point() != doorway.down.is_point()
+  proved require fills_window(lines, window)
+
+  Box { across, down } = doorway
+  (dx, dy) = if doorway.direction() is :across { (1, 0) } else { (0, 1) }
+  draw_wall(edit lines, Box.point(across.low + dx, down.low + dy), window)
+  draw_wall(edit lines, Box.point(across.high - dx, down.high - dy), window)
 }
 
 fn raise(edit cell: Cell, column: Int, row: Int) {

@@ -9,14 +9,15 @@ import ./spacing { Need, Stop, asks, asks_as_much }
 pub type Dots = Int where 1 <= it <= 1000
 
 // `gap` and `door` are the fewest blank dots between separate things, and in a doorway.
-// `label_cells` has an entry for each feature, which is its length if it's a label.
-pub data Style { gap: Dots, door: Dots, label_cells: List<Size> }
+// The lists have an entry for each feature: its length if it's a label, and whether it's a doorway
+// with a post inside each end.
+pub data Style { gap: Dots, door: Dots, label_cells: List<Size>, has_posts: List<Bool> }
 
 // Returns the dots that each feature takes up, counted from the top left of the whole drawing.
 // `choose_length` picks each axis's scale, and can try as many as it likes on the Ruler.
 pub fn arrange(features: [Feature], style: Style, choose_length: fn(Ruler) -> Size) -> List<Box> {
   require every feature in features { feature.kind is not :label or feature.box.is_point() }
-  require style.label_cells.size == features.size
+  require style.label_cells.size == features.size, style.has_posts.size == features.size
   require every i, feature in features { feature.kind is not :label or style.label_cells[i] > 0 }
   claim result.size == features.size
   claim every box in result { box.across.low >= 0 and box.down.low >= 0 }
@@ -54,6 +55,7 @@ data Item {
   before: Size = 0,
   after: Size = 0,
   is_shifted: Bool = false,
+  has_posts: Bool,
 }
 
 fn place(
@@ -70,7 +72,8 @@ fn place(
   coordinates = coordinates_of(features, axis)
   even_columns = columns_of_even_labels(features, style)
   items = List.filled_by(features.size, i => {
-    item_for(features[i], style.label_cells[i], axis, coordinates, crowding.spans[i], even_columns)
+    (cells, has_posts) = (style.label_cells[i], style.has_posts[i])
+    item_for(features[i], cells, has_posts, axis, coordinates, crowding.spans[i], even_columns)
   })
 
   proof shifts_make_labels_agree(features, coordinates, items, axis, crowding.spans, style)
@@ -160,6 +163,7 @@ fn columns_of_even_labels(features: [Feature], style: Style) -> Set<Int> {
 fn item_for(
   feature: Feature,
   cells: Size,
+  has_posts: Bool,
   axis: Axis,
   coordinates: [Int],
   beside: Span,
@@ -182,7 +186,7 @@ fn item_for(
     high: coordinates.partition_point(coordinate => coordinate < real.high),
   }
 
-  item = Item { kind: feature.kind, stops, beside }
+  item = Item { kind: feature.kind, stops, beside, has_posts }
   if feature.kind is not :label { return item }
   if axis is :down { return Item { ..item, before: 1, after: 1 } }
 
@@ -223,7 +227,8 @@ fn stop_at(at: Size, items: [Item], axis: Axis, blanks: Size, style: Style) -> S
     }
 
     if item.kind is :doorway and item.stops.low < at and item.stops.high == at {
-      stop.add(Need { from: item.stops.low, dots: style.door + 1 })
+      posts = if item.has_posts { 2 } else { 0 }
+      stop.add(Need { from: item.stops.low, dots: style.door + posts + 1 })
     }
 
     if item.kind is not :label and (item.stops.low == at or item.stops.high == at) {

@@ -4,8 +4,9 @@ import ./plan_file
 // Here a label has a cell for each letter of its name.
 fn boxes_of(text: Str, length: Size = 0) -> List<Box> {
   features = building.assemble(plan_file.parse(text).features)
-  style = Style { gap: 2, door: 3, label_cells: features.map(feature => Size(feature.name.size)) }
-  arrange(features, style, _ => length)
+  label_cells = features.map(feature => Size(feature.name.size))
+  has_posts = features.map(feature => building.needs_posts(feature, features))
+  arrange(features, Style { gap: 2, door: 3, label_cells, has_posts }, _ => length)
 }
 
 test "a long wall shrinks, and a hairline gap and a tiny door grow" {
@@ -62,7 +63,15 @@ test "a drawing is to scale, apart from what has to be wider" {
 type Position = Int where 0 <= it <= 7
 type Few = Int where 1 <= it <= 4
 
-data Stroke { kind: Kind, direction: Axis, x: Position, y: Position, end: Position, cells: Few }
+data Stroke {
+  kind: Kind,
+  direction: Axis,
+  x: Position,
+  y: Position,
+  end: Position,
+  cells: Few,
+  has_posts: Bool,
+}
 
 fn Stroke.feature(self) -> Feature {
   box = match (@kind, @direction) {
@@ -81,7 +90,8 @@ test "any jumble of features keeps the promises" (
   door: Few,
   length: u8,
 ) {
-  style = Style { gap, door, label_cells: strokes.map(stroke => Size(stroke.cells)) }
+  label_cells = strokes.map(stroke => Size(stroke.cells))
+  style = Style { gap, door, label_cells, has_posts: strokes.map(stroke => stroke.has_posts) }
   boxes = arrange(strokes.map(stroke => stroke.feature()), style, _ => length)
   expect boxes.all(box => box.across.low >= 0 and box.down.low >= 0)
 }

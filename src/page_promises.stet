@@ -32,13 +32,17 @@ pub spec fn is_atlas_of(maps: Atlas, features: [Feature], settings: Settings) ->
 pub spec fn doorways_have_ends(marks: [Mark]) -> Bool {
   every doorway in marks {
     if doorway.kind is :doorway {
-      is_walled(doorway.dots.across.low, doorway.dots.down.low, marks)
-        and is_walled(doorway.dots.across.high, doorway.dots.down.high, marks)
+      has_wall_dot(doorway.dots.across.low, doorway.dots.down.low, marks)
+        and has_wall_dot(doorway.dots.across.high, doorway.dots.down.high, marks)
         and every wall in marks {
           not (wall.kind is :wall and promises.obstructs(wall.dots, doorway.dots))
         }
     }
   }
+}
+
+spec fn has_wall_dot(x: Int, y: Int, marks: [Mark]) -> Bool {
+  any wall in marks { wall.kind is :wall and has_point(wall.dots, x, y) }
 }
 
 // A doorway's two ends are raised, and so is one more dot inside each if it runs from wall to wall.
@@ -238,7 +242,7 @@ pub spec fn has_cell_per_letter(label: Mark) -> Bool {
     and promises.fills_cells(label.dots.down, 3, 1)
 }
 
-// Apart from the letters of whole labels, a dot is raised just where a wall is.
+// Apart from the letters of whole labels, a dot is raised just where a wall or a post is.
 pub spec fn raises_walls(lines: [List<Cell>], window: Box, marks: [Mark]) -> Bool {
   every line in 0..lines.size, cell in 0..lines[line].size, column in 0..2, row in 0..3 {
     (x, y) = (2 * (window.across.low + cell) + column, 3 * (window.down.low + line) + row)
@@ -248,7 +252,16 @@ pub spec fn raises_walls(lines: [List<Cell>], window: Box, marks: [Mark]) -> Boo
 }
 
 pub spec fn is_walled(x: Int, y: Int, marks: [Mark]) -> Bool {
-  any wall in marks { wall.kind is :wall and has_point(wall.dots, x, y) }
+  any mark in marks {
+    (mark.kind is :wall and has_point(mark.dots, x, y))
+      or (mark.kind is :doorway and mark.has_posts and is_next_to_end(x, y, mark.dots))
+  }
+}
+
+pub spec fn is_next_to_end(x: Int, y: Int, doorway: Box) -> Bool {
+  Box { across, down } = doorway
+  has_point(doorway, x, y)
+    and (x - across.low + y - down.low == 1 or across.high - x + down.high - y == 1)
 }
 
 pub spec fn is_lettered(x: Int, y: Int, window: Box, marks: [Mark]) -> Bool {

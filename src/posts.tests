@@ -78,6 +78,16 @@ test "so does a door that's a whole wall, but not one with a corner at just one 
   expect_run("--cells 24 --lines 14", plan, printed(key, map))
 }
 
+// Each page is the narrowest that the command allows for that width.
+test "no plan is refused for its posts, even if they run on over the page" {
+  (cells, door, map_count) = each((12, 21, 2), (502, 1000, 1))
+  maps = atlas.make(plan_file.parse("room 0 0 9 1\ndoor 0 0.5 9 0.5"), Settings { cells, door })
+  doorway = maps.marks.first_where(mark => mark.kind is :doorway) else panic("it's lost")
+  blanks = doorway.dots.across.size() - 4
+  expect blanks >= door and feel(doorway.dots, printed_dots(maps)) == "oo{" ".repeat(blanks)}oo"
+  expect maps.sheets.size == map_count
+}
+
 // Whether a wall stands on the one step of the grid between two corners.
 fn has_wall(site: Site, from: Square, to: Square) -> Bool {
   border = Line { from, to }.borders()[0]
