@@ -294,3 +294,41 @@ test "--to doesn't take a number for a name" with scenarios {
     CommandResult { exit_code: 2, stderr: "touchplan: no room or label is named 7\n" },
   )
 }
+
+test "names that share a number get letters, and choose them last" with scenarios {
+  plan = """
+    room 0 0 4 4 Room 1
+    room 4 0 8 4 Stair 1
+    room 8 0 12 4 Robing
+    room 12 0 16 4 Ward 5
+    room 16 0 20 4 Ward 5
+    door 13 4 14 4 Gate 5
+    """
+  key = """
+    Floor plan
+    1 map, 1 doorway. Not to scale.
+    Raised lines are walls. Doorways are breaks in them.
+    Count lines from the map's heading, which is line 1.
+
+    Labels
+    5: Ward 5, line 6, cells 27 to 28.
+    5: Ward 5, line 6, cells 35 to 36.
+    rm: Room 1, line 6, cells 4 to 5.
+    ro: Robing, line 6, cells 19 to 20.
+    st: Stair 1, line 6, cells 11 to 12.
+
+    Doorways
+    Gate 5: line 8, cells 25 to 28. Above: Ward 5. Below: outside.
+    """
+  map = """
+    ⠍⠁⠏.⠼⠁.⠕⠋.⠼⠁
+
+    ⠏⠉⠉⠉⠉⠉⠉⠹⠉⠉⠉⠉⠉⠉⠉⠏⠉⠉⠉⠉⠉⠉⠹⠉⠉⠉⠉⠉⠉⠉⠉⠏⠉⠉⠉⠉⠉⠉⠹
+    ⠇......⠸.......⠇......⠸........⠇......⠸
+    ⠇......⠸.......⠇......⠸........⠇......⠸
+    ⠇..⠗⠍..⠸..⠎⠞...⠇..⠗⠕..⠸...⠼⠑...⠇..⠼⠑..⠸
+    ⠇......⠸.......⠇......⠸........⠇......⠸
+    ⠧⠤⠤⠤⠤⠤⠤⠼⠤⠤⠤⠤⠤⠤⠤⠧⠤⠤⠤⠤⠤⠤⠼⠤⠤..⠤⠤⠤⠤⠧⠤⠤⠤⠤⠤⠤⠼
+    """
+  expect_run("--numbers --lines 9", plan, printed(key, map))
+}
