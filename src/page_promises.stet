@@ -75,13 +75,10 @@ pub spec fn labels_are_whole(maps: Atlas) -> Bool {
   }
 }
 
-// A name always has the same label, and only a number may be another name's too.
+// A name always has the same label, and no other name has it.
 pub spec fn codes_tell_names_apart(marks: [Mark]) -> Bool {
   every a in marks, b in marks {
-    if a.kind is :label and b.kind is :label {
-      (if a.name == b.name { a.code == b.code })
-        and (if a.code == b.code and a.number is none { a.name == b.name })
-    }
+    if a.kind is :label and b.kind is :label { (a.name == b.name) == (a.code == b.code) }
   }
 }
 

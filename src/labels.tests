@@ -1,0 +1,54 @@
+// Which label each name gets, as the key gives it.
+import ./atlas
+import ./fitting { Settings }
+import ./key
+import ./plan_file
+
+// The label of each name, on the narrowest page. The doorway's name has a number too.
+fn labels_of(names: [Text], numbers: Bool) -> Map<Text, Text> {
+  lines = List.filled_by(names.size, i => "label 1 {i} {names[i]}")
+  plan = plan_file.parse("wall 0 0 0 1\ndoor 0 0.4 0 0.6 Gate 7\n{lines.join("\n")}")
+  entries = key.entries(atlas.make(plan, Settings { cells: 12, numbers }))
+  Map.of(names, name => {
+    entry = entries.first_where(line => line.contains(": {name}, ")) else panic("it's lost")
+    (name, Text(entry.cut(':').0))
+  })
+}
+
+type Noun = room | robing | stair
+
+// The last two are the longest number that a line can hold, and the shortest that it can't.
+table Ending | digits: Str {
+  word       | ""
+  seven      | "7"
+  padded     | "07"
+  longer     | "17"
+  longest    | "12345678901"
+  too_long   | "123456789012"
+}
+
+data Place { noun: Noun, ending: Ending }
+
+fn Place.name(self) -> Text { "{@noun.name} {@ending.digits}".trim() }
+
+test "a number labels a name just if it fits, and stands for no other" (places: List<Place>) {
+  labels = labels_of(places.map(place => place.name()), numbers: true)
+  expect Set.of(labels.values()).size == labels.size
+
+  var first = List<Text>(), last = List<Text>()
+  for place in places {
+    is_shared = places.any(other => other.ending == place.ending and other != place)
+    if place.ending is :word {
+      first.push(place.name())
+    } else if place.ending is :too_long or is_shared {
+      last.push(place.name())
+    } else {
+      expect labels.get(place.name()) == place.ending.digits
+    }
+  }
+
+  // The rest have the letters that they'd get in a plan of their own, in this order.
+  for name, letters in labels_of(first + last, numbers: false) {
+    expect labels.get(name) == letters
+  }
+}
