@@ -5,8 +5,6 @@
   doesn't fit in 12 cells. Cutting it would break rules 5 and 13, and a longer line rule 7. We give
   that name letters, and don't refuse the plan. It chooses after the other names, so it takes none
   of theirs, but it counts toward the 576.
-- **Should two names with the same number be told apart on the map?** We say no. Room 5 and Ward 5
-  are both 5, as on their doors, and the key lists them in the file's order.
 - **Does a door at right angles to a doorway count as a wall, for its posts?** We say no. Only a
   wall that's left standing does. Where two doors meet in a corner, the dot between them is the end
   of both, and can be felt without a post.
@@ -37,6 +35,7 @@
     a rule below needs it to differ.
 15. A route's words never leave me to guess which way to go through its first doorway.
 16. I can feel both ends of every doorway, with the width that I chose blank between them.
+17. A label on the map stands for just one name.
 
 ## Other rules
 - A line of a plan ends at LF, CR LF, CR or any other of Unicode's line breaks, such as a form feed.
@@ -72,8 +71,8 @@
   need letters. One of them is from k to z, so that it doesn't feel like a wall. The same name
   always has the same label.
 - With `--numbers`, a name whose last word is only the digits 0 to 9 is labeled by the number sign
-  and those digits, with any leading zeros. Other names get the letters that they'd have if the
-  numbered names weren't in the plan.
+  and those digits, with any leading zeros, unless they're too long or another name's too. Names
+  without a number get the letters that they'd have if the numbered names weren't in the plan.
 - The key lists numbers first, from the lowest, and of two that are equal the one with fewer digits.
   Letters follow. Entries with the same label are in the file's order.
 - Each label takes only its own cells. So if all have two, `--numbers` moves nothing.

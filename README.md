@@ -86,8 +86,12 @@ ar: Art, line 5, cells 21 to 22.
 ⠓⠒⠂⠀⠒⠒⠒⠒⠓⠒⠒⠒⠒⠒⠒⠒⠚⠒⠒⠒⠒⠒⠒⠒⠒⠃
 ```
 
-Other names get letters, and so does one whose number, with its sign, is longer than a line of the
-page. Longer labels can take more pages. Sides, routes and `--to` still use whole names.
+Other names get letters. So do different names whose numbers have the same digits, such as Room 1
+and Stair 1, and a name whose number, with its sign, is longer than a line of the page. Those choose
+their letters last, in the file's order. A name that's used twice keeps its number, 7 and 07 are
+different, and doorways' names don't count.
+
+Longer labels can take more pages. Sides, routes and `--to` still use whole names.
 
 ## Sides and routes
 

@@ -52,14 +52,15 @@ pub fn make(plan: Plan, settings: Settings) -> Atlas {
   }
 
   features = building.assemble(plan.features)
-  labels = features.filter(feature => feature.kind is :label)
-  letters = codes.assign(names_for_letters(labels.map(label => label.name), settings))
-  label_cells = features.map(feature => Size(code_for(feature, letters, settings).size))
+  names = features.filter(feature => feature.kind is :label).map(label => label.name)
+  numbered = numbers_for(names, settings)
+  letters = codes.assign(names_for_letters(names, numbered, settings))
+  label_cells = features.map(feature => Size(code_for(feature, numbered, letters).size))
   has_posts = features.map(feature => building.needs_posts(feature, features))
   style = Style { gap: settings.gap, door: settings.door, label_cells, has_posts }
   best = fitting.fit(features, style, settings)
   marks = List.filled_by(features.size, i => {
-    mark_for(features[i], best.boxes[i], style.has_posts[i], letters, settings)
+    mark_for(features[i], best.boxes[i], style.has_posts[i], numbered, letters)
   })
 
   prove marks.map(mark => mark.dots) == best.boxes
@@ -98,37 +99,35 @@ fn mark_for(
   feature: Feature,
   dots: Box,
   has_posts: Bool,
+  numbered: Map<Text, Text>,
   letters: Codes,
-  settings: Settings,
 ) -> Mark {
   Mark {
     kind: feature.kind,
     dots,
     name: feature.name,
-    code: code_for(feature, letters, settings),
-    number: if feature.kind is :label { number_for(feature.name, settings) } else { none },
+    code: code_for(feature, numbered, letters),
+    number: if feature.kind is :label { numbered.get(feature.name) } else { none },
     has_posts,
   }
 }
 
-fn code_for(feature: Feature, letters: Codes, settings: Settings) -> Text {
+fn code_for(feature: Feature, numbered: Map<Text, Text>, letters: Codes) -> Text {
   if feature.kind is not :label { return "" }
-  if number_for(feature.name, settings) is some(digits) { return numbers.signs_for(digits) }
+  if numbered.get(feature.name) is some(digits) { return numbers.signs_for(digits) }
   letters.by_name.get(feature.name) else panic("every name has a number or letters")
 }
 
-// The number that labels a name. Part of a number would read as another room's, so one that a line
-// can't hold with its sign isn't used.
-fn number_for(name: Str, settings: Settings) -> Text? {
-  if not settings.numbers { return none }
-  digits = try numbers.number_in(name)
-  if digits.size < settings.cells { digits } else { none }
+// The names that are labeled by their numbers. Part of a number would read as another room's, so a
+// line has to hold all of it, with its sign.
+fn numbers_for(names: [Text], settings: Settings) -> Map<Text, Text> {
+  if settings.numbers { numbers.own_numbers(names, settings.cells - 1) } else { Map() }
 }
 
-// Names choose their letters in this order. Those whose numbers are too long come last, so that
+// Names choose their letters in this order. Those whose numbers can't be used come last, so that
 // they take none from the rest.
-fn names_for_letters(names: [Text], settings: Settings) -> List<Text> {
+fn names_for_letters(names: [Text], numbered: Map<Text, Text>, settings: Settings) -> List<Text> {
   names
-    .filter(name => number_for(name, settings) is none)
+    .filter(name => not numbered.has(name))
     .sorted_by(name => settings.numbers and numbers.number_in(name) is not none)
 }

@@ -96,11 +96,11 @@ test "numbered names don't count toward the 576 that two letters are enough for"
 }
 
 test "numbers of one digit move nothing" {
-  plan = "{terrace(each(1..=10))}\nroom 0 1 3 2 Corridor\nlabel 0.5 3 Gate 4"
+  plan = "{terrace(each(1..=10))}\nroom 0 1 3 2 Corridor\nlabel 0.5 3 Room 0"
   settings = each(small, Settings {}, Settings { gap: 1 })
   lettered = atlas_of(plan, settings)
   numbered = atlas_of(plan, Settings { ..settings, numbers: true })
-  expect code_of("Gate 4", numbered) == "#d"
+  expect code_of("Room 0", numbered) == "#j"
   expect numbered.marks.map(mark => mark.dots) == lettered.marks.map(mark => mark.dots)
   expect numbered.sheets == lettered.sheets
 }

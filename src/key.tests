@@ -28,17 +28,27 @@ fn numbered_labels(names: [Str], cells: Cells = 40) -> List<Text> {
   lines.last_items(names.size).map(line => Text(line.cut(',').0))
 }
 
-test "numbers go from the lowest, then the shortest, then in the file's order, and before letters" {
-  expect numbered_labels(["Art", "Room 10", "Ward 9", "Room 009", "Bay 9", "Ward 9", "Room 09"])
+test "numbers go from the lowest, then the shortest, and before letters" {
+  expect numbered_labels(["Art", "Room 10", "Ward 9", "Room 009", "Bay 8", "Ward 9", "Room 09"])
     == [
+      "8: Bay 8",
       "9: Ward 9",
-      "9: Bay 9",
       "9: Ward 9",
       "09: Room 09",
       "009: Room 009",
       "10: Room 10",
       "ar: Art",
     ]
+}
+
+test "entries with the same number are in the file's order" {
+  plan = plan_file.parse("wall 0 0 0 1\nlabel 9 0 Ward 9\nlabel 1 0 Ward 9\nlabel 5 0 Ward 9")
+  lines = entries(atlas.make(plan, Settings { cells: 12, numbers: true })).last_items(3)
+  expect lines == [
+    "9: Ward 9, line 3, cells 11 to 12.",
+    "9: Ward 9, line 3, cells 3 to 4.",
+    "9: Ward 9, line 3, cells 7 to 8.",
+  ]
 }
 
 test "a number that's too long for a line gets letters, and takes none from another name" {

@@ -1,5 +1,5 @@
 // Runs the command on ragged plans, with loose walls, rooms within rooms and blank pages, and
-// measures rules 1 to 8 and 13 of NOTES.md on the printed dots. The program is only asked which
+// measures rules 1 to 8, 13 and 17 of NOTES.md on the printed dots. The program is only asked which
 // lines of a plan it accepts.
 import random
 import server/scenarios { run_command }
@@ -74,8 +74,8 @@ fn Area.sides(self) -> List<Area> {
   ]
 }
 
-// A plan's text, and what it says in lines of the grid. Names count from 0, as in "Room 0", and
-// take turns to be padded to each length in `digits`.
+// A plan's text, and what it says in lines of the grid. Names end with numbers, as in "Room 0",
+// which take turns to be padded to each length in `digits`.
 data Sketch {
   grid: Grid,
   digits: [Digits; 3],
@@ -86,8 +86,14 @@ data Sketch {
   rooms: List<(Area, Bool)> = [],
 }
 
+// Rooms and spots count in different steps, so that only some of their numbers are the same.
 fn Sketch.name(self, noun: Str, index: Size) -> Text {
-  "{noun} {index.zero_pad(@digits[index % 3])}"
+  number = if noun == "Room" { 2 * index } else { 3 * index + 1 }
+  "{noun} {number.zero_pad(@digits[index % 3])}"
+}
+
+fn Sketch.names_with(self, number: Str) -> Int {
+  @text.lines().count(line => line.ends_with("Room {number}") or line.ends_with("Spot {number}"))
 }
 
 fn Grid.point(self, x: Int, y: Int) -> Text {
@@ -342,10 +348,12 @@ fn Options.text(self) -> Text {
   "--cells {@cells} --lines {@lines} --gap {@gap} --door {@door} {numbers}"
 }
 
-// Rules 5 and 13. The label is the name's number just if that was asked for and a line can hold it.
-fn measure_label(name: Str, maps: Table, options: Options) -> Area {
+// Rules 5, 13 and 17. The label is the name's number just if that was asked for, a line can hold it
+// and no other name has it.
+fn measure_label(name: Str, plan: Sketch, maps: Table, options: Options) -> Area {
   number = name.cut(' ').1 else panic("every name has a number")
-  is_numbered = options.numbers and 1 + number.size <= options.cells
+  is_numbered =
+    options.numbers and 1 + number.size <= options.cells and plan.names_with(number) == 1
   expect maps.key.any(line => line.starts_with("{number}: {name},")) == is_numbered
 
   drawn = Area.around(maps.read_label(name))
@@ -360,11 +368,12 @@ fn measure(plan: Sketch, options: Options) -> Table {
   maps = Table(printed)
 
   // Each label reads as the key says. Once they're lifted off, only walls are left.
-  spots = List.filled_by(plan.labels.size, i => measure_label(plan.name("Spot", i), maps, options))
+  spots =
+    List.filled_by(plan.labels.size, i => measure_label(plan.name("Spot", i), plan, maps, options))
   var names = List<(Area, Area)>(), dots = maps.dots()
   for index, (room, is_named) in plan.rooms {
     if is_named {
-      names.push((room, measure_label(plan.name("Room", index), maps, options)))
+      names.push((room, measure_label(plan.name("Room", index), plan, maps, options)))
     }
   }
 

@@ -14,6 +14,29 @@ pub fn number_in(name: Str) -> Text? {
   if word != "" and word.bytes.all(byte => byte is '0'..='9') { word } else { none }
 }
 
+// The number of each name, unless it has more than `most_digits`, or another name has it too.
+pub fn own_numbers(names: [Text], most_digits: Int) -> Map<Text, Text> {
+  repeated = repeated_numbers(names)
+  var by_name = Map<Text, Text>()
+  for name in names {
+    digits = number_in(name) else continue
+    if digits.size <= most_digits and not repeated.has(digits) { by_name[name] = digits }
+  }
+
+  by_name
+}
+
+// The numbers that different names have. One name may be given any number of times.
+fn repeated_numbers(names: [Text]) -> Set<Text> {
+  var first_names = Map<Text, Text>(), repeated = Set<Text>()
+  for name in names {
+    digits = number_in(name) else continue
+    if first_names.get_or_insert(digits, name) != name { repeated.add(digits) }
+  }
+
+  repeated
+}
+
 // The number sign and then each digit's letter, in Braille ASCII.
 pub fn signs_for(digits: Str) -> Text {
   proved require every digit in digits.bytes { '0' <= digit <= '9' }

@@ -96,12 +96,15 @@ pub spec fn numbers_are_true(marks: [Mark]) -> Bool {
   }
 }
 
-// A label is a number just if numbers were asked for, and its name has one that a line can hold.
+// A label is a number just if numbers were asked for, and its name has one that a line can hold and
+// that no other label's name has.
 pub spec fn numbers_are_as_asked(marks: [Mark], settings: Settings) -> Bool {
   every label in marks {
     if label.kind is :label {
       (label.number is not none)
-        == (settings.numbers and has_number(label.name, settings.cells - 1))
+        == (settings.numbers
+          and has_number(label.name, settings.cells - 1)
+          and not marks.any(other => other.kind is :label and share_number(label.name, other.name)))
     }
   }
 }
@@ -110,6 +113,11 @@ pub spec fn has_number(name: Str, most_digits: Int) -> Bool {
   any start in 0..name.size {
     number_starts_at(start, name) and name.size - start <= most_digits
   }
+}
+
+// They're different names, and end with the same number.
+pub spec fn share_number(a: Str, b: Str) -> Bool {
+  a != b and any digits: Text { is_number_of(digits, a) and is_number_of(digits, b) }
 }
 
 pub spec fn is_number_of(digits: Str, name: Str) -> Bool {
