@@ -1,8 +1,10 @@
-// Which label each name gets, as the key gives it.
+// Which label each name gets.
+import server/scenarios
 import ./atlas
 import ./fitting { Settings }
 import ./key
 import ./plan_file
+import ./running { expect_run, printed }
 
 // The label of each name, on the narrowest page. The doorway's name has a number too.
 fn labels_of(names: [Text], numbers: Bool) -> Map<Text, Text> {
@@ -51,4 +53,34 @@ test "a number labels a name just if it fits, and stands for no other" (places: 
   for name, letters in labels_of(first + last, numbers: false) {
     expect labels.get(name) == letters
   }
+}
+
+test "a name that spells a label gets it, or the earliest such name does" with scenarios {
+  plan = """
+    room 0 0 4 4 Wine cellar
+    room 4 0 8 4 W.C.
+    room 8 0 12 4 WC
+    """
+  key = """
+    Floor plan
+    1 map, 0 doorways. Not to scale.
+    Raised lines are walls. Doorways are breaks in them.
+    Count lines from the map's heading, which is line 1.
+
+    Labels
+    wa: WC, line 6, cells 19 to 20.
+    wc: W.C., line 6, cells 11 to 12.
+    wi: Wine cellar, line 6, cells 4 to 5.
+    """
+  map = """
+    ⠍⠁⠏.⠼⠁.⠕⠋.⠼⠁
+
+    ⠏⠉⠉⠉⠉⠉⠉⠹⠉⠉⠉⠉⠉⠉⠉⠏⠉⠉⠉⠉⠉⠉⠹
+    ⠇......⠸.......⠇......⠸
+    ⠇......⠸.......⠇......⠸
+    ⠇..⠺⠊..⠸..⠺⠉...⠇..⠺⠁..⠸
+    ⠇......⠸.......⠇......⠸
+    ⠧⠤⠤⠤⠤⠤⠤⠼⠤⠤⠤⠤⠤⠤⠤⠧⠤⠤⠤⠤⠤⠤⠼
+    """
+  expect_run("--cells 24 --lines 9", plan, printed(key, map))
 }
