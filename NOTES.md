@@ -70,6 +70,8 @@
 - A label has two letters, taken from its name where they can be, or three if more than 576 names
   need letters. One of them is from k to z, so that it doesn't feel like a wall. The same name
   always has the same label.
+- A name only keeps a label by spelling it if that label is possible. So AB doesn't, and nor does WC
+  when labels have three letters. An accent, a hyphen or any other sign counts as a difference.
 - With `--numbers`, a name whose last word is only the digits 0 to 9 is labeled by the number sign
   and those digits, with any leading zeros, unless they're too long or another name's too. Names
   without a number get the letters that they'd have if the numbered names weren't in the plan.

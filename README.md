@@ -53,6 +53,13 @@ With no file, it reads standard input. It exits with 1 for a mistake in the plan
 option or a file that can't be read, and 3 if the output couldn't be written. A closed pipe, as with
 `| head`, ends it quietly with 141.
 
+## Labels
+
+A label has two letters, or three if two would run out, and stands for just one name. If a name is
+just the letters of a possible label, ignoring case, spaces and full stops, that label is kept for
+it, or for the earliest of several such names. So WC or W.C. is wc, wherever it is in the file.
+Other names choose from what's left.
+
 ## Posts
 
 A doorway that has a wall at right angles to it at both ends, such as a door across a corridor, is

@@ -24,13 +24,25 @@ pub fn assign(names: [Text]) -> Codes {
     letters += 1
   }
 
-  var by_name = Map<Text, Text>(), taken = Set<Text>(), serial = 0
+  // A name such as W.C. chooses first, since a reader would take the code wc for it anyway.
+  var by_name = Map<Text, Text>(), taken = Set<Text>()
+  for name in distinct_names {
+    code = letters_of(name)
+    if is_only_letters(name) and code.size == letters and is_free(code, taken) {
+      taken.add(code)
+      by_name[name] = code
+    }
+  }
+
+  var serial = 0
   for name in distinct_names {
     invariant every _, given in by_name { given.size == letters and taken.has(given) }
     invariant every _, given in by_name { is_letters(given) }
     invariant every one, given in by_name {
       every other, other_code in by_name { given != other_code or one == other }
     }
+
+    if by_name.has(name) { continue }
 
     var code: Text =
       reminders(name, letters).first_where(each_code => is_free(each_code, taken)) else ""
@@ -76,6 +88,11 @@ fn reminders(name: Str, letters: Int) -> List<Text> {
   }
 
   codes
+}
+
+// Spaces and full stops don't count.
+fn is_only_letters(name: Str) -> Bool {
+  name.bytes.all(byte => byte is 'a'..='z' | 'A'..='Z' | ' ' | '.')
 }
 
 fn letters_of(word: Str) -> Text {
