@@ -84,3 +84,32 @@ test "a name that spells a label gets it, or the earliest such name does" with s
     """
   expect_run("--cells 24 --lines 9", plan, printed(key, map))
 }
+
+test "with --gap 1, a blank cell still parts a label from a wall on its line" with scenarios {
+  plan = """
+    room 0 0 2 8 Art
+    room 2 0 20 8 Hall
+    """
+  key = """
+    Floor plan
+    1 map, 0 doorways. Not to scale.
+    Raised lines are walls. Doorways are breaks in them.
+    Count lines from the map's heading, which is line 1.
+
+    Labels
+    ar: Art, line 6, cells 3 to 4.
+    hl: Hall, line 6, cells 14 to 15.
+    """
+  map = """
+    ⠍⠁⠏.⠼⠁.⠕⠋.⠼⠁
+
+    ⠏⠉⠉⠉⠉⠏⠉⠉⠉⠉⠉⠉⠉⠉⠉⠉⠉⠉⠉⠉⠉⠉⠉⠇
+    ⠇....⠇.................⠇
+    ⠇....⠇.................⠇
+    ⠇.⠁⠗.⠇.......⠓⠇........⠇
+    ⠇....⠇.................⠇
+    ⠇....⠇.................⠇
+    ⠓⠒⠒⠒⠒⠓⠒⠒⠒⠒⠒⠒⠒⠒⠒⠒⠒⠒⠒⠒⠒⠒⠒⠃
+    """
+  expect_run("--gap 1 --cells 24 --lines 12", plan, printed(key, map))
+}
