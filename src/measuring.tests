@@ -390,6 +390,10 @@ fn measure(plan: Sketch, options: Options) -> Table {
   built = walls.map(wall => scale.drawn(wall)) + doors
   for index, label in labels {
     expect (built + labels[..index]).all(other => label.blanks_to(other) >= options.gap)
+
+    // However small the gap is, the cells before and after it are blank.
+    with_neighbors = Area { ..label, left: label.left - 2, right: label.right + 2 }
+    expect (built + labels[..index]).all(other => with_neighbors.blanks_to(other) >= 0)
   }
 
   for index, spot in plan.labels {

@@ -23,6 +23,7 @@ pub spec fn is_atlas_of(maps: Atlas, features: [Feature], settings: Settings) ->
     and doorways_have_ends(maps.marks)
     and doorways_can_be_felt(features, maps.marks, settings.door)
     and labels_are_whole(maps)
+    and labels_stand_alone(maps.marks)
     and codes_tell_names_apart(maps.marks)
     and numbers_are_true(maps.marks)
     and numbers_are_as_asked(maps.marks, settings)
@@ -71,6 +72,17 @@ pub spec fn labels_are_whole(maps: Atlas) -> Bool {
   every label in maps.marks {
     if label.kind is :label {
       label.code.size >= 2 and any sheet in maps.sheets { shows_whole(sheet.window, label.dots) }
+    }
+  }
+}
+
+// Nothing else has a dot in the cell before a label or the cell after it, where it would be read as
+// one more letter.
+pub spec fn labels_stand_alone(marks: [Mark]) -> Bool {
+  every i in 0..marks.size, j in 0..marks.size {
+    (label, other) = (marks[i].dots, marks[j].dots)
+    if marks[i].kind is :label and i != j {
+      promises.apart(label.across, other.across, 2) or promises.apart(label.down, other.down, 0)
     }
   }
 }
