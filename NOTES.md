@@ -19,7 +19,7 @@
 3. What's left of or above something else in the building is never right of or below it on the page.
 4. Every doorway is open, and at least as wide as I chose.
 5. I can read every label: it's on whole cells, clear of everything else, in its own room, and in
-   the key.
+   the key. A whole blank cell parts it from anything else on its line.
 6. More pages lose me nothing. Every wall is on them, and every doorway that a page can hold is whole
    on one, with both of its sides.
 7. No page is wider or longer than my paper.

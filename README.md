@@ -60,6 +60,9 @@ just the letters of a possible label, ignoring case, spaces and full stops, that
 it, or for the earliest of several such names. So WC or W.C. is wc, wherever it is in the file.
 Other names choose from what's left.
 
+Even with `--gap 1`, a label has a whole blank cell to its left and right, so that a wall on its line
+can't be read as one of its letters. Every other gap may still be one dot.
+
 ## Posts
 
 A doorway that has a wall at right angles to it at both ends, such as a door across a corridor, is

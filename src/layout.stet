@@ -13,6 +13,12 @@ pub type Dots = Int where 1 <= it <= 1000
 // with a post inside each end.
 pub data Style { gap: Dots, door: Dots, label_cells: List<Size>, has_posts: List<Bool> }
 
+// The fewest blank dots between two separate things along `axis`. Across, a label needs a whole
+// blank cell, or a reader takes what's next to it for a letter.
+fn Style.gap_between(self, a: Kind, b: Kind, axis: Axis) -> Size {
+  if axis is :across and (a is :label or b is :label) { max(@gap, axis.cell_dots) } else { @gap }
+}
+
 // Returns the dots that each feature takes up, counted from the top left of the whole drawing.
 // `choose_length` picks each axis's scale, and can try as many as it likes on the Ruler.
 pub fn arrange(features: [Feature], style: Style, choose_length: fn(Ruler) -> Size) -> List<Box> {
@@ -33,17 +39,12 @@ pub fn arrange(features: [Feature], style: Style, choose_length: fn(Ruler) -> Si
   // Things that are level with each other can only be kept apart across. Any that are still too
   // near after that, such as two corners, are kept apart down.
   real_rows = features.map(feature => feature.box.down)
-  columns = place(features, :across, Crowding { spans: real_rows, blanks: 0 }, style, choose_length)
-  rows =
-    place(features, :down, Crowding { spans: columns, blanks: style.gap }, style, choose_length)
+  columns = place(features, :across, real_rows, style, choose_length)
+  rows = place(features, :down, columns, style, choose_length)
   boxes = List.filled_by(features.size, i => Box { across: columns[i], down: rows[i] })
   prove boxes.map(box => box.across) == columns
   boxes
 }
-
-// Where each feature is on the other axis. Two with fewer than `blanks` between them there have to
-// be kept apart on this one.
-type Crowding { spans: [Span], blanks: Size }
 
 // A feature along one axis. `stops` has the indexes of its two coordinates, and `beside` is where
 // it is on the other axis. A label spreads `before` and `after` dots from its one coordinate.
@@ -58,33 +59,33 @@ data Item {
   has_posts: Bool,
 }
 
+// `beside` has where each feature is on the other axis.
 fn place(
   features: [Feature],
   axis: Axis,
-  crowding: Crowding,
+  beside: [Span],
   style: Style,
   choose_length: fn(Ruler) -> Size,
 ) -> List<Span> {
-  proved require crowding.spans.size == features.size
+  proved require beside.size == features.size
   proved require labels_are_points(features, axis), labels_have_cells(features, style)
-  claim is_placed(features, result, axis, crowding.spans, crowding.blanks, style)
+  claim is_placed(features, result, axis, beside, style)
 
   coordinates = coordinates_of(features, axis)
   even_columns = columns_of_even_labels(features, style)
   items = List.filled_by(features.size, i => {
     (cells, has_posts) = (style.label_cells[i], style.has_posts[i])
-    item_for(features[i], cells, has_posts, axis, coordinates, crowding.spans[i], even_columns)
+    item_for(features[i], cells, has_posts, axis, coordinates, beside[i], even_columns)
   })
 
-  proof shifts_make_labels_agree(features, coordinates, items, axis, crowding.spans, style)
-  stops = List.filled_by(coordinates.size, at => stop_at(at, items, axis, crowding.blanks, style))
+  proof shifts_make_labels_agree(features, coordinates, items, axis, beside, style)
+  stops = List.filled_by(coordinates.size, at => stop_at(at, items, axis, style))
   ruler = Ruler { axis, coordinates, items, stops }
   dots = spacing.solve(ruler.stops, strides(ruler.coordinates, choose_length(ruler)))
   spans = spans_at(ruler.items, dots)
-  proof constraints_space_items(ruler.items, ruler.stops, dots, axis, crowding.blanks, style)
+  proof constraints_space_items(ruler.items, ruler.stops, dots, axis, style)
   proof spacing_places_features(
-    features, ruler.coordinates, ruler.items, dots, spans, axis, crowding.spans, crowding.blanks,
-    style,
+    features, ruler.coordinates, ruler.items, dots, spans, axis, beside, style,
   )
   spans
 }
@@ -199,14 +200,14 @@ fn item_for(
 }
 
 // Collects every constraint on the coordinate whose index is `at`.
-fn stop_at(at: Size, items: [Item], axis: Axis, blanks: Size, style: Style) -> Stop {
+fn stop_at(at: Size, items: [Item], axis: Axis, style: Style) -> Stop {
   proved require labels_agree(items, axis)
-  claim is_constrained(result, at, items, axis, blanks, style)
+  claim is_constrained(result, at, items, axis, style)
 
   var stop = Stop {}, is_built = false
   for done, item in items {
     // Later items only add to what the stop asks.
-    invariant every i in 0..done { constrains(items[i], stop, at, items, axis, blanks, style) }
+    invariant every i in 0..done { constrains(items[i], stop, at, items, axis, style) }
 
     // The longest label sets `first`, and that puts the others on whole cells too.
     invariant stop.first == 0 or any other in items {
@@ -214,7 +215,7 @@ fn stop_at(at: Size, items: [Item], axis: Axis, blanks: Size, style: Style) -> S
     }
 
     if item.stops.low == at {
-      keep_clear(edit stop, item, items, blanks, style.gap)
+      keep_clear(edit stop, item, items, axis, style)
       if item.kind is :label {
         stop.first = max(stop.first, item.before)
         stop.step = axis.cell_dots
@@ -242,14 +243,23 @@ fn stop_at(at: Size, items: [Item], axis: Axis, blanks: Size, style: Style) -> S
 }
 
 // Keeps `item` a gap away from everything that ends before it and is beside it.
-fn keep_clear(edit stop: Stop, item: Item, items: [Item], blanks: Size, gap: Dots) {
-  claim clears(stop, item, items, blanks, gap)
+fn keep_clear(edit stop: Stop, item: Item, items: [Item], axis: Axis, style: Style) {
+  claim clears(stop, item, items, axis, style)
   claim asks_as_much(stop, old stop) and stop.first == old stop.first and stop.step == old stop.step
 
   for other in items {
-    if other.stops.high < item.stops.low and other.beside.blanks_to(item.beside) < blanks {
+    if other.stops.high < item.stops.low and is_beside(other, item, axis, style) {
+      gap = style.gap_between(other.kind, item.kind, axis)
       stop.add(Need { from: other.stops.high, dots: other.after + gap + 1 + item.before })
     }
+  }
+}
+
+// Whether two items are so near on the other axis that they have to be kept apart on this one.
+fn is_beside(a: Item, b: Item, axis: Axis, style: Style) -> Bool {
+  match axis {
+    :across => a.beside.overlaps(b.beside)
+    :down => a.beside.blanks_to(b.beside) < style.gap_between(a.kind, b.kind, :across)
   }
 }
 

@@ -91,14 +91,25 @@ spec fn is_built_at(item: Item, at: Int) -> Bool {
   item.kind is not :label and (item.stops.low == at or item.stops.high == at)
 }
 
-spec fn clears_one(stop: Stop, item: Item, other: Item, blanks: Int, gap: Int) -> Bool {
-  if other.stops.high < item.stops.low and not promises.apart(other.beside, item.beside, blanks) {
+// How far apart two things have to be along `axis`, when they're at `a_beside` and `b_beside` on
+// the other. It's none if that has parted them.
+spec fn gap_for(a: Kind, b: Kind, a_beside: Span, b_beside: Span, axis: Axis, gap: Int) -> Int? {
+  across = if a is :label or b is :label { max(gap, 2) } else { gap }
+  match axis {
+    :across => if promises.apart(a_beside, b_beside, 0) { none } else { across }
+    :down => if promises.apart(a_beside, b_beside, across) { none } else { gap }
+  }
+}
+
+spec fn clears_one(stop: Stop, item: Item, other: Item, axis: Axis, style: Style) -> Bool {
+  if other.stops.high < item.stops.low
+      and gap_for(other.kind, item.kind, other.beside, item.beside, axis, style.gap) is some(gap) {
     asks(stop, other.stops.high, other.after + gap + 1 + item.before)
   }
 }
 
-spec fn clears(stop: Stop, item: Item, items: [Item], blanks: Int, gap: Int) -> Bool {
-  every other in items { clears_one(stop, item, other, blanks, gap) }
+spec fn clears(stop: Stop, item: Item, items: [Item], axis: Axis, style: Style) -> Bool {
+  every other in items { clears_one(stop, item, other, axis, style) }
 }
 
 spec fn constrains(
@@ -107,10 +118,9 @@ spec fn constrains(
   at: Int,
   items: [Item],
   axis: Axis,
-  blanks: Int,
   style: Style,
 ) -> Bool {
-  (if item.stops.low == at { clears(stop, item, items, blanks, style.gap) })
+  (if item.stops.low == at { clears(stop, item, items, axis, style) })
     and (if item.stops.low == at and item.kind is :label {
       stop.step == axis.cell_dots
         and stop.first >= item.before
@@ -128,16 +138,9 @@ spec fn follows_built(stop: Stop, at: Int, items: [Item]) -> Bool {
   }
 }
 
-spec fn is_constrained(
-  stop: Stop,
-  at: Int,
-  items: [Item],
-  axis: Axis,
-  blanks: Int,
-  style: Style,
-) -> Bool {
+spec fn is_constrained(stop: Stop, at: Int, items: [Item], axis: Axis, style: Style) -> Bool {
   every item in items {
-    constrains(item, stop, at, items, axis, blanks, style)
+    constrains(item, stop, at, items, axis, style)
       and (if is_built_at(item, at) { follows_built(stop, at, items) })
   }
 }
@@ -156,7 +159,7 @@ spec fn rises_between(a: Item, from: Int, b: Item, to: Int, dots: [Int]) -> Bool
   }
 }
 
-spec fn pair_is_spaced(a: Item, b: Item, dots: [Int], blanks: Int, gap: Int) -> Bool {
+spec fn pair_is_spaced(a: Item, b: Item, dots: [Int], axis: Axis, style: Style) -> Bool {
   has_stops(a, dots.size)
     and has_stops(b, dots.size)
     and rises_between(a, a.stops.low, b, b.stops.low, dots)
@@ -167,9 +170,10 @@ spec fn pair_is_spaced(a: Item, b: Item, dots: [Int], blanks: Int, gap: Int) -> 
       (a.stops.high >= b.stops.low or dots[a.stops.high] < dots[b.stops.low])
         and (a.stops.high >= b.stops.high or dots[a.stops.high] < dots[b.stops.high])
     })
-    and (if a.stops.high < b.stops.low and not promises.apart(a.beside, b.beside, blanks) {
-      dots[a.stops.high] + a.after + gap < dots[b.stops.low] - b.before
-    })
+    and (if a.stops.high < b.stops.low
+        and gap_for(a.kind, b.kind, a.beside, b.beside, axis, style.gap) is some(gap) {
+          dots[a.stops.high] + a.after + gap < dots[b.stops.low] - b.before
+        })
 }
 
 spec fn item_is_spaced(item: Item, dots: [Int], axis: Axis, style: Style) -> Bool {
@@ -184,10 +188,10 @@ spec fn item_is_spaced(item: Item, dots: [Int], axis: Axis, style: Style) -> Boo
     })
 }
 
-spec fn is_spaced(items: [Item], dots: [Int], axis: Axis, blanks: Int, style: Style) -> Bool {
+spec fn is_spaced(items: [Item], dots: [Int], axis: Axis, style: Style) -> Bool {
   (every i in 0..items.size { item_is_spaced(items[i], dots, axis, style) })
     and every i in 0..items.size, j in 0..items.size {
-      pair_is_spaced(items[i], items[j], dots, blanks, style.gap)
+      pair_is_spaced(items[i], items[j], dots, axis, style)
     }
 }
 
@@ -196,14 +200,13 @@ proof fn constraints_space_items(
   stops: [Stop],
   dots: [Int],
   axis: Axis,
-  blanks: Int,
   style: Style,
 ) {
   require dots.size == stops.size, never_falls(dots)
   require every item in items { has_stops(item, stops.size) }
-  require every at in 0..stops.size { is_constrained(stops[at], at, items, axis, blanks, style) }
+  require every at in 0..stops.size { is_constrained(stops[at], at, items, axis, style) }
   require every at in 0..stops.size { spacing.is_allowed(stops[at], dots, dots[at]) }
-  claim is_spaced(items, dots, axis, blanks, style)
+  claim is_spaced(items, dots, axis, style)
 
   // A need that covers another meets it too, since the dots never fall.
   prove every at in 0..stops.size { is_met(stops[at], at, dots) }
@@ -247,8 +250,7 @@ spec fn pair_is_placed(
   drawn_a: Span,
   drawn_b: Span,
   axis: Axis,
-  is_crowded: Bool,
-  gap: Int,
+  gap: Int?,
   is_mixed: Bool,
 ) -> Bool {
   (real_a, real_b) = (a.box.span(axis), b.box.span(axis))
@@ -259,7 +261,9 @@ spec fn pair_is_placed(
     and (if a.kind is :label {
       promises.label_keeps_side(real_a, real_b, drawn_a, drawn_b, promises.is_built(b), is_mixed)
     })
-    and (if is_crowded and real_a.high < real_b.low { drawn_a.high + gap < drawn_b.low })
+    and (if gap is some(blanks) and real_a.high < real_b.low {
+      drawn_a.high + blanks < drawn_b.low
+    })
 }
 
 spec fn is_placed(
@@ -267,7 +271,6 @@ spec fn is_placed(
   spans: [Span],
   axis: Axis,
   beside: [Span],
-  blanks: Int,
   style: Style,
 ) -> Bool {
   spans.size == features.size
@@ -283,8 +286,7 @@ spec fn is_placed(
         spans[i],
         spans[j],
         axis,
-        not promises.apart(beside[i], beside[j], blanks),
-        style.gap,
+        gap_for(features[i].kind, features[j].kind, beside[i], beside[j], axis, style.gap),
         axis is :across and promises.mixes_lengths(features[i].box.across.low, features, spans),
       )
     }
@@ -298,7 +300,6 @@ proof fn spacing_places_features(
   spans: [Span],
   axis: Axis,
   beside: [Span],
-  blanks: Int,
   style: Style,
 ) {
   require items.size == features.size, spans.size == features.size, beside.size == features.size
@@ -309,9 +310,9 @@ proof fn spacing_places_features(
   }
 
   require every i in 0..features.size { is_at(spans[i], items[i], dots) }
-  require is_spaced(items, dots, axis, blanks, style)
+  require is_spaced(items, dots, axis, style)
   require shifts_odd_labels(items, features, axis, style.label_cells)
-  claim is_placed(features, spans, axis, beside, blanks, style)
+  claim is_placed(features, spans, axis, beside, style)
 
   prove every i in 0..features.size {
     feature_is_placed(features[i], style.label_cells[i], spans[i], axis, style.door)
