@@ -66,6 +66,8 @@ pub fn make(plan: Plan, settings: Settings) -> Atlas {
   prove marks.map(mark => mark.dots) == best.boxes
   prove every i in 0..marks.size { marks[i].code.size == style.label_cells[i] }
   proof ends_are_drawn(features, best.boxes, marks)
+  proof posts_are_drawn(features, best.boxes, marks, settings.gap, settings.door, style.has_posts)
+  proof labels_are_true(marks, names, numbered, letters, settings)
   prove every room in plan.rooms {
     promises.keeps_labels_in_room(room, features, best.boxes, settings.gap)
   } by {
@@ -102,6 +104,9 @@ fn mark_for(
   numbered: Map<Text, Text>,
   letters: Codes,
 ) -> Mark {
+  proved require are_numbers(numbered)
+  claim if feature.kind is :label { is_labeled(result, numbered, letters) }
+
   Mark {
     kind: feature.kind,
     dots,
@@ -113,6 +118,8 @@ fn mark_for(
 }
 
 fn code_for(feature: Feature, numbered: Map<Text, Text>, letters: Codes) -> Text {
+  proved require are_numbers(numbered)
+
   if feature.kind is not :label { return "" }
   if numbered.get(feature.name) is some(digits) { return numbers.signs_for(digits) }
   letters.by_name.get(feature.name) else panic("every name has a number or letters")
@@ -121,6 +128,8 @@ fn code_for(feature: Feature, numbered: Map<Text, Text>, letters: Codes) -> Text
 // The names that are labeled by their numbers. Part of a number would read as another room's, so a
 // line has to hold all of it, with its sign.
 fn numbers_for(names: [Text], settings: Settings) -> Map<Text, Text> {
+  claim are_numbers(result) and are_own_numbers(result, names, settings)
+
   if settings.numbers { numbers.own_numbers(names, settings.cells - 1) } else { Map() }
 }
 

@@ -13,6 +13,118 @@ proof fn ends_are_drawn(features: [Feature], boxes: [Box], marks: [Mark]) {
   claim page_promises.doorways_have_ends(marks)
 }
 
+// No wall has a dot inside a doorway, and nor has another doorway, so only its own posts are there.
+proof fn posts_are_drawn(
+  features: [Feature],
+  boxes: [Box],
+  marks: [Mark],
+  gap: Int,
+  door: Int,
+  has_posts: [Bool],
+) {
+  require marks.size == features.size, has_posts.size == features.size, gap >= 1, door >= 1
+  require promises.is_sound(features),
+    plan_promises.doors_are_apart(features),
+    plan_promises.doors_are_lines(features)
+  require promises.is_faithful(features, boxes, gap, door)
+  require promises.keeps_room_for_posts(features, boxes, door, has_posts)
+  require page_promises.doorways_have_ends(marks)
+  require every i in 0..marks.size {
+    marks[i].kind == features[i].kind
+      and marks[i].dots == boxes[i]
+      and marks[i].has_posts == has_posts[i]
+      and has_posts[i]
+        == (features[i].kind is :doorway and promises.is_wall_to_wall(features[i].box, features))
+  }
+
+  claim page_promises.doorways_can_be_felt(features, marks, door)
+
+  prove every i in 0..features.size, j in 0..features.size {
+    if features[i].kind is :doorway and features[j].kind is :doorway and i != j {
+      not promises.obstructs(features[j].box, features[i].box)
+    }
+  }
+
+  prove every i in 0..features.size, j in 0..features.size {
+    if features[i].kind is :doorway and features[j].kind is :doorway and i != j {
+      not promises.obstructs(boxes[j], boxes[i])
+    }
+  }
+
+  prove every i in 0..features.size {
+    if features[i].kind is :doorway { plan_promises.is_line(boxes[i]) }
+  }
+}
+
+spec fn are_numbers(numbered: Map<Text, Text>) -> Bool {
+  every name, digits in numbered { page_promises.is_number_of(digits, name) }
+}
+
+spec fn are_own_numbers(numbered: Map<Text, Text>, names: [Text], settings: Settings) -> Bool {
+  (every _, digits in numbered { digits.size < settings.cells }) and every name in names {
+    numbered.has(name)
+      == (settings.numbers
+        and page_promises.has_number(name, settings.cells - 1)
+        and not names.any(other => page_promises.share_number(name, other)))
+  }
+}
+
+spec fn is_labeled(label: Mark, numbered: Map<Text, Text>, letters: Codes) -> Bool {
+  label.number == numbered.get(label.name)
+    and if label.number is some(digits) {
+      page_promises.spells_number(label.code, digits)
+    } else {
+      letters.by_name.get(label.name) == label.code
+    }
+}
+
+// A number's signs are never letters, and two numbers have the same signs just if they have the
+// same digits.
+proof fn labels_are_true(
+  marks: [Mark],
+  names: [Text],
+  numbered: Map<Text, Text>,
+  letters: Codes,
+  settings: Settings,
+) {
+  require every label in marks {
+    if label.kind is :label {
+      names.has(label.name) and is_labeled(label, numbered, letters)
+    }
+  }
+
+  require every name in names {
+    any label in marks { label.kind is :label and label.name == name }
+  }
+
+  require are_numbers(numbered), are_own_numbers(numbered, names, settings)
+  require every _, code in letters.by_name { page_promises.is_letters(code) }
+  require every name, code in letters.by_name {
+    every other, other_code in letters.by_name { code != other_code or name == other }
+  }
+
+  claim page_promises.codes_tell_names_apart(marks)
+  claim page_promises.numbers_are_true(marks)
+  claim page_promises.numbers_are_as_asked(marks, settings)
+
+  prove every a in marks, b in marks {
+    if a.kind is :label and b.kind is :label and a.number is some(one) and b.number is some(other) {
+      (a.code == b.code) == (one == other)
+    }
+  } by {
+    if a.kind is :label and b.kind is :label and a.number is some(one) and b.number is some(other) {
+      signs_match_digits(a.code, one, b.code, other)
+    }
+  }
+}
+
+proof fn signs_match_digits(a_signs: Text, a: Text, b_signs: Text, b: Text) {
+  require page_promises.spells_number(a_signs, a), page_promises.spells_number(b_signs, b)
+  require every at in 0..a.size { '0' <= a[at] <= '9' }
+  require every at in 0..b.size { '0' <= b[at] <= '9' }
+  claim (a_signs == b_signs) == (a == b)
+}
+
 spec fn is_built_on(bit: Box, features: [Feature]) -> Bool {
   any feature in features {
     promises.is_built(feature) and promises.covers(feature.box, bit)

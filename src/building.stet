@@ -17,6 +17,7 @@ pub fn assemble(written: [Feature]) -> List<Feature> {
   claim if succeeds { plan_promises.keeps_each(:label, written, result) }
   claim if succeeds { promises.is_sound(result) }
   claim if succeeds { plan_promises.doors_are_apart(result) }
+  claim if succeeds { plan_promises.doors_are_lines(result) }
   claim if plan_promises.is_faultless(written) { succeeds }
 
   walls = written.filter(feature => feature.kind is :wall)
@@ -237,6 +238,9 @@ fn blocks(box: Box, doorway: Box) -> Bool {
 // A doorway that has a wall at right angles to it at both ends is no break in either, so it needs a
 // post inside each end to show it.
 pub fn needs_posts(feature: Feature, built: [Feature]) -> Bool {
+  proved require feature.kind is not :doorway or is_line(feature.box)
+  claim result == (feature.kind is :doorway and promises.is_wall_to_wall(feature.box, built))
+
   if feature.kind is not :doorway { return false }
 
   track = track_of(feature.box)

@@ -27,6 +27,8 @@ pub fn assign(names: [Text]) -> Codes {
   // A name such as W.C. chooses first, since a reader would take the code wc for it anyway.
   var by_name = Map<Text, Text>(), taken = Set<Text>()
   for name in distinct_names {
+    invariant are_codes(by_name, letters, taken)
+
     code = letters_of(name)
     if is_only_letters(name) and code.size == letters and is_free(code, taken) {
       taken.add(code)
@@ -36,11 +38,7 @@ pub fn assign(names: [Text]) -> Codes {
 
   var serial = 0
   for name in distinct_names {
-    invariant every _, given in by_name { given.size == letters and taken.has(given) }
-    invariant every _, given in by_name { is_letters(given) }
-    invariant every one, given in by_name {
-      every other, other_code in by_name { given != other_code or one == other }
-    }
+    invariant are_codes(by_name, letters, taken)
 
     if by_name.has(name) { continue }
 
@@ -58,6 +56,16 @@ pub fn assign(names: [Text]) -> Codes {
   }
 
   Codes { letters, by_name }
+}
+
+// Each code so far has that many `letters`, is `taken`, and is only one name's.
+spec fn are_codes(by_name: Map<Text, Text>, letters: Int, taken: Set<Text>) -> Bool {
+  every name, code in by_name {
+    code.size == letters
+      and is_letters(code)
+      and taken.has(code)
+      and every other, other_code in by_name { code != other_code or name == other }
+  }
 }
 
 // The letters a to j have no dot in the bottom row. A code made only of those, such as cc, can feel

@@ -69,6 +69,9 @@ fn draw_wall(edit lines: List<List<Cell>>, wall: Box, window: Box) {
 fn draw_posts(edit lines: List<List<Cell>>, doorway: Box, window: Box) {
   require doorway.across.is_point() != doorway.down.is_point()
   proved require fills_window(lines, window)
+  claim fills_window(lines, window)
+  claim adds_posts(lines, old lines, window, doorway)
+  claim keeps_cells_outside(lines, old lines, window, doorway)
 
   Box { across, down } = doorway
   (dx, dy) = if doorway.direction() is :across { (1, 0) } else { (0, 1) }

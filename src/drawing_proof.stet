@@ -21,6 +21,17 @@ spec fn adds_dots(
     }
 }
 
+spec fn adds_posts(lines: [List<Cell>], before: [List<Cell>], window: Box, doorway: Box) -> Bool {
+  fills_window(lines, window)
+    and fills_window(before, window)
+    and every line in 0..lines.size, cell in 0..lines[line].size, column in 0..2, row in 0..3 {
+      (x, y) = (2 * (window.across.low + cell) + column, 3 * (window.down.low + line) + row)
+      is_raised(lines[line][cell], column, row)
+        == (is_raised(before[line][cell], column, row)
+          or page_promises.is_next_to_end(x, y, doorway))
+    }
+}
+
 spec fn keeps_cells_outside(
   lines: [List<Cell>],
   before: [List<Cell>],

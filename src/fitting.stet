@@ -51,6 +51,7 @@ pub data Division { pages: List<Span>, cut_doorways: Set<Int> }
 pub fn fit(features: [Feature], style: Style, settings: Settings) -> Draft {
   claim promises.is_faithful(features, result.boxes, style.gap, style.door)
   claim promises.keeps_labels_on_cells(features, result.boxes, style.label_cells)
+  claim promises.keeps_room_for_posts(features, result.boxes, style.door, style.has_posts)
   claim page_promises.fit_paper(result.sheets, settings.cells, settings.lines)
   claim page_promises.show_every_dot(result.sheets, features, result.boxes)
   claim page_promises.keep_whole(
@@ -86,6 +87,7 @@ pub fn fit(features: [Feature], style: Style, settings: Settings) -> Draft {
 fn fewest_pages(features: [Feature], style: Style, settings: Settings) -> Draft {
   claim promises.is_faithful(features, result.boxes, style.gap, style.door)
   claim promises.keeps_labels_on_cells(features, result.boxes, style.label_cells)
+  claim promises.keeps_room_for_posts(features, result.boxes, style.door, style.has_posts)
   claim is_paged(result, features, settings)
   claim page_promises.stretches_no_doorway(
     features,

@@ -29,10 +29,12 @@ pub fn arrange(features: [Feature], style: Style, choose_length: fn(Ruler) -> Si
   claim every box in result { box.across.low >= 0 and box.down.low >= 0 }
   claim promises.keeps_joints(features, result)
   claim promises.keeps_gaps(features, result, style.gap)
+  claim promises.keeps_cells_beside_labels(features, result)
   claim promises.keeps_order(features, result)
   claim promises.never_reverses(features, result)
   claim promises.keeps_label_order(features, result)
   claim promises.keeps_doorways(features, result, style.door)
+  claim promises.keeps_room_for_posts(features, result, style.door, style.has_posts)
   claim promises.keeps_doorways_open(features, result)
   claim promises.keeps_labels_on_cells(features, result, style.label_cells)
 
@@ -67,7 +69,7 @@ fn place(
   style: Style,
   choose_length: fn(Ruler) -> Size,
 ) -> List<Span> {
-  proved require beside.size == features.size
+  proved require beside.size == features.size, style.has_posts.size == features.size
   proved require labels_are_points(features, axis), labels_have_cells(features, style)
   claim is_placed(features, result, axis, beside, style)
 
@@ -175,6 +177,7 @@ fn item_for(
     coordinates.has(feature.box.span(axis).high)
   proved require feature.kind is not :label or cells > 0
   claim describes(result, feature, cells, coordinates, axis, beside)
+  claim result.has_posts == has_posts
   claim result.is_shifted
     == (feature.kind is :label
       and axis is :across

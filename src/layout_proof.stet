@@ -112,6 +112,11 @@ spec fn clears(stop: Stop, item: Item, items: [Item], axis: Axis, style: Style) 
   every other in items { clears_one(stop, item, other, axis, style) }
 }
 
+// The fewest dots between a doorway's ends.
+spec fn opening(has_posts: Bool, style: Style) -> Int {
+  if has_posts { style.door + 2 } else { style.door }
+}
+
 spec fn constrains(
   item: Item,
   stop: Stop,
@@ -128,7 +133,7 @@ spec fn constrains(
     })
     and (if item.is_shifted and item.stops.high < at { asks(stop, item.stops.high, 1) })
     and (if item.kind is :doorway and item.stops.low < at and item.stops.high == at {
-      asks(stop, item.stops.low, style.door + 1)
+      asks(stop, item.stops.low, opening(item.has_posts, style) + 1)
     })
 }
 
@@ -180,7 +185,7 @@ spec fn item_is_spaced(item: Item, dots: [Int], axis: Axis, style: Style) -> Boo
   has_stops(item, dots.size)
     and dots[item.stops.low] >= 0
     and (if item.kind is :doorway and item.stops.low < item.stops.high {
-      dots[item.stops.high] - dots[item.stops.low] > style.door
+      dots[item.stops.high] - dots[item.stops.low] > opening(item.has_posts, style)
     })
     and (if item.kind is :label {
       start = dots[item.stops.low] - item.before
@@ -276,8 +281,15 @@ spec fn is_placed(
   spans.size == features.size
     and beside.size == features.size
     and style.label_cells.size == features.size
+    and style.has_posts.size == features.size
     and (every i in 0..features.size {
-      feature_is_placed(features[i], style.label_cells[i], spans[i], axis, style.door)
+      feature_is_placed(
+        features[i],
+        style.label_cells[i],
+        spans[i],
+        axis,
+        opening(style.has_posts[i], style),
+      )
     })
     and every i in 0..features.size, j in 0..features.size {
       pair_is_placed(
@@ -310,12 +322,20 @@ proof fn spacing_places_features(
   }
 
   require every i in 0..features.size { is_at(spans[i], items[i], dots) }
+  require style.has_posts.size == features.size
+  require every i in 0..features.size { items[i].has_posts == style.has_posts[i] }
   require is_spaced(items, dots, axis, style)
   require shifts_odd_labels(items, features, axis, style.label_cells)
   claim is_placed(features, spans, axis, beside, style)
 
   prove every i in 0..features.size {
-    feature_is_placed(features[i], style.label_cells[i], spans[i], axis, style.door)
+    feature_is_placed(
+      features[i],
+      style.label_cells[i],
+      spans[i],
+      axis,
+      opening(style.has_posts[i], style),
+    )
   }
 
   prove every i in 0..features.size {

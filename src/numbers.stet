@@ -1,5 +1,5 @@
 // Finds the number in a name such as Room 101, and spells it for the map.
-import ./page_promises { is_number_of, number_starts_at, spells_number }
+import ./page_promises { has_number, is_number_of, number_starts_at, share_number, spells_number }
 
 // A name's number is its last word, if that's only digits. It stays as text, since it may have
 // leading zeros, and be too large for an Int.
@@ -9,6 +9,10 @@ pub fn number_in(name: Str) -> Text? {
     if number_starts_at(start, name) { result is some(digits) and digits.size == name.size - start }
   }
 
+  claim every digits: Text {
+    if is_number_of(digits, name) { result == digits }
+  }
+
   (first, last) = name.cut_last(' ')
   word = last else first
   if word != "" and word.bytes.all(byte => byte is '0'..='9') { word } else { none }
@@ -16,9 +20,25 @@ pub fn number_in(name: Str) -> Text? {
 
 // The number of each name, unless it has more than `most_digits`, or another name has it too.
 pub fn own_numbers(names: [Text], most_digits: Int) -> Map<Text, Text> {
+  claim every name, digits in result { is_number_of(digits, name) and digits.size <= most_digits }
+  claim every name in names {
+    result.has(name)
+      == (has_number(name, most_digits) and not names.any(other => share_number(name, other)))
+  }
+
   repeated = repeated_numbers(names)
   var by_name = Map<Text, Text>()
-  for name in names {
+  for done, name in names {
+    invariant every given, digits in by_name {
+      is_number_of(digits, given) and digits.size <= most_digits and not repeated.has(digits)
+    }
+
+    invariant every earlier in names[..done], digits: Text {
+      if is_number_of(digits, earlier) and digits.size <= most_digits and not repeated.has(digits) {
+        by_name.has(earlier)
+      }
+    }
+
     digits = number_in(name) else continue
     if digits.size <= most_digits and not repeated.has(digits) { by_name[name] = digits }
   }
@@ -28,13 +48,30 @@ pub fn own_numbers(names: [Text], most_digits: Int) -> Map<Text, Text> {
 
 // The numbers that different names have. One name may be given any number of times.
 fn repeated_numbers(names: [Text]) -> Set<Text> {
+  claim every digits: Text { result.has(digits) == is_repeated(digits, names) }
+
   var first_names = Map<Text, Text>(), repeated = Set<Text>()
-  for name in names {
+  for done, name in names {
+    invariant every digits, first in first_names {
+      names[..done].has(first) and is_number_of(digits, first)
+    }
+
+    invariant every digits: Text { repeated.has(digits) == is_repeated(digits, names[..done]) }
+    invariant every earlier in names[..done], digits: Text {
+      if is_number_of(digits, earlier) { first_names.has(digits) }
+    }
+
     digits = number_in(name) else continue
     if first_names.get_or_insert(digits, name) != name { repeated.add(digits) }
   }
 
   repeated
+}
+
+spec fn is_repeated(digits: Str, names: [Text]) -> Bool {
+  any a in names, b in names {
+    a != b and is_number_of(digits, a) and is_number_of(digits, b)
+  }
 }
 
 // The number sign and then each digit's letter, in Braille ASCII.

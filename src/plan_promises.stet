@@ -64,6 +64,12 @@ pub spec fn is_faultless(written: [Feature]) -> Bool {
     }
 }
 
+pub spec fn doors_are_lines(features: [Feature]) -> Bool {
+  every door in features {
+    if door.kind is :doorway { is_line(door.box) }
+  }
+}
+
 pub spec fn doors_are_apart(written: [Feature]) -> Bool {
   every i in 0..written.size, j in 0..i {
     if written[i].kind is :doorway and written[j].kind is :doorway {

@@ -64,12 +64,14 @@ pub spec fn has_point(box: Box, x: Int, y: Int) -> Bool {
   box.across.low <= x <= box.across.high and box.down.low <= y <= box.down.high
 }
 
-// All of the promises below about a whole drawing, apart from the size of its labels.
+// All of the promises below about a whole drawing, apart from the size of its labels and the room
+// for posts.
 pub spec fn is_faithful(features: [Feature], boxes: [Box], gap: Int, door: Int) -> Bool {
   boxes.size == features.size
     and (every box in boxes { box.across.low >= 0 and box.down.low >= 0 })
     and keeps_joints(features, boxes)
     and keeps_gaps(features, boxes, gap)
+    and keeps_cells_beside_labels(features, boxes)
     and keeps_order(features, boxes)
     and never_reverses(features, boxes)
     and keeps_label_order(features, boxes)
@@ -92,6 +94,15 @@ pub spec fn keeps_gaps(features: [Feature], boxes: [Box], gap: Int) -> Bool {
     touch(features[i].box, features[j].box)
       or apart(boxes[i].across, boxes[j].across, gap)
       or apart(boxes[i].down, boxes[j].down, gap)
+  }
+}
+
+// What doesn't meet a label is off its line, or has two blank columns between them.
+pub spec fn keeps_cells_beside_labels(features: [Feature], boxes: [Box]) -> Bool {
+  every i in 0..features.size, j in 0..features.size {
+    if features[i].kind is :label and not touch(features[i].box, features[j].box) {
+      apart(boxes[i].across, boxes[j].across, 2) or apart(boxes[i].down, boxes[j].down, 0)
+    }
   }
 }
 
@@ -159,6 +170,21 @@ pub spec fn keeps_doorways(features: [Feature], boxes: [Box], width: Int) -> Boo
     if features[i].kind is :doorway {
       is_wide(features[i].box.across, boxes[i].across, width)
         and is_wide(features[i].box.down, boxes[i].down, width)
+    }
+  }
+}
+
+// One that `has_posts` has two more.
+pub spec fn keeps_room_for_posts(
+  features: [Feature],
+  boxes: [Box],
+  width: Int,
+  has_posts: [Bool],
+) -> Bool {
+  has_posts.size == features.size and every i in 0..features.size {
+    if features[i].kind is :doorway and has_posts[i] {
+      is_wide(features[i].box.across, boxes[i].across, width + 2)
+        and is_wide(features[i].box.down, boxes[i].down, width + 2)
     }
   }
 }
