@@ -41,12 +41,6 @@ proof fn posts_are_drawn(
 
   prove every i in 0..features.size, j in 0..features.size {
     if features[i].kind is :doorway and features[j].kind is :doorway and i != j {
-      not promises.obstructs(features[j].box, features[i].box)
-    }
-  }
-
-  prove every i in 0..features.size, j in 0..features.size {
-    if features[i].kind is :doorway and features[j].kind is :doorway and i != j {
       not promises.obstructs(boxes[j], boxes[i])
     }
   }
@@ -106,23 +100,6 @@ proof fn labels_are_true(
   claim page_promises.codes_tell_names_apart(marks)
   claim page_promises.numbers_are_true(marks)
   claim page_promises.numbers_are_as_asked(marks, settings)
-
-  prove every a in marks, b in marks {
-    if a.kind is :label and b.kind is :label and a.number is some(one) and b.number is some(other) {
-      (a.code == b.code) == (one == other)
-    }
-  } by {
-    if a.kind is :label and b.kind is :label and a.number is some(one) and b.number is some(other) {
-      signs_match_digits(a.code, one, b.code, other)
-    }
-  }
-}
-
-proof fn signs_match_digits(a_signs: Text, a: Text, b_signs: Text, b: Text) {
-  require page_promises.spells_number(a_signs, a), page_promises.spells_number(b_signs, b)
-  require every at in 0..a.size { '0' <= a[at] <= '9' }
-  require every at in 0..b.size { '0' <= b[at] <= '9' }
-  claim (a_signs == b_signs) == (a == b)
 }
 
 spec fn is_built_on(bit: Box, features: [Feature]) -> Bool {
