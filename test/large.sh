@@ -62,6 +62,29 @@ awk 'BEGIN {
 "$PROGRAM" row --from 'Door 0' --to 'Room 1599' > row.out
 [ "$(grep -c '^Follow the left wall, pass 0 doorways, ' row.out)" = 1599 ]
 
+# A corridor with 1,600 doors across it, where every room shares its number with a stair. Each name
+# has its own letters, and each door has a post under the top wall.
+awk 'BEGIN {
+  print "room -2 0 3200 2"
+  for (at = 0; at < 1600; at++) {
+    print "door", 2 * at, 0, 2 * at, 2
+    print "label", 2 * at + 1, 1, (at % 2 ? "Room" : "Stair"), int(at / 2)
+  }
+}' > corridor
+"$PROGRAM" corridor --numbers --gap 1 > corridor.out
+[ "$(sed -n 's/^\([a-z][a-z][a-z]\): .*/\1/p' corridor.out | sort -u | wc -l)" = 1600 ]
+LC_ALL=C awk 'BEGIN { RS = "\f"; FS = "\n" }
+  { for (i = 1; i <= NF; i++) line[NR - 1, i] = $i }
+  END {
+    for (i = 1; (0, i) in line; i++) {
+      if (line[0, i] !~ /^Doorway: /) continue
+      split(line[0, i], word, /[:,. ]+/)  # Doorway map 1 lines 3 to 5 cell 7
+      cell = substr(line[word[3], word[5]], 3 * word[9] - 2, 3)
+      if (cell == "⠋" || cell == "⠙") found++
+    }
+    exit found != 1600
+  }' corridor.out
+
 # A hall round a row of 1,600 booths that runs corner to corner, and one more at its middle. They cut
 # its floor into ten million pieces, and the name has to be drawn in the largest, at the top right.
 awk 'BEGIN {
