@@ -1,16 +1,9 @@
 # Notes
 
 ## Open questions
-- **What if a number is too long for a line of the page?** With its sign, a number of 12 digits
-  doesn't fit in 12 cells. Cutting it would break rules 5 and 13, and a longer line rule 7. We give
-  that name letters, and don't refuse the plan. It chooses after the other names, so it takes none
-  of theirs, but it counts toward the 576.
 - **Does a door at right angles to a doorway count as a wall, for its posts?** We say no. Only a
-  wall that's left standing does. Where two doors meet in a corner, the dot between them is the end
-  of both, and can be felt without a post.
-- **Where do two-cell labels lie if they'd have three letters without `--numbers`?** That takes more
-  than 576 names. They can't lie on just the same cells, so we lay the plan out for two, and its
-  walls may move.
+  wall that's left standing does. So a door across a corridor gets none if it ends on the one dot
+  between two other doors. That dot is raised, but only the key says that a third door ends there.
 
 ## Rules that must always hold
 1. Walls that meet in the building meet under my finger.
@@ -31,16 +24,19 @@
     the one I'm given.
 12. A doorway's side is never named after a label in another space.
 13. A number under my finger is the very number in that place's name.
-14. Without `--numbers`, every page is just as it was before there was such an option, except where
-    a rule below needs it to differ.
+14. Without `--numbers`, every page is just as it was before there was such an option, except for
+    the way that a route starts, posts, labels that a name spells, and the cells beside a label.
 15. A route's words never leave me to guess which way to go through its first doorway.
 16. I can feel both ends of every doorway, with the width that I chose blank between them.
 17. A label on the map stands for just one name.
 
 ## Other rules
 - A line of a plan ends at LF, CR LF, CR or any other of Unicode's line breaks, such as a form feed.
+- A `#` after a name is part of that name, and so is a zero-width space, so either can change its
+  number. A right-to-left mark is refused as a control character.
 - Walls along one line that touch or overlap count as one wall. Walls meet only if their coordinates
-  match exactly, so a gap of 0.001 is drawn as a gap.
+  match exactly, so a gap of 0.001 is drawn as a gap. It joins two spaces, and a route may go
+  through it, with no warning.
 - A wall that's left of or above another stays so by at least one dot, even if they're nearly in
   line. That can cost a page.
 - A doorway that's wider than a page runs on over the page's edge, and the key says so. That happens
@@ -66,7 +62,8 @@
 - Where there's room, the map that the key names for a doorway has two more dots of wall beyond each
   of its ends. Scale comes first, so spreading can stretch a very wide doorway until an end is one
   dot at the edge.
-- A page with nothing on it is left out. Maps are numbered in reading order.
+- A page with nothing on it is left out, but one that a doorway's opening runs over is kept, even if
+  it's blank. Maps are numbered in reading order.
 - A label has two letters, taken from its name where they can be, or three if more than 576 names
   need letters. One of them is from k to z, so that it doesn't feel like a wall. The same name
   always has the same label.
@@ -75,9 +72,11 @@
 - With `--numbers`, a name whose last word is only the digits 0 to 9 is labeled by the number sign
   and those digits, with any leading zeros, unless they're too long or another name's too. Names
   without a number get the letters that they'd have if the numbered names weren't in the plan.
+- A name that gets letters in place of its number counts toward the 576.
 - The key lists numbers first, from the lowest, and of two that are equal the one with fewer digits.
   Letters follow. Entries with the same label are in the file's order.
-- Each label takes only its own cells. So if all have two, `--numbers` moves nothing.
+- Each label takes only its own cells. So if all have two, `--numbers` moves nothing, unless
+  they'd have three letters without it. Then the plan is laid out for two, and its walls may move.
 - Labels that are one above another are centered on each other. Whole cells can't center an odd
   number of cells on an even number, so there the odd one is one dot to the right.
 - A doorway's name is only in the key, which lists every doorway once, from the top down and then
@@ -100,3 +99,4 @@
 - `--brf` refuses a name that it can't spell: it knows ASCII, English curly quotes, typographic
   hyphens and dashes, and the common accents. A single quote is spelled as an apostrophe. That's a
   mistake in the plan, so it's reported before any fault in the names for `--from` or `--to`.
+- In a BRF key, a question mark that stands alone has the same sign as an opening quote.

@@ -60,8 +60,8 @@ just the letters of a possible label, ignoring case, spaces and full stops, that
 it, or for the earliest of several such names. So WC or W.C. is wc, wherever it is in the file.
 Other names choose from what's left.
 
-Even with `--gap 1`, a label has a whole blank cell to its left and right, so that a wall on its line
-can't be read as one of its letters. Every other gap may still be one dot.
+Even with `--gap 1`, a label has a whole blank cell to its left and right, so that a wall on its
+line can't be read as one of its letters. Every other gap may still be one dot.
 
 ## Posts
 
@@ -215,14 +215,15 @@ every choice of options. Three things that a reader always relies on are only te
 
 - Walls that meet still meet.
 - Walls, doorways and labels that don't meet have at least the chosen gap between them, even corner
-  to corner.
+  to corner. A label also has a whole blank cell between it and anything else on its line.
 - The ends of walls and doorways keep exactly their order, across and down.
 - A label's middle never passes one of those ends, or another label's middle. It stays in line with
   any that's straight above or below it, or within one dot if labels of odd and even lengths are in
   that line.
-- Every doorway is at least the chosen width, with a wall's dot at each end and none between.
+- Every doorway has a wall's dot at each end. It has a post inside each just if a wall at right
+  angles meets both ends. The rest of it is blank, and is at least the chosen width.
 - Every label is on whole cells of one line. A name always has the same label, and no other name has
-  its letters. Two names may share a number, as Room 5 and Ward 5 do.
+  that label, whether it's letters or a number.
 - A label's dots are inside every room that its point is in, and outside every other room. So a
   room's name is drawn in that room, and clear of its inner rooms. It can still land in a space
   that `wall` lines enclose, or in a room that only partly overlaps.
@@ -234,11 +235,11 @@ every choice of options. Three things that a reader always relies on are only te
   too long for one map. Spreading a plan out to fill its pages never makes a doorway too long. That
   doorways are kept short before that is only tested.
 - On each map, a whole label's cells are its letters or its number, and any other dot is raised just
-  where a wall is.
+  where a wall or a post is.
 - A number on a map is the number sign and then every digit of its own name's last word. Any other
   label is only letters.
-- With `--numbers`, every name that has a number is labeled by it, if a line can hold it. Without
-  the option, none is.
+- With `--numbers`, every name that has a number is labeled by it, just if a line can hold it and
+  no other name has it. Without the option, none is.
 - No map has more lines than the page, or a line that's too long, and nor has any page of the key in
   a BRF file. That proof assumes fewer than ten million maps, since a longer number wouldn't fit in
   a heading of 12 cells.
@@ -261,8 +262,10 @@ label and each side of a doorway. Finding those spaces is only tested.
 - Splitting the file into lines and words, reading names and the title, refusing just the lines that
   are malformed, and the wording of each refusal. The proofs and the code read a decimal with the
   same library call.
-- Which piece of floor a name takes, and which letters stand for it.
-- That numbers of one digit move nothing, and that pages without `--numbers` are as they were.
+- Which piece of floor a name takes, and which letters stand for it. That includes keeping a label
+  for the name that spells it, and the order that names choose in.
+- That numbers of one digit move nothing, and that pages without `--numbers` are otherwise as they
+  were.
 - How few pages a plan takes, how near to scale it is, leaving out blank pages, and the two dots of
   wall that are kept beside a doorway.
 - The maps' headings, the key's order, its spelling in braille, and where a BRF key's lines break.
@@ -276,9 +279,10 @@ It does that with letters, and with numbers of 1 to 13 digits.
 
 Another test draws buildings on squared paper, floods them to find their spaces, and has a walker
 feel along the walls and try every way from each doorway to each name. The key has to give the same
-sides and the same routes, word for word.
+sides and the same routes, word for word, and each first step has to leave just one way to go. One
+more test feels along every doorway of such buildings for its posts.
 
-A script draws a building of 1,600 rooms, with a route to each and with their numbers, and a hall
-with 1,600 inner rooms, which take a second or two each.
+A script draws a building of 1,600 rooms, with a route to each and with their numbers, a corridor
+with 1,600 doors across it, and a hall with 1,600 inner rooms, which take a second or two each.
 
 The output hasn't been tried on an embosser, or by a braille reader.

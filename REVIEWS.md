@@ -1,5 +1,8 @@
 # Reviews
 
+The owner has decided every gap below. The second review's gaps 1 to 4 are fixed, and the rest are
+settled as the program works.
+
 ## 2027-01-07, of a900d9e: no bug found
 
 ### What I tried

@@ -75,7 +75,7 @@ test "a doorway that no page can hold stays open over the edges" {
   }
 }
 
-// See the open questions in NOTES.md.
+// NOTES.md says how rule 6 is measured.
 test "on the shortest page, one label beside a doorway can make it too long" {
   plan = "wall 0 0 0 4\nwall 5 0.5 6 0.5\ndoor 0 1 0 2 Hatch\nlabel 3 2 Desk"
   (lines, pages) = each((5, 2), (6, 1))
