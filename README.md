@@ -163,6 +163,9 @@ door 1 3 2 3 Way in
 X grows to the right and Y downward, in any unit, with up to three decimals. Walls have no
 thickness, so give their center lines.
 
+A plan is refused if it has no walls, if two doors overlap or cross, if a door lacks a wall at either
+end, if a wall runs into the middle of a door, or if a label is on a wall, a door or another label.
+
 ### Rooms within rooms
 
 A room's *inner rooms* are the other `room` lines, named or not and anywhere in the file, that lie
@@ -180,8 +183,27 @@ room 11 7 16 13 Lifts
 
 A named room that its inner rooms fill is refused, because it has no floor of its own.
 
-Spaces that are enclosed by `wall` lines, and rooms that only partly overlap, aren't inner rooms, so
-a name can land in one. There, leave the room unnamed and use `label`, which never moves.
+## Limits
+
+- **A wall that stops just short leaves a crack.** Walls meet only if their coordinates match
+  exactly, so even a gap of 0.001 is drawn as a gap. It joins two spaces, and a route may go through
+  it, with no warning.
+- **A room's name can land in another space.** A space that `wall` lines enclose isn't an inner room,
+  and nor is a room that only partly overlaps, so a name can land in either. Sides and routes follow
+  it there. To avoid that, leave the room unnamed and use `label`, which never moves.
+- **A comment after a name is part of that name,** and so is a zero-width space. Either can change
+  the room's number, so `Room 7 # was 12` is labeled 12. Give a comment a line of its own.
+- **Doors that are a little out of line can cost many pages.** A wall or a door's end that's left of
+  or above another stays so by at least one dot, however nearly in line they are. Where you can, give
+  such doors the same coordinates.
+- **Routes know nothing of private rooms, locked doors, stairs or other floors.** A route may use any
+  doorway in the plan.
+- **`--brf` refuses a name that it can't spell,** such as one with ß. It knows ASCII, English curly
+  quotes, typographic hyphens and dashes, and the common accents.
+- **A door that ends on the lone dot between two other doors gets no posts.** Doors side by side have
+  one raised dot between them, and that doesn't count as a wall at right angles. Only the key says
+  that a third door ends there.
+- **The output hasn't been tried on an embosser, or by a braille reader.**
 
 ## What's proved, and what's tested
 
@@ -284,5 +306,3 @@ more test feels along every doorway of such buildings for its posts.
 
 A script draws a building of 1,600 rooms, with a route to each and with their numbers, a corridor
 with 1,600 doors across it, and a hall with 1,600 inner rooms, which take a second or two each.
-
-The output hasn't been tried on an embosser, or by a braille reader.

@@ -1,5 +1,5 @@
 // Runs the command on ragged plans, with loose walls, rooms within rooms and blank pages, and
-// measures rules 1 to 8, 13 and 17 of NOTES.md on the printed dots. The program is only asked which
+// measures rules 1 to 8 of NOTES.md on the printed dots. The program is only asked which
 // lines of a plan it accepts.
 import random
 import server/scenarios { run_command }
@@ -348,7 +348,7 @@ fn Options.text(self) -> Text {
   "--cells {@cells} --lines {@lines} --gap {@gap} --door {@door} {numbers}"
 }
 
-// Rules 5, 13 and 17. The label is the name's number just if that was asked for, a line can hold it
+// Rules 5 and 8. The label is the name's number just if that was asked for, a line can hold it
 // and no other name has it.
 fn measure_label(name: Str, plan: Sketch, maps: Table, options: Options) -> Area {
   number = name.cut(' ').1 else panic("every name has a number")
@@ -410,7 +410,7 @@ fn measure(plan: Sketch, options: Options) -> Table {
     }
   }
 
-  // Rule 8.
+  // Rule 5, for rooms' names.
   for (room, name) in names {
     expect scale.drawn(room).contains(name.grown(1))
     for (other, _) in plan.rooms {

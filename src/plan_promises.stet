@@ -50,7 +50,7 @@ pub spec fn keeps_each(kind: Kind, written: [Feature], built: [Feature]) -> Bool
   built.filter(feature => feature.kind == kind) == written.filter(feature => feature.kind == kind)
 }
 
-// The plan has none of the faults that NOTES.md refuses one for.
+// The plan has none of the faults that README.md refuses one for.
 pub spec fn is_faultless(written: [Feature]) -> Bool {
   (any feature in written { feature.kind is :wall })
     and promises.labels_are_alone(written)
