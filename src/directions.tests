@@ -471,3 +471,61 @@ test "it does so too if neither side has a name" with scenarios {
     printed(key, map),
   )
 }
+
+test "a BRF file spells a route, with the accents in its names" with scenarios {
+  plan = """
+    room 0 0 4 3 Hall
+    room 4 0 8 3 Café
+    door 1 3 2 3 Entrée
+    door 4 1 4 2
+    """
+  brf = """
+    ,FLOOR PLAN
+    #A MAP1 #B DOORWAYS4 ,NOT TO
+      SCALE4
+    ,RAISED LINES ARE WALLS4
+      ,DOORWAYS ARE BREAKS IN THEM4
+    ,COUNT LINES FROM THE MAP'S
+      HEADING1 WHICH IS LINE #A4
+
+    ,LABELS
+    CK3 ,CAF^/E1 LINE #G1 CELLS #BC
+      TO #BD4
+    HL3 ,HALL1 LINE #G1 CELLS #H TO
+    \u{c}  #I4
+
+    ,DOORWAYS
+    ,DOORWAY3 LINES #E TO #H1 CELL
+      #AF4 ,LEFT3 ,HALL4 ,RIGHT3
+      ,CAF^/E4
+    ,ENTR^/EE3 LINE #AA1 CELLS #E TO
+      #I4 ,ABOVE3 ,HALL4 ,BELOW3
+      OUTSIDE4
+
+    ,ROUTE FROM ,ENTR^/EE TO ,CAF^/E
+    ,GO THROUGH TO ,HALL4
+    \u{c},FOLLOW THE RIGHT WALL1 PASS #J
+      DOORWAYS1 AND GO THROUGH TO
+      ,CAF^/E3 LINES #E TO #H1 CELL
+      #AF4
+    ,CAF^/E IS HERE3 LINE #G1 CELLS
+      #BC TO #BD4
+    \u{c}MAP #A OF #A
+
+    PCCCCCCCCCCCCCC?CCCCCCCCCCCCCCCL
+    L              _               L
+    L              _               L
+    L                              L
+    L      HL             CK       L
+    L              ;               L
+    L              _               L
+    L              _               L
+    CCCCA   CCCCCCCCCCCCCCCCCCCCCCCA
+    \u{c}
+    """
+  stdout = brf.replace("\n", "\r\n")
+  expect_run("--brf --cells 32 --lines 12 --from Entrée --to Café", plan, CommandResult {
+    exit_code: 0,
+    stdout,
+  })
+}

@@ -3,6 +3,7 @@ import tasks
 import server/scenarios { CommandResult, run_command, start_command }
 import ./braille
 import ./geometry { Axis }
+import ./running
 import ./spelling
 
 const hut = """
@@ -200,6 +201,8 @@ test "a mistake in the plan is reported before a fault in a name" with scenarios
       == (1, "line 7: the label Post is on a wall, so give it another place")
     expect refusal("--from Hatch --to Loft --brf", hut + "\nlabel 1 1 門")
       == (1, "--brf has no braille for 門, so respell that name")
+    expect refusal("--brf --from Hatch --to Loft", "room 0 0 4 3 Straße")
+      == (1, "--brf has no braille for ß, so respell that name")
   })
 }
 
@@ -209,5 +212,54 @@ test "an accent matches whether it's one character or two" with scenarios {
     plan = "room 0 0 4 3 Caf{written}\ndoor 1 3 2 3 Entr{written}e"
     printed = run_command("--from 'Entr{asked}e' --to 'Caf{asked}'", input: plan).stdout
     expect printed.contains("\nRoute from Entrée to Café\n")
+  })
+}
+
+test "a file may have a byte-order mark and CR LF, and its crack and its door are widened"
+    with scenarios {
+  plan = """
+    title Lodge
+
+    # An L of walls, with a crack at its inner corner
+    wall 0 0 6 0 6 2.5 3 2.5 3 5 0 5 0 0
+    wall 3 0 3 2.499
+    label 1.5 2.5 Hall
+    door 1 5 1.001 5 Way in
+    """
+  key = """
+    Lodge
+    1 map, 1 doorway. Not to scale.
+    Raised lines are walls. Doorways are breaks in them.
+    Count lines from the map's heading, which is line 1.
+
+    Labels
+    hl: Hall, line 7, cells 6 to 7.
+
+    Doorways
+    Way in: line 10, cells 3 to 6. Above: Hall. Below: outside.
+    """
+  map = """
+    ⠍⠁⠏.⠼⠁.⠕⠋.⠼⠁
+
+    ⠏⠉⠉⠉⠉⠉⠉⠉⠉⠹⠉⠉⠉⠉⠉⠉⠇
+    ⠇........⠸......⠇
+    ⠇........⠸......⠇
+    ⠇........⠈......⠇
+    ⠇....⠓⠇..⠰⠒⠒⠒⠒⠒⠒⠃
+    ⠇........⠸.......
+    ⠇........⠸.......
+    ⠓⠒⠂..⠒⠒⠒⠒⠚.......
+    """
+  with_tool(() => {
+    scenarios.write_file("lodge.plan", "\u{feff}{plan}\n".replace("\n", "\r\n"))
+    expect run_command("lodge.plan --cells 20 --lines 10 --gap 3 --door 5")
+      == running.printed(key, map)
+  })
+}
+
+test "a page that's too small for a doorway is a wrong option" with scenarios {
+  with_tool(() => {
+    (exit_code, message) = refusal("--lines 5 --door 6", "room 0 0 4 3 Hall")
+    expect exit_code == 2 and message.contains("too small for one doorway")
   })
 }

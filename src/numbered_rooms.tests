@@ -332,3 +332,42 @@ test "names that share a number get letters, and choose them last" with scenario
     """
   expect_run("--numbers --lines 9", plan, printed(key, map))
 }
+
+test "7 and 07 are different numbers, and one that's too long for a line gets letters"
+    with scenarios {
+  plan = """
+    room 0 0 8 3 Room 101
+    room 0 3 8 6 Room 07
+    room 0 6 8 9 Room 7
+    room 0 9 8 12 Room 123456789012
+    """
+  key = """
+    Floor plan
+    1 map, 0 doorways. Not to scale.
+    Raised lines are walls. Doorways are breaks in them.
+    Count lines from the map's heading, which is line 1.
+
+    Labels
+    7: Room 7, line 10, cells 6 to 7.
+    07: Room 07, line 7, cells 6 to 8.
+    101: Room 101, line 4, cells 5 to 8.
+    ro: Room 123456789012, line 13, cells 6 to 7.
+    """
+  map = """
+    ⠍⠁⠏.⠼⠁.⠕⠋.⠼⠁
+
+    ⠏⠉⠉⠉⠉⠉⠉⠉⠉⠉⠉⠹
+    ⠇...⠼⠁⠚⠁...⠸
+    ⠧⠤⠤⠤⠤⠤⠤⠤⠤⠤⠤⠼
+    ⠇..........⠸
+    ⠇....⠼⠚⠛...⠸
+    ⠧⠤⠤⠤⠤⠤⠤⠤⠤⠤⠤⠼
+    ⠇..........⠸
+    ⠇....⠼⠛....⠸
+    ⠇..........⠸
+    ⠏⠉⠉⠉⠉⠉⠉⠉⠉⠉⠉⠹
+    ⠇....⠗⠕....⠸
+    ⠧⠤⠤⠤⠤⠤⠤⠤⠤⠤⠤⠼
+    """
+  expect_run("--numbers --cells 12 --lines 17", plan, printed(key, map))
+}

@@ -78,6 +78,34 @@ test "so does a door that's a whole wall, but not one with a corner at just one 
   expect_run("--cells 24 --lines 14", plan, printed(key, map))
 }
 
+test "a door that ends on the lone dot between two other doors has no posts" with scenarios {
+  plan = """
+    room 0 0 12 2
+    door 5 0 6 0
+    door 6 0 7 0
+    door 6 0 6 2 Fire door
+    """
+  key = """
+    Floor plan
+    1 map, 3 doorways. Not to scale.
+    Raised lines are walls. Doorways are breaks in them.
+    Count lines from the map's heading, which is line 1.
+
+    Doorways
+    Doorway: line 3, cells 10 to 12. Above: outside. Below: an unnamed space.
+    Doorway: line 3, cells 12 to 14. Above: outside. Below: an unnamed space.
+    Fire door: lines 3 to 5, cell 12. Left: an unnamed space. Right: an unnamed space.
+    """
+  map = """
+    ⠍⠁⠏.⠼⠁.⠕⠋.⠼⠁
+
+    ⠏⠉⠉⠉⠉⠉⠉⠉⠉⠉.⠈.⠈⠉⠉⠉⠉⠉⠉⠉⠉⠉⠇
+    ⠇......................⠇
+    ⠓⠒⠒⠒⠒⠒⠒⠒⠒⠒⠒⠒⠒⠒⠒⠒⠒⠒⠒⠒⠒⠒⠒⠃
+    """
+  expect_run("--cells 24 --lines 9", plan, printed(key, map))
+}
+
 // Each page is the narrowest that the command allows for that width.
 test "no plan is refused for its posts, even if they run on over the page" {
   (cells, door, map_count) = each((12, 21, 2), (502, 1000, 1))
