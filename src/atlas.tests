@@ -85,7 +85,8 @@ test "on the shortest page, one label beside a doorway can make it too long" {
 }
 
 fn code_of(name: Str, maps: Atlas) -> Text {
-  maps.marks.first_where(mark => mark.name == name)?.code else panic("it's lost")
+  code = maps.marks.first_where(mark => mark.name == name)?.code else panic("it's lost")
+  code.signs()
 }
 
 test "numbered names don't count toward the 576 that two letters are enough for" {

@@ -50,58 +50,6 @@ proof fn posts_are_drawn(
   }
 }
 
-spec fn are_numbers(numbered: Map<Text, Text>) -> Bool {
-  every name, digits in numbered { page_promises.is_number_of(digits, name) }
-}
-
-spec fn are_own_numbers(numbered: Map<Text, Text>, names: [Text], settings: Settings) -> Bool {
-  (every _, digits in numbered { digits.size < settings.cells }) and every name in names {
-    numbered.has(name)
-      == (settings.numbers
-        and page_promises.has_number(name, settings.cells - 1)
-        and not names.any(other => page_promises.share_number(name, other)))
-  }
-}
-
-spec fn is_labeled(label: Mark, numbered: Map<Text, Text>, letters: Codes) -> Bool {
-  label.number == numbered.get(label.name)
-    and if label.number is some(digits) {
-      page_promises.spells_number(label.code, digits)
-    } else {
-      letters.by_name.get(label.name) == label.code
-    }
-}
-
-// A number's signs are never letters, and two numbers have the same signs just if they have the
-// same digits.
-proof fn labels_are_true(
-  marks: [Mark],
-  names: [Text],
-  numbered: Map<Text, Text>,
-  letters: Codes,
-  settings: Settings,
-) {
-  require every label in marks {
-    if label.kind is :label {
-      names.has(label.name) and is_labeled(label, numbered, letters)
-    }
-  }
-
-  require every name in names {
-    any label in marks { label.kind is :label and label.name == name }
-  }
-
-  require are_numbers(numbered), are_own_numbers(numbered, names, settings)
-  require every _, code in letters.by_name { page_promises.is_letters(code) }
-  require every name, code in letters.by_name {
-    every other, other_code in letters.by_name { code != other_code or name == other }
-  }
-
-  claim page_promises.codes_tell_names_apart(marks)
-  claim page_promises.numbers_are_true(marks)
-  claim page_promises.numbers_are_as_asked(marks, settings)
-}
-
 spec fn is_built_on(bit: Box, features: [Feature]) -> Bool {
   any feature in features {
     promises.is_built(feature) and promises.covers(feature.box, bit)

@@ -1,46 +1,112 @@
 // Chooses the short label that stands for each name on the map.
+part codes_proof
+
 import unicode
-import ./page_promises { is_letters }
+import ./numbers { Digits }
+import ./page_promises { cells_of, feel_alike, is_letters, sign_at }
 
-// Every code has `letters` letters, and no two names have the same one.
-pub data Codes { letters: Int, by_name: Map<Text, Text> }
+pub type Code = number(Digits) | letters(Letters)
+pub type Letters = Text where it.size > 0
 
-const alphabet = "abcdefghijklmnopqrstuvwxyz"
+// The code's cells, in Braille ASCII.
+pub fn Code.signs(self) -> Text {
+  claim result.size == cells_of(self)
+  claim every at in 0..result.size { result[at] == sign_at(self, at) }
 
-// A name that's given twice gets one code. Codes have two letters, unless those would run out.
-pub fn assign(names: [Text]) -> Codes {
-  claim 2 <= result.letters <= 12
-  claim every name in names { result.by_name.has(name) }
-  claim every _, code in result.by_name { code.size == result.letters and is_letters(code) }
-  claim every name, code in result.by_name {
-    every other, other_code in result.by_name { code != other_code or name == other }
+  match self {
+    :number(digits) => numbers.signs_for(digits)
+    :letters(letters) => letters
+  }
+}
+
+// The code as the key prints it.
+pub fn Code.print(self) -> Str {
+  match self {
+    :number(digits) => digits
+    :letters(letters) => letters
+  }
+}
+
+// A name that's given twice gets one code. Part of a number would read as another room's, so a
+// number is only used if a line of `line_cells` holds all of it, with its sign.
+pub fn choose(names: [Text], uses_numbers: Bool, line_cells: Size) -> Map<Text, Code> {
+  claim every name in names {
+    result.get(name) is some(code)
+      and page_promises.is_true_to(code, name)
+      and (code is :number(..))
+        == (uses_numbers and numbers.owns_number(name, names, line_cells - 1))
   }
 
-  distinct_names = Set.of(names)
+  claim every _, code in result { 2 <= cells_of(code) <= max(line_cells, 12) }
+  claim every name, code in result {
+    every other, other_code in result { name == other or not feel_alike(code, other_code) }
+  }
+
+  numbered = if uses_numbers { numbers.own_numbers(names, line_cells - 1) } else { Map() }
+  others = Set.of(names.filter(name => not numbered.has(name)))
+  size = letters_for(others.size)
+  lettered = assign(in_turn(others, size, uses_numbers), size)
+
+  var codes = Map<Text, Code>()
+  for name, digits in numbered { codes[name] = :number(digits) }
+  for name, letters in lettered { codes[name] = :letters(letters) }
+  codes
+}
+
+// Codes have two letters, unless that many `names` would run out of them.
+fn letters_for(names: Size) -> Int {
+  claim 2 <= result <= 12
+
   var letters = 2
-  while 26.pow(letters) - 10.pow(letters) < distinct_names.size {
+  while 26.pow(letters) - 10.pow(letters) < names {
     invariant 2 <= letters <= 12
 
     letters += 1
   }
 
-  // A name such as W.C. chooses first, since a reader would take the code wc for it anyway.
-  var by_name = Map<Text, Text>(), taken = Set<Text>()
-  for name in distinct_names {
-    invariant are_codes(by_name, letters, taken)
+  letters
+}
 
+// The order in which names choose their letters. The earliest name that spells each code, such as
+// W.C., is first, since a reader would take wc for it anyway. Those whose numbers couldn't be used
+// are last, so that they take no letters from the rest.
+fn in_turn(names: Set<Text>, letters: Int, uses_numbers: Bool) -> List<Text> {
+  claim every name in names { result.has(name) }
+  claim every name in result { names.has(name) }
+
+  var first = List<Text>(), middle = List<Text>(), last = List<Text>(), spelled = Set<Text>()
+  for name in names {
     code = letters_of(name)
-    if is_only_letters(name) and code.size == letters and is_free(code, taken) {
-      taken.add(code)
-      by_name[name] = code
+    if is_only_letters(name) and code.size == letters and is_free(code, spelled) {
+      spelled.add(code)
+      first.push(name)
+    } else if uses_numbers and numbers.number_in(name) is not none {
+      last.push(name)
+    } else {
+      middle.push(name)
     }
   }
 
-  var serial = 0
-  for name in distinct_names {
-    invariant are_codes(by_name, letters, taken)
+  first + middle + last
+}
 
-    if by_name.has(name) { continue }
+const alphabet = "abcdefghijklmnopqrstuvwxyz"
+
+// Gives each name in turn its best reminder that's still free, or else the next code that is.
+fn assign(names: [Text], letters: Int) -> Map<Text, Text> {
+  proved require 2 <= letters <= 12
+  claim every name in names { result.has(name) }
+  claim every name, code in result {
+    names.has(name) and code.size == letters and is_letters(code)
+  }
+
+  claim every name, code in result {
+    every other, other_code in result { code != other_code or name == other }
+  }
+
+  var by_name = Map<Text, Text>(), taken = Set<Text>(), serial = 0
+  for name in names {
+    invariant are_codes(by_name, letters, taken)
 
     var code: Text =
       reminders(name, letters).first_where(each_code => is_free(each_code, taken)) else ""
@@ -55,17 +121,7 @@ pub fn assign(names: [Text]) -> Codes {
     by_name[name] = code
   }
 
-  Codes { letters, by_name }
-}
-
-// Each code so far has that many `letters`, is `taken`, and is only one name's.
-spec fn are_codes(by_name: Map<Text, Text>, letters: Int, taken: Set<Text>) -> Bool {
-  every name, code in by_name {
-    code.size == letters
-      and is_letters(code)
-      and taken.has(code)
-      and every other, other_code in by_name { code != other_code or name == other }
-  }
+  by_name
 }
 
 // The letters a to j have no dot in the bottom row. A code made only of those, such as cc, can feel
@@ -75,7 +131,7 @@ fn is_free(code: Str, taken: Set<Text>) -> Bool {
 }
 
 // Codes that would remind a reader of the name, best first: its initials, its first letters, and
-// then its first letters with another ending.
+// then its first letters with another ending. So a name that spells a code has that one first.
 fn reminders(name: Str, letters: Int) -> List<Text> {
   claim every code in result { code.size == letters and is_letters(code) }
 

@@ -1,17 +1,23 @@
+fn letters_by_name(names: [Text]) -> Map<Text, Text> {
+  codes = choose(names, uses_numbers: false, line_cells: 40)
+  Map.of_pairs(codes.map((name, code) => (name, code.signs())))
+}
+
 test "a code recalls its name, and has a dot in the bottom row" {
-  codes = assign(["Waiting room", "Reception", "Records", "Café", "Reception", "Étage", "101"])
-  expect codes.by_name.values() == ["wr", "re", "rc", "ck", "et", "ak"]
+  codes =
+    letters_by_name(["Waiting room", "Reception", "Records", "Café", "Reception", "Étage", "101"])
+  expect codes.values() == ["wr", "re", "rc", "ck", "et", "ak"]
 }
 
 test "codes grow to three letters just when two run out" {
   (count, letters) = each((576, 2), (577, 3))
-  codes = assign(List.filled_by(count, number => "Room {number}"))
-  expect Set.of(codes.by_name.values()).size == count
-  expect codes.letters == letters and codes.by_name.all((_, code) => code.size == letters)
+  codes = letters_by_name(List.filled_by(count, number => "Room {number}"))
+  expect Set.of(codes.values()).size == count
+  expect codes.all((_, code) => code.size == letters)
 }
 
 test "any names get different codes of two letters" (names: List<Text>) {
-  codes = assign(names).by_name
+  codes = letters_by_name(names)
   expect names.all(name => codes.has(name))
   expect Set.of(codes.values()).size == codes.size
   expect codes.all((_, code) => code.size == 2 and code.bytes.all(byte => byte is 'a'..='z'))
@@ -52,17 +58,18 @@ fn Word.label(self, letters: Int) -> Text? {
 }
 
 test "a label that any names spell goes to the earliest of them" (words: List<Word>) {
-  crowd = List.filled_by(each(0, 577), number => "Ward {number}")
-  codes = assign(crowd + words.map(word => word.name()))
+  (count, letters) = each((0, 2), (577, 3))
+  crowd = List.filled_by(count, number => "Ward {number}")
+  codes = letters_by_name(crowd + words.map(word => word.name()))
   for word in words {
-    expect codes.by_name.get(word.name()) is some(code) and code.bytes.any(letter => letter >= 'k')
-    label = word.label(codes.letters) else continue
-    earliest = words.first_where(other => other.label(codes.letters) == label) else word
-    expect codes.by_name.get(earliest.name()) == label
+    expect codes.get(word.name()) is some(code) and code.bytes.any(letter => letter >= 'k')
+    label = word.label(letters) else continue
+    earliest = words.first_where(other => other.label(letters) == label) else word
+    expect codes.get(earliest.name()) == label
   }
 }
 
 test "a name that isn't just a label's letters takes none from an earlier name" {
   name = each("W-C", "WC2", "WĆ", "WC!", "WCs", "W")
-  expect assign(["Wine cellar", name]).by_name.get("Wine cellar") == "wc"
+  expect letters_by_name(["Wine cellar", name]).get("Wine cellar") == "wc"
 }

@@ -2,20 +2,19 @@
 part drawing_proof
 
 import ./braille { Cell }
+import ./codes { Code }
 import ./geometry { Box }
 import ./page_promises { fills_window, is_raised }
 import ./plan_file { Kind }
 import ./promises { has_point }
 
-// A feature in its place on the dots. Only a label has a `code`, which is its cells in Braille
-// ASCII. If those spell a number, `number` has its digits. A doorway that `has_posts` has a raised
-// dot just inside each end.
+// A feature in its place on the dots. Only a label has a `code`. A doorway that `has_posts` has a
+// raised dot just inside each end.
 pub data Mark {
   kind: Kind,
   dots: Box,
   name: Text = "",
-  code: Text = "",
-  number: Text? = none,
+  code: Code? = none,
   has_posts: Bool = false,
 }
 
@@ -89,14 +88,15 @@ fn raise(edit cell: Cell, column: Int, row: Int) {
 }
 
 fn write_label(edit lines: List<List<Cell>>, label: Mark, window: Box) {
-  proved require fills_window(lines, window), page_promises.has_cell_per_letter(label)
+  proved require fills_window(lines, window), page_promises.has_cell_per_sign(label)
   proved require page_promises.shows_whole(window, label.dots)
   claim fills_window(lines, window)
   claim page_promises.spells(lines, window, label)
   claim keeps_cells_outside(lines, old lines, window, label.dots)
 
   cells = label.dots.in_cells()
-  for index, letter in braille.from_ascii(label.code) {
-    lines[cells.down.low - window.down.low][cells.across.low - window.across.low + index] = letter
+  code = label.code else panic("a label has a code")
+  for index, sign in braille.from_ascii(code.signs()) {
+    lines[cells.down.low - window.down.low][cells.across.low - window.across.low + index] = sign
   }
 }

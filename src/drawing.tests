@@ -2,7 +2,7 @@ test "a window shows its part of a wall, and only whole labels" {
   marks = [
     Mark { kind: :wall, dots: Box.between(0, 1, 6, 1) },
     Mark { kind: :wall, dots: Box.between(6, 1, 6, 5) },
-    Mark { kind: :label, dots: Box.between(0, 3, 3, 5), code: "wc" },
+    Mark { kind: :label, dots: Box.between(0, 3, 3, 5), code: :letters("wc") },
   ]
   expect draw(marks, Box.between(0, 0, 3, 1)).map(braille.to_unicode) == ["⠒⠒⠒⠆", "⠺⠉\u{2800}⠇"]
   expect draw(marks, Box.between(1, 0, 2, 1)).map(braille.to_unicode) == ["⠒⠒", "\u{2800}\u{2800}"]

@@ -1,6 +1,7 @@
 // Words the key, which tells the reader how the maps join, where each label and doorway is, where
 // the doorways lead, and how to walk each route.
 import ./atlas { Atlas }
+import ./codes { Code }
 import ./drawing { Mark }
 import ./fitting { Sheet, flank_dots, heading_lines }
 import ./floor { Doorway }
@@ -12,7 +13,7 @@ import ./spelling
 
 // Returns a line for each entry, and an empty one between sections.
 pub fn entries(maps: Atlas, routes: [Route] = []) -> List<Text> {
-  labels = maps.marks.filter(mark => mark.kind is :label).sorted_by(label => rank(label))
+  labels = maps.marks.filter(mark => mark.kind is :label).sorted_by(label => rank(code_of(label)))
   doorways = maps.floor.doorways
 
   var lines: List<Text> = [
@@ -23,19 +24,20 @@ pub fn entries(maps: Atlas, routes: [Route] = []) -> List<Text> {
   ]
   if maps.sheets.size > 1 { lines += section("Maps", joins(maps.sheets)) }
   lines += section("Labels", labels.map(label => {
-    "{label.number else label.code}: {label.name}, {places(label, maps.sheets)}."
+    "{code_of(label).print()}: {label.name}, {places(label, maps.sheets)}."
   }))
 
   lines += section("Doorways", doorways.map(doorway => doorway_entry(doorway, maps)))
   lines + routes.flat_map(route => directions(route, maps))
 }
 
+fn code_of(label: Mark) -> read Code { label.code else panic("a label has a code") }
+
 // Numbers come before letters.
-fn rank(label: Mark) -> (Bool, (Int, Str, Int)) {
-  if label.number is some(digits) {
-    (false, numbers.rank(digits))
-  } else {
-    (true, (0, label.code[..], 0))
+fn rank(code: Code) -> (Bool, (Int, Str, Int)) {
+  match code {
+    :number(digits) => (false, numbers.rank(digits))
+    :letters(letters) => (true, (0, letters[..], 0))
   }
 }
 

@@ -1,5 +1,7 @@
 // Finds the number in a name such as Room 101, and spells it for the map.
-import ./page_promises { has_number, is_number_of, number_starts_at, share_number, spells_number }
+import ./page_promises { has_number, is_number_of, number_starts_at, share_number }
+
+pub type Digits = Text where it.size > 0 and it.bytes.all(byte => byte is '0'..='9')
 
 // A name's number is its last word, if that's only digits. It stays as text, since it may have
 // leading zeros, and be too large for an Int.
@@ -21,10 +23,7 @@ pub fn number_in(name: Str) -> Text? {
 // The number of each name, unless it has more than `most_digits`, or another name has it too.
 pub fn own_numbers(names: [Text], most_digits: Int) -> Map<Text, Text> {
   claim every name, digits in result { is_number_of(digits, name) and digits.size <= most_digits }
-  claim every name in names {
-    result.has(name)
-      == (has_number(name, most_digits) and not names.any(other => share_number(name, other)))
-  }
+  claim every name in names { result.has(name) == owns_number(name, names, most_digits) }
 
   repeated = repeated_numbers(names)
   var by_name = Map<Text, Text>()
@@ -44,6 +43,10 @@ pub fn own_numbers(names: [Text], most_digits: Int) -> Map<Text, Text> {
   }
 
   by_name
+}
+
+pub spec fn owns_number(name: Str, names: [Text], most_digits: Int) -> Bool {
+  has_number(name, most_digits) and not names.any(other => share_number(name, other))
 }
 
 // The numbers that different names have. One name may be given any number of times.
@@ -77,7 +80,8 @@ spec fn is_repeated(digits: Str, names: [Text]) -> Bool {
 // The number sign and then each digit's letter, in Braille ASCII.
 pub fn signs_for(digits: Str) -> Text {
   proved require every digit in digits.bytes { '0' <= digit <= '9' }
-  claim spells_number(result, digits)
+  claim result.size == digits.size + 1 and result[0] == '#'
+  claim every at in 0..digits.size { result[at + 1] == page_promises.letter_for(digits[at]) }
 
   var signs = "#"
   for digit in digits.bytes { signs.push_char(Char("jabcdefghi"[digit - '0'])) }

@@ -2,6 +2,7 @@
 // These share no logic with the code that they judge.
 import ./atlas { Atlas }
 import ./braille { Cell }
+import ./codes { Code }
 import ./drawing { Mark }
 import ./fitting { Settings, Sheet }
 import ./geometry { Box, Span }
@@ -25,7 +26,7 @@ pub spec fn is_atlas_of(maps: Atlas, features: [Feature], settings: Settings) ->
     and labels_are_whole(maps)
     and labels_stand_alone(maps.marks)
     and codes_tell_names_apart(maps.marks)
-    and numbers_are_true(maps.marks)
+    and codes_are_true(maps.marks)
     and numbers_are_as_asked(maps.marks, settings)
 }
 
@@ -71,7 +72,7 @@ pub spec fn is_open_between(raised: Int, doorway: Box, marks: [Mark], width: Int
 pub spec fn labels_are_whole(maps: Atlas) -> Bool {
   every label in maps.marks {
     if label.kind is :label {
-      label.code.size >= 2 and any sheet in maps.sheets { shows_whole(sheet.window, label.dots) }
+      any sheet in maps.sheets { shows_whole(sheet.window, label.dots) }
     }
   }
 }
@@ -90,21 +91,28 @@ pub spec fn labels_stand_alone(marks: [Mark]) -> Bool {
 // A name always has the same label, and no other name has it.
 pub spec fn codes_tell_names_apart(marks: [Mark]) -> Bool {
   every a in marks, b in marks {
-    if a.kind is :label and b.kind is :label { (a.name == b.name) == (a.code == b.code) }
+    if a.code is some(one) and b.code is some(other) {
+      (a.name == b.name) == feel_alike(one, other)
+    }
   }
 }
 
-// A label is either the very number that ends its name, or only letters, which can't be read as
-// one.
-pub spec fn numbers_are_true(marks: [Mark]) -> Bool {
-  every label in marks {
-    if label.kind is :label {
-      if label.number is some(digits) {
-        is_number_of(digits, label.name) and spells_number(label.code, digits)
-      } else {
-        is_letters(label.code)
-      }
+// Every label has a code of two cells or more that's true to its name, and nothing else has one.
+pub spec fn codes_are_true(marks: [Mark]) -> Bool {
+  every mark in marks {
+    if mark.code is some(code) {
+      mark.kind is :label and cells_of(code) >= 2 and is_true_to(code, mark.name)
+    } else {
+      mark.kind is not :label
     }
+  }
+}
+
+// A code is either the very number that ends the name, or only letters, which can't be read as one.
+pub spec fn is_true_to(code: Code, name: Str) -> Bool {
+  match code {
+    :number(digits) => is_number_of(digits, name)
+    :letters(letters) => is_letters(letters)
   }
 }
 
@@ -113,7 +121,7 @@ pub spec fn numbers_are_true(marks: [Mark]) -> Bool {
 pub spec fn numbers_are_as_asked(marks: [Mark], settings: Settings) -> Bool {
   every label in marks {
     if label.kind is :label {
-      (label.number is not none)
+      (label.code is some(:number(_)))
         == (settings.numbers
           and has_number(label.name, settings.cells - 1)
           and not marks.any(other => other.kind is :label and share_number(label.name, other.name)))
@@ -144,11 +152,33 @@ pub spec fn number_starts_at(start: Int, name: Str) -> Bool {
     and every at in start..name.size { '0' <= name[at] <= '9' }
 }
 
-// After the number sign, the letters a to i are 1 to 9, and j is 0.
-pub spec fn spells_number(code: Str, digits: Str) -> Bool {
-  code.size == digits.size + 1 and code[0] == '#' and every at in 0..digits.size {
-    if digits[at] == '0' { code[at + 1] == 'j' } else { code[at + 1] - 'a' == digits[at] - '1' }
+// Two codes have the same signs on the map.
+pub spec fn feel_alike(a: Code, b: Code) -> Bool {
+  cells_of(a) == cells_of(b) and every at in 0..cells_of(a) { sign_at(a, at) == sign_at(b, at) }
+}
+
+pub spec fn cells_of(code: Code) -> Int {
+  match code {
+    :number(digits) => 1 + digits.size
+    :letters(letters) => letters.size
   }
+}
+
+// The Braille ASCII for one of a code's cells. A number begins with the number sign.
+pub spec fn sign_at(code: Code, at: Int) -> u8 {
+  require 0 <= at < cells_of(code)
+
+  match code {
+    :number(digits) => if at == 0 { '#' } else { letter_for(digits[at - 1]) }
+    :letters(letters) => letters[at]
+  }
+}
+
+// After the number sign, the letters a to i are 1 to 9, and j is 0.
+pub spec fn letter_for(digit: u8) -> u8 {
+  require '0' <= digit <= '9'
+
+  if digit == '0' { 'j' } else { 'a' + (digit - '1') }
 }
 
 pub spec fn is_letters(code: Str) -> Bool {
@@ -242,28 +272,29 @@ pub spec fn fills_window(lines: [List<Cell>], window: Box) -> Bool {
     and every line in lines { line.size == window.across.high - window.across.low + 1 }
 }
 
-// Every label is on whole cells with a letter for each, and touches nothing else.
+// Every label is on whole cells with a sign for each, and touches nothing else.
 pub spec fn labels_have_room(marks: [Mark]) -> Bool {
   (every label in marks {
-    if label.kind is :label { has_cell_per_letter(label) }
+    if label.kind is :label { has_cell_per_sign(label) }
   })
     and every i in 0..marks.size, j in 0..marks.size {
       if marks[i].kind is :label and i != j { not touch(marks[i].dots, marks[j].dots) }
     }
 }
 
-pub spec fn has_cell_per_letter(label: Mark) -> Bool {
-  label.dots.across.low >= 0
+pub spec fn has_cell_per_sign(label: Mark) -> Bool {
+  label.code is some(code)
+    and label.dots.across.low >= 0
     and label.dots.down.low >= 0
-    and promises.fills_cells(label.dots.across, 2, label.code.size)
+    and promises.fills_cells(label.dots.across, 2, cells_of(code))
     and promises.fills_cells(label.dots.down, 3, 1)
 }
 
-// Apart from the letters of whole labels, a dot is raised just where a wall or a post is.
+// Apart from the cells of whole labels, a dot is raised just where a wall or a post is.
 pub spec fn raises_walls(lines: [List<Cell>], window: Box, marks: [Mark]) -> Bool {
   every line in 0..lines.size, cell in 0..lines[line].size, column in 0..2, row in 0..3 {
     (x, y) = (2 * (window.across.low + cell) + column, 3 * (window.down.low + line) + row)
-    is_lettered(x, y, window, marks)
+    is_in_whole_label(x, y, window, marks)
       or is_raised(lines[line][cell], column, row) == is_walled(x, y, marks)
   }
 }
@@ -281,7 +312,7 @@ pub spec fn is_next_to_end(x: Int, y: Int, doorway: Box) -> Bool {
     and (x - across.low + y - down.low == 1 or across.high - x + down.high - y == 1)
 }
 
-pub spec fn is_lettered(x: Int, y: Int, window: Box, marks: [Mark]) -> Bool {
+pub spec fn is_in_whole_label(x: Int, y: Int, window: Box, marks: [Mark]) -> Bool {
   any label in marks {
     label.kind is :label and shows_whole(window, label.dots) and has_point(label.dots, x, y)
   }
@@ -301,7 +332,7 @@ pub spec fn is_raised(cell: Cell, column: Int, row: Int) -> Bool {
   (cell & bit) != 0
 }
 
-// A label that's whole in the window has just the cells of its letters.
+// A label that's whole in the window has just the cells of its code.
 pub spec fn spells_labels(lines: [List<Cell>], window: Box, marks: [Mark]) -> Bool {
   every label in marks {
     if label.kind is :label and shows_whole(window, label.dots) { spells(lines, window, label) }
@@ -311,9 +342,10 @@ pub spec fn spells_labels(lines: [List<Cell>], window: Box, marks: [Mark]) -> Bo
 pub spec fn spells(lines: [List<Cell>], window: Box, label: Mark) -> Bool {
   line = label.dots.down.low / 3 - window.down.low
   first = label.dots.across.low / 2 - window.across.low
-  0 <= line < lines.size
-    and 0 <= first <= lines[line].size - label.code.size
-    and every at in 0..label.code.size {
-      braille.is_sign_of(lines[line][first + at], label.code[at])
+  label.code is some(code)
+    and 0 <= line < lines.size
+    and 0 <= first <= lines[line].size - cells_of(code)
+    and every at in 0..cells_of(code) {
+      braille.is_sign_of(lines[line][first + at], sign_at(code, at))
     }
 }
