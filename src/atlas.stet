@@ -9,7 +9,7 @@ import ./file_promises
 import ./fitting { Settings, Sheet }
 import ./floor { Floor }
 import ./geometry { Axis, Box, Span }
-import ./layout { Style }
+import ./layout { Figure }
 import ./page_promises
 import ./plan_file { Feature, Plan }
 import ./plan_promises
@@ -51,22 +51,16 @@ pub fn make(plan: Plan, settings: Settings) -> Atlas {
   }
 
   features = building.assemble(plan.features)
-  names = features.filter(feature => feature.kind is :label).map(label => label.name)
-  by_name = codes.choose(names, settings.numbers, settings.cells)
-  chosen =
-    features.map(feature => if feature.kind is :label { by_name.get(feature.name) } else { none })
-  label_cells = chosen.map(code => Size(code?.signs().size else 0))
-  has_posts = features.map(feature => building.needs_posts(feature, features))
-  style = Style { gap: settings.gap, door: settings.door, label_cells, has_posts }
-  best = fitting.fit(features, style, settings)
-  marks = List.filled_by(features.size, i => {
-    Feature { kind, name, .. } = features[i]
-    Mark { kind, dots: best.boxes[i], name, code: chosen[i], has_posts: style.has_posts[i] }
+  figures = figures_for(features, settings)
+  best = fitting.fit(figures, settings)
+  marks = List.filled_by(figures.size, i => {
+    Figure { feature, code, has_posts } = figures[i]
+    Mark { kind: feature.kind, dots: best.boxes[i], name: feature.name, code, has_posts }
   })
 
   prove marks.map(mark => mark.dots) == best.boxes
   proof ends_are_drawn(features, best.boxes, marks)
-  proof posts_are_drawn(features, best.boxes, marks, settings.gap, settings.door, style.has_posts)
+  proof posts_are_drawn(features, figures, best.boxes, marks, settings.gap, settings.door)
   prove every room in plan.rooms {
     promises.keeps_labels_in_room(room, features, best.boxes, settings.gap)
   } by {
@@ -75,6 +69,18 @@ pub fn make(plan: Plan, settings: Settings) -> Atlas {
   }
 
   Atlas { title: plan.title, marks, floor: Floor(features), sheets: best.sheets, settings }
+}
+
+fn figures_for(features: [Feature], settings: Settings) -> List<Figure> {
+  proved require plan_promises.doors_are_lines(features)
+
+  names = features.filter(feature => feature.kind is :label).map(label => label.name)
+  chosen = codes.choose(names, settings.numbers, settings.cells)
+  features.map(feature => Figure {
+    feature,
+    code: if feature.kind is :label { chosen.get(feature.name) } else { none },
+    has_posts: building.needs_posts(feature, features),
+  })
 }
 
 // Returns the lines of the page for the sheet at `index`.

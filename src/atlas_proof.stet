@@ -16,24 +16,27 @@ proof fn ends_are_drawn(features: [Feature], boxes: [Box], marks: [Mark]) {
 // No wall has a dot inside a doorway, and nor has another doorway, so only its own posts are there.
 proof fn posts_are_drawn(
   features: [Feature],
+  figures: [Figure],
   boxes: [Box],
   marks: [Mark],
   gap: Int,
   door: Int,
-  has_posts: [Bool],
 ) {
-  require marks.size == features.size, has_posts.size == features.size, gap >= 1, door >= 1
+  require marks.size == features.size,
+    promises.features_of(figures) == features,
+    gap >= 1,
+    door >= 1
   require promises.is_sound(features),
     plan_promises.doors_are_apart(features),
     plan_promises.doors_are_lines(features)
   require promises.is_faithful(features, boxes, gap, door)
-  require promises.keeps_room_for_posts(features, boxes, door, has_posts)
+  require promises.keeps_room_for_posts(figures, boxes, door)
   require page_promises.doorways_have_ends(marks)
   require every i in 0..marks.size {
     marks[i].kind == features[i].kind
       and marks[i].dots == boxes[i]
-      and marks[i].has_posts == has_posts[i]
-      and has_posts[i]
+      and marks[i].has_posts == figures[i].has_posts
+      and figures[i].has_posts
         == (features[i].kind is :doorway and promises.is_wall_to_wall(features[i].box, features))
   }
 

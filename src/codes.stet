@@ -8,6 +8,15 @@ import ./page_promises { cells_of, feel_alike, is_letters, sign_at }
 pub type Code = number(Digits) | letters(Letters)
 pub type Letters = Text where it.size > 0
 
+pub fn Code.cells(self) -> Int {
+  claim result == cells_of(self)
+
+  match self {
+    :number(digits) => 1 + digits.size
+    :letters(letters) => letters.size
+  }
+}
+
 // The code's cells, in Braille ASCII.
 pub fn Code.signs(self) -> Text {
   claim result.size == cells_of(self)

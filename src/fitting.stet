@@ -4,11 +4,10 @@ part fitting_proof
 
 import ./drawing { Mark }
 import ./geometry { Axis, Box, Span }
-import ./layout { Dots, Ruler, Style }
+import ./layout { Dots, Figure, Ruler, Style }
 import ./page_promises
 import ./pages
-import ./plan_file { Feature }
-import ./promises
+import ./promises { features_of }
 
 // Each map begins with its number and a blank line.
 pub const heading_lines = 2
@@ -28,6 +27,8 @@ pub data Settings {
   numbers: Bool = false,
 }
 
+fn Settings.style(self) -> Style { Style { gap: @gap, door: @door } }
+
 // The cells that a page has for its map.
 fn Settings.room(self, axis: Axis) -> Size {
   if axis is :across { @cells } else { @lines - heading_lines }
@@ -42,41 +43,39 @@ pub fn holds_doorway(cells: Cells, lines: Lines, door: Dots) -> Bool {
 // the whole drawing that it shows.
 pub data Sheet { row: Int, column: Int, window: Box }
 
-// `boxes` has each feature's dots.
+// `boxes` has each figure's dots.
 pub data Draft { boxes: List<Box>, columns: Division, rows: Division, sheets: List<Sheet> }
 
 // The pages along one axis, and the indexes of the doorways that are too long for them.
 pub data Division { pages: List<Span>, cut_doorways: Set<Int> }
 
-pub fn fit(features: [Feature], style: Style, settings: Settings) -> Draft {
-  claim promises.is_faithful(features, result.boxes, style.gap, style.door)
-  claim promises.keeps_labels_on_cells(features, result.boxes, style.label_cells)
-  claim promises.keeps_room_for_posts(features, result.boxes, style.door, style.has_posts)
+pub fn fit(figures: [Figure], settings: Settings) -> Draft {
+  claim promises.is_faithful(features_of(figures), result.boxes, settings.gap, settings.door)
+  claim promises.keeps_labels_on_cells(figures, result.boxes)
+  claim promises.keeps_room_for_posts(figures, result.boxes, settings.door)
   claim page_promises.fit_paper(result.sheets, settings.cells, settings.lines)
-  claim page_promises.show_every_dot(result.sheets, features, result.boxes)
+  claim page_promises.show_every_dot(result.sheets, features_of(figures), result.boxes)
   claim page_promises.keep_whole(
-    result.sheets, features, result.boxes, settings.cells, settings.lines,
+    result.sheets,
+    features_of(figures),
+    result.boxes,
+    settings.cells,
+    settings.lines,
   )
   claim page_promises.stretches_no_doorway(
-    features,
-    tightest(features, style),
+    features_of(figures),
+    tightest(figures, settings),
     result.boxes,
     settings.cells,
     settings.lines,
   )
 
-  least = fewest_pages(features, style, settings)
-  boxes = layout.arrange(features, style, ruler => {
-    best_length(
-      ruler,
-      full_length(ruler.axis, features, least, settings),
-      features,
-      least,
-      settings,
-    )
+  least = fewest_pages(figures, settings)
+  boxes = layout.arrange(figures, settings.style(), ruler => {
+    best_length(ruler, full_length(ruler.axis, figures, least, settings), figures, least, settings)
   })
 
-  spread = draft(features, boxes, settings)
+  spread = draft(figures, boxes, settings)
 
   // Each axis was spread by itself. Together they can still cost a page, as by filling a blank one.
   if spread.is_as_good_as(least) { spread } else { least }
@@ -84,33 +83,33 @@ pub fn fit(features: [Feature], style: Style, settings: Settings) -> Draft {
 
 // The tightest layout doesn't always take the fewest pages. Spare room across can part corners that
 // would otherwise have to be parted down.
-fn fewest_pages(features: [Feature], style: Style, settings: Settings) -> Draft {
-  claim promises.is_faithful(features, result.boxes, style.gap, style.door)
-  claim promises.keeps_labels_on_cells(features, result.boxes, style.label_cells)
-  claim promises.keeps_room_for_posts(features, result.boxes, style.door, style.has_posts)
-  claim is_paged(result, features, settings)
+fn fewest_pages(figures: [Figure], settings: Settings) -> Draft {
+  claim promises.is_faithful(features_of(figures), result.boxes, settings.gap, settings.door)
+  claim promises.keeps_labels_on_cells(figures, result.boxes)
+  claim promises.keeps_room_for_posts(figures, result.boxes, settings.door)
+  claim is_paged(result, figures, settings)
   claim page_promises.stretches_no_doorway(
-    features,
-    tightest(features, style),
+    features_of(figures),
+    tightest(figures, settings),
     result.boxes,
     settings.cells,
     settings.lines,
   )
 
-  tight = draft(features, tightest(features, style), settings)
+  tight = draft(figures, tightest(figures, settings), settings)
   if tight.rows.pages.size == 1 { return tight }
 
-  boxes = layout.arrange(features, style, ruler => match ruler.axis {
-    :across => best_length(ruler, paper_length(:across, tight, settings), features, tight, settings)
+  boxes = layout.arrange(figures, settings.style(), ruler => match ruler.axis {
+    :across => best_length(ruler, paper_length(:across, tight, settings), figures, tight, settings)
     :down => 0
   })
 
-  wide = draft(features, boxes, settings)
+  wide = draft(figures, boxes, settings)
   if wide.is_as_good_as(tight) { wide } else { tight }
 }
 
-fn tightest(features: [Feature], style: Style) -> List<Box> {
-  layout.arrange(features, style, _ => 0)
+fn tightest(figures: [Figure], settings: Settings) -> List<Box> {
+  layout.arrange(figures, settings.style(), _ => 0)
 }
 
 fn Draft.is_as_good_as(self, other: Draft) -> Bool {
@@ -131,14 +130,14 @@ fn Division.is_as_good_as(self, other: Division) -> Bool {
 fn best_length(
   ruler: Ruler,
   limit: Size,
-  features: [Feature],
+  figures: [Figure],
   base: Draft,
   settings: Settings,
 ) -> Size {
   var fits = 0, too_long = limit + 1
   while too_long - fits > 1 {
     length = (fits + too_long) / 2
-    division = divide(features, ruler.spans(length), ruler.axis, settings)
+    division = divide(figures, ruler.spans(length), ruler.axis, settings)
     if division.is_as_good_as(base.division(ruler.axis)) {
       fits = length
     } else {
@@ -150,13 +149,13 @@ fn best_length(
 }
 
 // The building's length along `axis` if it were simply shrunk, in proportion, to fill the pages.
-fn full_length(axis: Axis, features: [Feature], base: Draft, settings: Settings) -> Int {
+fn full_length(axis: Axis, figures: [Figure], base: Draft, settings: Settings) -> Int {
   own = paper_length(axis, base, settings)
   other = paper_length(axis.other(), base, settings)
 
   // This is none if the building is so thin that the other axis sets no limit.
   in_proportion =
-    other.mul_div(real_length(features, axis), real_length(features, axis.other()), :floor)
+    other.mul_div(real_length(figures, axis), real_length(figures, axis.other()), :floor)
   if in_proportion is some(length) { min(own, length) } else { own }
 }
 
@@ -164,8 +163,8 @@ fn paper_length(axis: Axis, base: Draft, settings: Settings) -> Int {
   base.division(axis).pages.size * settings.room(axis) * axis.cell_dots - 1
 }
 
-fn real_length(features: [Feature], axis: Axis) -> Int {
-  whole = enclosing(features.map(feature => feature.box.span(axis)))
+fn real_length(figures: [Figure], axis: Axis) -> Int {
+  whole = enclosing(figures.map(figure => figure.feature.box.span(axis)))
   whole.high - whole.low
 }
 
@@ -176,40 +175,40 @@ fn enclosing(spans: [Span]) -> Span {
   }
 }
 
-fn draft(features: [Feature], take boxes: List<Box>, settings: Settings) -> Draft {
-  proved require boxes.size == features.size
+fn draft(figures: [Figure], take boxes: List<Box>, settings: Settings) -> Draft {
+  proved require boxes.size == figures.size
   proved require every box in boxes { box.across.low >= 0 and box.down.low >= 0 }
-  claim result.boxes == old boxes and is_paged(result, features, settings)
+  claim result.boxes == old boxes and is_paged(result, figures, settings)
 
-  columns = divide(features, boxes.map(box => box.across), :across, settings)
-  rows = divide(features, boxes.map(box => box.down), :down, settings)
-  marks = List.filled_by(features.size, i => Mark { kind: features[i].kind, dots: boxes[i] })
+  columns = divide(figures, boxes.map(box => box.across), :across, settings)
+  rows = divide(figures, boxes.map(box => box.down), :down, settings)
+  marks = List.filled_by(figures.size, i => Mark { kind: figures[i].feature.kind, dots: boxes[i] })
   sheets = sheets_for(marks, columns.pages, rows.pages)
   Draft { boxes, columns, rows, sheets }
 }
 
-// Splits one axis into pages, given each feature's span of `dots` along it.
-fn divide(features: [Feature], dots: [Span], axis: Axis, settings: Settings) -> Division {
-  claim if dots.size == features.size and dots.all(span => span.low >= 0) {
-    is_divided(result, features, dots, axis, settings.room(axis))
+// Splits one axis into pages, given each figure's span of `dots` along it.
+fn divide(figures: [Figure], dots: [Span], axis: Axis, settings: Settings) -> Division {
+  claim if dots.size == figures.size and dots.all(span => span.low >= 0) {
+    is_divided(result, figures, dots, axis, settings.room(axis))
   }
 
   last = enclosing(dots).high
   var keep = List<Span>(), cut_doorways = Set<Int>()
   for index, span in dots {
     invariant every i in 0..index {
-      if features[i].kind is not :wall { keep.has(dots[i].in_cells(axis)) }
+      if figures[i].feature.kind is not :wall { keep.has(dots[i].in_cells(axis)) }
     }
 
     invariant every i in 0..dots.size {
       cut_doorways.has(i)
         == (i < index
-          and features[i].kind is :doorway
+          and figures[i].feature.kind is :doorway
           and dots[i].in_cells(axis).size() > settings.room(axis))
     }
 
-    if features[index].kind is not :wall { keep.push(span.in_cells(axis)) }
-    if features[index].kind is :doorway {
+    if figures[index].feature.kind is not :wall { keep.push(span.in_cells(axis)) }
+    if figures[index].feature.kind is :doorway {
       with_flanks = Span {
         low: max(span.low - flank_dots, 0),
         high: min(span.high + flank_dots, last),

@@ -18,12 +18,12 @@ spec fn is_too_long(span: Span, axis: Axis, room: Int) -> Bool {
 
 spec fn is_divided(
   division: Division,
-  features: [Feature],
+  figures: [Figure],
   dots: [Span],
   axis: Axis,
   room: Int,
 ) -> Bool {
-  dots.size == features.size
+  dots.size == figures.size
     and (every page in division.pages { page.high - page.low < room })
     and (every i in 0..dots.size {
       every dot in dots[i].low..=dots[i].high {
@@ -31,7 +31,7 @@ spec fn is_divided(
       }
     })
     and (every i in 0..dots.size {
-      if features[i].kind is not :wall and not is_too_long(dots[i], axis, room) {
+      if figures[i].feature.kind is not :wall and not is_too_long(dots[i], axis, room) {
         any page in division.pages {
           is_in_page(dots[i].low, page, axis) and is_in_page(dots[i].high, page, axis)
         }
@@ -39,19 +39,23 @@ spec fn is_divided(
     })
     and every i in 0..dots.size {
       division.cut_doorways.has(i)
-        == (features[i].kind is :doorway and is_too_long(dots[i], axis, room))
+        == (figures[i].feature.kind is :doorway and is_too_long(dots[i], axis, room))
     }
 }
 
-spec fn is_paged(draft: Draft, features: [Feature], settings: Settings) -> Bool {
-  draft.boxes.size == features.size
+spec fn is_paged(draft: Draft, figures: [Figure], settings: Settings) -> Bool {
+  draft.boxes.size == figures.size
     and page_promises.fit_paper(draft.sheets, settings.cells, settings.lines)
-    and page_promises.show_every_dot(draft.sheets, features, draft.boxes)
+    and page_promises.show_every_dot(draft.sheets, features_of(figures), draft.boxes)
     and page_promises.keep_whole(
-      draft.sheets, features, draft.boxes, settings.cells, settings.lines,
+      draft.sheets,
+      features_of(figures),
+      draft.boxes,
+      settings.cells,
+      settings.lines,
     )
-    and every i in 0..features.size {
-      if features[i].kind is :doorway {
+    and every i in 0..figures.size {
+      if figures[i].feature.kind is :doorway {
         page_promises.page_can_hold(draft.boxes[i], settings.cells, settings.lines)
           == not (draft.columns.cut_doorways.has(i) or draft.rows.cut_doorways.has(i))
       }

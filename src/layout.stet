@@ -1,17 +1,29 @@
 // Moves each coordinate of the building to a dot, first across and then down.
 part layout_proof
 
+import ./codes { Code }
 import ./geometry { Axis, Box, Span }
 import ./plan_file { Feature, Kind }
-import ./promises
+import ./promises { features_of }
 import ./spacing { Need, Stop, asks, asks_as_much }
 
 pub type Dots = Int where 1 <= it <= 1000
 
-// `gap` and `door` are the fewest blank dots between separate things, and in a doorway.
-// The lists have an entry for each feature: its length if it's a label, and whether it's a doorway
-// with a post inside each end.
-pub data Style { gap: Dots, door: Dots, label_cells: List<Size>, has_posts: List<Bool> }
+// A feature, with what's drawn for it: a label's code, or a post inside each end of a doorway.
+pub data Figure { feature: Feature, code: Code? = none, has_posts: Bool = false }
+  where if feature.kind is :label {
+    code is not none and feature.box.is_point()
+  } else {
+    code is none
+  }
+
+// Only a label has any.
+fn Figure.cells(self) -> Int {
+  if @code is some(code) { code.cells() } else { 0 }
+}
+
+// The fewest blank dots between separate things, and in a doorway.
+pub data Style { gap: Dots, door: Dots }
 
 // The fewest blank dots between two separate things along `axis`. Across, a label needs a whole
 // blank cell, or a reader takes what's next to it for a letter.
@@ -19,36 +31,24 @@ fn Style.gap_between(self, a: Kind, b: Kind, axis: Axis) -> Size {
   if axis is :across and (a is :label or b is :label) { max(@gap, axis.cell_dots) } else { @gap }
 }
 
-// Returns the dots that each feature takes up, counted from the top left of the whole drawing.
+// Returns the dots that each figure takes up, counted from the top left of the whole drawing.
 // `choose_length` picks each axis's scale, and can try as many as it likes on the Ruler.
-pub fn arrange(features: [Feature], style: Style, choose_length: fn(Ruler) -> Size) -> List<Box> {
-  require every feature in features { feature.kind is not :label or feature.box.is_point() }
-  require style.label_cells.size == features.size, style.has_posts.size == features.size
-  require every i, feature in features { feature.kind is not :label or style.label_cells[i] > 0 }
-  claim result.size == features.size
-  claim every box in result { box.across.low >= 0 and box.down.low >= 0 }
-  claim promises.keeps_joints(features, result)
-  claim promises.keeps_gaps(features, result, style.gap)
-  claim promises.keeps_cells_beside_labels(features, result)
-  claim promises.keeps_order(features, result)
-  claim promises.never_reverses(features, result)
-  claim promises.keeps_label_order(features, result)
-  claim promises.keeps_doorways(features, result, style.door)
-  claim promises.keeps_room_for_posts(features, result, style.door, style.has_posts)
-  claim promises.keeps_doorways_open(features, result)
-  claim promises.keeps_labels_on_cells(features, result, style.label_cells)
+pub fn arrange(figures: [Figure], style: Style, choose_length: fn(Ruler) -> Size) -> List<Box> {
+  claim promises.is_faithful(features_of(figures), result, style.gap, style.door)
+  claim promises.keeps_room_for_posts(figures, result, style.door)
+  claim promises.keeps_labels_on_cells(figures, result)
 
   // Things that are level with each other can only be kept apart across. Any that are still too
   // near after that, such as two corners, are kept apart down.
-  real_rows = features.map(feature => feature.box.down)
-  columns = place(features, :across, real_rows, style, choose_length)
-  rows = place(features, :down, columns, style, choose_length)
-  boxes = List.filled_by(features.size, i => Box { across: columns[i], down: rows[i] })
+  real_rows = figures.map(figure => figure.feature.box.down)
+  columns = place(figures, :across, real_rows, style, choose_length)
+  rows = place(figures, :down, columns, style, choose_length)
+  boxes = List.filled_by(figures.size, i => Box { across: columns[i], down: rows[i] })
   prove boxes.map(box => box.across) == columns
   boxes
 }
 
-// A feature along one axis. `stops` has the indexes of its two coordinates, and `beside` is where
+// A figure along one axis. `stops` has the indexes of its two coordinates, and `beside` is where
 // it is on the other axis. A label spreads `before` and `after` dots from its one coordinate.
 // That's where its middle dot is, unless it `is_shifted`, which puts it one dot further on.
 data Item {
@@ -61,33 +61,31 @@ data Item {
   has_posts: Bool,
 }
 
-// `beside` has where each feature is on the other axis.
+// `beside` has where each figure is on the other axis.
 fn place(
-  features: [Feature],
+  figures: [Figure],
   axis: Axis,
   beside: [Span],
   style: Style,
   choose_length: fn(Ruler) -> Size,
 ) -> List<Span> {
-  proved require beside.size == features.size, style.has_posts.size == features.size
-  proved require labels_are_points(features, axis), labels_have_cells(features, style)
-  claim is_placed(features, result, axis, beside, style)
+  proved require beside.size == figures.size
+  claim is_placed(figures, result, axis, beside, style)
 
-  coordinates = coordinates_of(features, axis)
-  even_columns = columns_of_even_labels(features, style)
-  items = List.filled_by(features.size, i => {
-    (cells, has_posts) = (style.label_cells[i], style.has_posts[i])
-    item_for(features[i], cells, has_posts, axis, coordinates, beside[i], even_columns)
+  coordinates = coordinates_of(figures, axis)
+  even_columns = columns_of_even_labels(figures)
+  items = List.filled_by(figures.size, i => {
+    item_for(figures[i], beside[i], axis, coordinates, even_columns)
   })
 
-  proof shifts_make_labels_agree(features, coordinates, items, axis, beside, style)
+  proof shifts_make_labels_agree(figures, coordinates, items, axis, beside)
   stops = List.filled_by(coordinates.size, at => stop_at(at, items, axis, style))
   ruler = Ruler { axis, coordinates, items, stops }
   dots = spacing.solve(ruler.stops, strides(ruler.coordinates, choose_length(ruler)))
   spans = spans_at(ruler.items, dots)
   proof constraints_space_items(ruler.items, ruler.stops, dots, axis, style)
-  proof spacing_places_features(
-    features, ruler.coordinates, ruler.items, dots, spans, axis, beside, style,
+  proof spacing_places_figures(
+    figures, ruler.coordinates, ruler.items, dots, spans, axis, beside, style,
   )
   spans
 }
@@ -129,34 +127,31 @@ fn to_scale(coordinates: [Int], at: Int, length: Size) -> Int {
   length.mul_div(coordinates[at] - coordinates[0], whole, :half_even) else panic("coordinates rise")
 }
 
-fn coordinates_of(features: [Feature], axis: Axis) -> List<Int> {
+fn coordinates_of(figures: [Figure], axis: Axis) -> List<Int> {
   claim rises(result)
-  claim every feature in features {
-    result.has(feature.box.span(axis).low) and result.has(feature.box.span(axis).high)
+  claim every figure in figures {
+    result.has(figure.feature.box.span(axis).low) and result.has(figure.feature.box.span(axis).high)
   }
 
-  var coordinates = features.map(feature => feature.box.span(axis).low)
-    + features.map(feature => feature.box.span(axis).high)
+  var coordinates = figures.map(figure => figure.feature.box.span(axis).low)
+    + figures.map(figure => figure.feature.box.span(axis).high)
   coordinates.sort()
   coordinates.dedup()
   coordinates
 }
 
 // The coordinates across that have a label with an even number of cells.
-fn columns_of_even_labels(features: [Feature], style: Style) -> Set<Int> {
-  proved require style.label_cells.size == features.size
-  claim every x: Int {
-    result.has(x) == has_even_label_at(x, features, style.label_cells)
-  }
+fn columns_of_even_labels(figures: [Figure]) -> Set<Int> {
+  claim every x: Int { result.has(x) == has_even_label_at(x, figures) }
 
   var columns = Set<Int>()
-  for index, feature in features {
+  for index, figure in figures {
     invariant every x: Int {
-      columns.has(x) == any i in 0..index { is_even_label_at(x, features[i], style.label_cells[i]) }
+      columns.has(x) == any i in 0..index { is_even_label_at(x, figures[i]) }
     }
 
-    if feature.kind is :label and style.label_cells[index] % 2 == 0 {
-      columns.add(feature.box.across.low)
+    if figure.feature.kind is :label and figure.cells() % 2 == 0 {
+      columns.add(figure.feature.box.across.low)
     }
   }
 
@@ -164,37 +159,34 @@ fn columns_of_even_labels(features: [Feature], style: Style) -> Set<Int> {
 }
 
 fn item_for(
-  feature: Feature,
-  cells: Size,
-  has_posts: Bool,
+  figure: Figure,
+  beside: Span,
   axis: Axis,
   coordinates: [Int],
-  beside: Span,
   even_columns: Set<Int>,
 ) -> Item {
   proved require rises(coordinates)
-  proved require coordinates.has(feature.box.span(axis).low),
-    coordinates.has(feature.box.span(axis).high)
-  proved require feature.kind is not :label or cells > 0
-  claim describes(result, feature, cells, coordinates, axis, beside)
-  claim result.has_posts == has_posts
+  proved require coordinates.has(figure.feature.box.span(axis).low),
+    coordinates.has(figure.feature.box.span(axis).high)
+  claim describes(result, figure, coordinates, axis, beside)
   claim result.is_shifted
-    == (feature.kind is :label
+    == (figure.feature.kind is :label
       and axis is :across
-      and cells % 2 == 1
-      and even_columns.has(feature.box.across.low))
+      and figure.cells() % 2 == 1
+      and even_columns.has(figure.feature.box.across.low))
 
-  real = feature.box.span(axis)
+  real = figure.feature.box.span(axis)
   stops = Span {
     low: coordinates.partition_point(coordinate => coordinate < real.low),
     high: coordinates.partition_point(coordinate => coordinate < real.high),
   }
 
-  item = Item { kind: feature.kind, stops, beside, has_posts }
-  if feature.kind is not :label { return item }
+  item = Item { kind: figure.feature.kind, stops, beside, has_posts: figure.has_posts }
+  if item.kind is not :label { return item }
   if axis is :down { return Item { ..item, before: 1, after: 1 } }
 
   // An odd label and an even one can't both be on whole cells and have the same middle dot.
+  cells = figure.cells()
   if cells % 2 == 1 and even_columns.has(real.low) {
     Item { ..item, before: cells - 1, after: cells, is_shifted: true }
   } else {

@@ -4,9 +4,13 @@ import ./plan_file
 // Here a label has a cell for each letter of its name.
 fn boxes_of(text: Str, length: Size = 0) -> List<Box> {
   features = building.assemble(plan_file.parse(text).features)
-  label_cells = features.map(feature => Size(feature.name.size))
-  has_posts = features.map(feature => building.needs_posts(feature, features))
-  arrange(features, Style { gap: 2, door: 3, label_cells, has_posts }, _ => length)
+  figures = features.map(feature => Figure {
+    feature,
+    code: if feature.kind is :label { :letters(feature.name) } else { none },
+    has_posts: building.needs_posts(feature, features),
+  })
+
+  arrange(figures, Style { gap: 2, door: 3 }, _ => length)
 }
 
 test "a long wall shrinks, and a hairline gap and a tiny door grow" {
@@ -73,14 +77,15 @@ data Stroke {
   has_posts: Bool,
 }
 
-fn Stroke.feature(self) -> Feature {
+fn Stroke.figure(self) -> Figure {
   box = match (@kind, @direction) {
     (:label, _) => Box.point(@x, @y)
     (_, :across) => Box.between(@x, @y, @end, @y)
     (_, :down) => Box.between(@x, @y, @x, @end)
   }
 
-  Feature { kind: @kind, box }
+  code: Code? = if @kind is :label { :letters("x".repeat(@cells)) } else { none }
+  Figure { feature: Feature { kind: @kind, box }, code, has_posts: @has_posts }
 }
 
 // Each call checks the claims of `arrange`.
@@ -90,8 +95,6 @@ test "any jumble of features keeps the promises" (
   door: Few,
   length: u8,
 ) {
-  label_cells = strokes.map(stroke => Size(stroke.cells))
-  style = Style { gap, door, label_cells, has_posts: strokes.map(stroke => stroke.has_posts) }
-  boxes = arrange(strokes.map(stroke => stroke.feature()), style, _ => length)
+  boxes = arrange(strokes.map(stroke => stroke.figure()), Style { gap, door }, _ => length)
   expect boxes.all(box => box.across.low >= 0 and box.down.low >= 0)
 }

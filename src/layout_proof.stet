@@ -1,18 +1,6 @@
 // Why a layout keeps its promises. Each stop's constraints (`is_constrained`) space the items out
-// (`is_spaced`), and that places the features along the axis (`is_placed`).
+// (`is_spaced`), and that places the figures along the axis (`is_placed`).
 part of layout
-
-spec fn labels_are_points(features: [Feature], axis: Axis) -> Bool {
-  every feature in features {
-    if feature.kind is :label { feature.box.span(axis).low == feature.box.span(axis).high }
-  }
-}
-
-spec fn labels_have_cells(features: [Feature], style: Style) -> Bool {
-  style.label_cells.size == features.size and every i in 0..features.size {
-    if features[i].kind is :label { style.label_cells[i] > 0 }
-  }
-}
 
 spec fn rises(coordinates: [Int]) -> Bool {
   every a in 0..coordinates.size, b in a + 1..coordinates.size { coordinates[a] < coordinates[b] }
@@ -20,14 +8,15 @@ spec fn rises(coordinates: [Int]) -> Bool {
 
 spec fn describes(
   item: Item,
-  feature: Feature,
-  cells: Int,
+  figure: Figure,
   coordinates: [Int],
   axis: Axis,
   beside: Span,
 ) -> Bool {
   shift = if item.is_shifted { 1 } else { 0 }
+  (feature, cells) = (figure.feature, figure.cells())
   item.kind == feature.kind
+    and item.has_posts == figure.has_posts
     and item.beside == beside
     and 0 <= item.stops.low
     and item.stops.high < coordinates.size
@@ -42,23 +31,22 @@ spec fn describes(
     })
 }
 
-spec fn is_even_label_at(x: Int, feature: Feature, cells: Int) -> Bool {
-  feature.kind is :label and feature.box.across.low == x and cells % 2 == 0
+spec fn is_even_label_at(x: Int, figure: Figure) -> Bool {
+  figure.feature.kind is :label and figure.feature.box.across.low == x and figure.cells() % 2 == 0
 }
 
-spec fn has_even_label_at(x: Int, features: [Feature], cells: [Size]) -> Bool {
-  cells.size == features.size
-    and any i in 0..features.size { is_even_label_at(x, features[i], cells[i]) }
+spec fn has_even_label_at(x: Int, figures: [Figure]) -> Bool {
+  any i in 0..figures.size { is_even_label_at(x, figures[i]) }
 }
 
 // Just those labels are shifted that have an odd length, and are in line with an even one.
-spec fn shifts_odd_labels(items: [Item], features: [Feature], axis: Axis, cells: [Size]) -> Bool {
-  items.size == features.size and cells.size == features.size and every i in 0..features.size {
+spec fn shifts_odd_labels(items: [Item], figures: [Figure], axis: Axis) -> Bool {
+  items.size == figures.size and every i in 0..figures.size {
     items[i].is_shifted
-      == (features[i].kind is :label
+      == (figures[i].feature.kind is :label
         and axis is :across
-        and cells[i] % 2 == 1
-        and has_even_label_at(features[i].box.across.low, features, cells))
+        and figures[i].cells() % 2 == 1
+        and has_even_label_at(figures[i].feature.box.across.low, figures))
   }
 }
 
@@ -72,16 +60,15 @@ spec fn labels_agree(items: [Item], axis: Axis) -> Bool {
 }
 
 proof fn shifts_make_labels_agree(
-  features: [Feature],
+  figures: [Figure],
   coordinates: [Int],
   items: [Item],
   axis: Axis,
   beside: [Span],
-  style: Style,
 ) {
-  require beside.size == features.size, shifts_odd_labels(items, features, axis, style.label_cells)
-  require every i in 0..features.size {
-    describes(items[i], features[i], style.label_cells[i], coordinates, axis, beside[i])
+  require beside.size == figures.size, shifts_odd_labels(items, figures, axis)
+  require every i in 0..figures.size {
+    describes(items[i], figures[i], coordinates, axis, beside[i])
   }
 
   claim labels_agree(items, axis)
@@ -231,18 +218,13 @@ spec fn is_at(span: Span, item: Item, dots: [Int]) -> Bool {
     and span.high == dots[item.stops.high] + item.after
 }
 
-spec fn feature_is_placed(
-  feature: Feature,
-  cells: Int,
-  drawn: Span,
-  axis: Axis,
-  door: Int,
-) -> Bool {
+spec fn figure_is_placed(figure: Figure, drawn: Span, axis: Axis, style: Style) -> Bool {
+  (feature, door) = (figure.feature, opening(figure.has_posts, style))
   drawn.low >= 0
     and (if feature.kind is :doorway { promises.is_wide(feature.box.span(axis), drawn, door) })
     and (if feature.kind is :label {
       if axis is :across {
-        promises.fills_cells(drawn, 2, cells)
+        promises.fills_cells(drawn, 2, figure.cells())
       } else {
         promises.fills_cells(drawn, 3, 1)
       }
@@ -272,40 +254,42 @@ spec fn pair_is_placed(
 }
 
 spec fn is_placed(
-  features: [Feature],
+  figures: [Figure],
   spans: [Span],
   axis: Axis,
   beside: [Span],
   style: Style,
 ) -> Bool {
-  spans.size == features.size
-    and beside.size == features.size
-    and style.label_cells.size == features.size
-    and style.has_posts.size == features.size
-    and (every i in 0..features.size {
-      feature_is_placed(
-        features[i],
-        style.label_cells[i],
-        spans[i],
-        axis,
-        opening(style.has_posts[i], style),
-      )
-    })
-    and every i in 0..features.size, j in 0..features.size {
+  spans.size == figures.size
+    and beside.size == figures.size
+    and (every i in 0..figures.size { figure_is_placed(figures[i], spans[i], axis, style) })
+    and every i in 0..figures.size, j in 0..figures.size {
       pair_is_placed(
-        features[i],
-        features[j],
+        figures[i].feature,
+        figures[j].feature,
         spans[i],
         spans[j],
         axis,
-        gap_for(features[i].kind, features[j].kind, beside[i], beside[j], axis, style.gap),
-        axis is :across and promises.mixes_lengths(features[i].box.across.low, features, spans),
+        gap_for(
+          figures[i].feature.kind,
+          figures[j].feature.kind,
+          beside[i],
+          beside[j],
+          axis,
+          style.gap,
+        ),
+        axis is :across
+          and promises.mixes_lengths(
+            figures[i].feature.box.across.low,
+            features_of(figures),
+            spans,
+          ),
       )
     }
 }
 
-proof fn spacing_places_features(
-  features: [Feature],
+proof fn spacing_places_figures(
+  figures: [Figure],
   coordinates: [Int],
   items: [Item],
   dots: [Int],
@@ -314,33 +298,22 @@ proof fn spacing_places_features(
   beside: [Span],
   style: Style,
 ) {
-  require items.size == features.size, spans.size == features.size, beside.size == features.size
+  require items.size == figures.size, spans.size == figures.size, beside.size == figures.size
   require dots.size == coordinates.size, rises(coordinates), never_falls(dots)
-  require labels_are_points(features, axis), labels_have_cells(features, style)
-  require every i in 0..features.size {
-    describes(items[i], features[i], style.label_cells[i], coordinates, axis, beside[i])
+  require every i in 0..figures.size {
+    describes(items[i], figures[i], coordinates, axis, beside[i])
   }
 
-  require every i in 0..features.size { is_at(spans[i], items[i], dots) }
-  require style.has_posts.size == features.size
-  require every i in 0..features.size { items[i].has_posts == style.has_posts[i] }
+  require every i in 0..figures.size { is_at(spans[i], items[i], dots) }
   require is_spaced(items, dots, axis, style)
-  require shifts_odd_labels(items, features, axis, style.label_cells)
-  claim is_placed(features, spans, axis, beside, style)
+  require shifts_odd_labels(items, figures, axis)
+  claim is_placed(figures, spans, axis, beside, style)
 
-  prove every i in 0..features.size {
-    feature_is_placed(
-      features[i],
-      style.label_cells[i],
-      spans[i],
-      axis,
-      opening(style.has_posts[i], style),
-    )
-  }
+  prove every i in 0..figures.size { figure_is_placed(figures[i], spans[i], axis, style) }
 
-  prove every i in 0..features.size {
+  prove every i in 0..figures.size {
     if items[i].is_shifted {
-      promises.mixes_lengths(features[i].box.across.low, features, spans)
+      promises.mixes_lengths(figures[i].feature.box.across.low, features_of(figures), spans)
     }
   }
 }

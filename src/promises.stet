@@ -1,7 +1,11 @@
 // What a drawing promises its reader. `features` is the building, and `boxes` has the dots that
 // each feature takes up. These share no logic with the code that they judge.
 import ./geometry { Axis, Box, Span }
+import ./layout { Figure }
+import ./page_promises
 import ./plan_file { Feature }
+
+pub spec fn features_of(figures: [Figure]) -> [Feature] { figures.map(figure => figure.feature) }
 
 // What the rest take for granted of the building. Every doorway is open and has a wall at each
 // end, and every label is a point that touches nothing else.
@@ -175,16 +179,11 @@ pub spec fn keeps_doorways(features: [Feature], boxes: [Box], width: Int) -> Boo
 }
 
 // One that `has_posts` has two more.
-pub spec fn keeps_room_for_posts(
-  features: [Feature],
-  boxes: [Box],
-  width: Int,
-  has_posts: [Bool],
-) -> Bool {
-  has_posts.size == features.size and every i in 0..features.size {
-    if features[i].kind is :doorway and has_posts[i] {
-      is_wide(features[i].box.across, boxes[i].across, width + 2)
-        and is_wide(features[i].box.down, boxes[i].down, width + 2)
+pub spec fn keeps_room_for_posts(figures: [Figure], boxes: [Box], width: Int) -> Bool {
+  every i in 0..figures.size {
+    if figures[i].feature.kind is :doorway and figures[i].has_posts {
+      is_wide(figures[i].feature.box.across, boxes[i].across, width + 2)
+        and is_wide(figures[i].feature.box.down, boxes[i].down, width + 2)
     }
   }
 }
@@ -200,11 +199,12 @@ pub spec fn keeps_doorways_open(features: [Feature], boxes: [Box]) -> Bool {
   }
 }
 
-// Each label takes up its own number of whole `cells`, on one line.
-pub spec fn keeps_labels_on_cells(features: [Feature], boxes: [Box], cells: [Size]) -> Bool {
-  cells.size == features.size and every i in 0..features.size {
-    if features[i].kind is :label {
-      fills_cells(boxes[i].across, 2, cells[i]) and fills_cells(boxes[i].down, 3, 1)
+// Each label takes up a whole cell for each of its signs, on one line.
+pub spec fn keeps_labels_on_cells(figures: [Figure], boxes: [Box]) -> Bool {
+  every i in 0..figures.size {
+    if figures[i].code is some(code) {
+      fills_cells(boxes[i].across, 2, page_promises.cells_of(code))
+        and fills_cells(boxes[i].down, 3, 1)
     }
   }
 }
