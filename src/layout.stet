@@ -199,48 +199,37 @@ fn stop_at(at: Size, items: [Item], axis: Axis, style: Style) -> Stop {
   proved require labels_agree(items, axis)
   claim is_constrained(result, at, items, axis, style)
 
-  var stop = Stop {}, is_built = false
-  for done, item in items {
-    // Later items only add to what the stop asks.
-    invariant every i in 0..done { constrains(items[i], stop, at, items, axis, style) }
-
-    // The longest label sets `first`, and that puts the others on whole cells too.
-    invariant stop.first == 0 or any other in items {
-      other.kind is :label and other.stops.low == at and other.before == stop.first
-    }
+  here = items.filter(item => item.stops.low == at or item.stops.high == at)
+  var stop = on_whole_cells(at, here, axis)
+  for done, item in here {
+    invariant every i in 0..done { makes_room(here[i], stop, at, items, axis, style) }
 
     if item.stops.low == at {
       keep_clear(edit stop, item, items, axis, style)
-      if item.kind is :label {
-        stop.first = max(stop.first, item.before)
-        stop.step = axis.cell_dots
-      }
-    }
-
-    // A shifted label's middle mustn't pass what's right of it.
-    if item.is_shifted and item.stops.high < at {
-      stop.add(Need { from: item.stops.high, dots: 1 })
-    }
-
-    if item.kind is :doorway and item.stops.low < at and item.stops.high == at {
-      posts = if item.has_posts { 2 } else { 0 }
-      stop.add(Need { from: item.stops.low, dots: style.door + posts + 1 })
-    }
-
-    if item.kind is not :label and (item.stops.low == at or item.stops.high == at) {
-      is_built = true
+    } else if item.kind is :doorway {
+      keep_wide(edit stop, item, style)
     }
   }
 
-  // A label's coordinate may share a dot with its neighbors, but those of two walls may not.
-  if is_built and last_built_before(at, items) is some(from) { stop.add(Need { from, dots: 1 }) }
+  follow_shifted_labels(edit stop, at, items)
+  if here.any(item => item.kind is not :label) { follow_built(edit stop, at, items) }
   stop
+}
+
+// Returns a stop that can only be where the labels at `at` are on whole cells. The longest sets
+// `first`, and that puts the others on whole cells too.
+fn on_whole_cells(at: Size, items: [Item], axis: Axis) -> Stop {
+  proved require labels_agree(items, axis)
+  claim every item in items { puts_on_cells(item, result, at, axis) }
+
+  labels = items.filter(item => item.kind is :label and item.stops.low == at)
+  first = labels.map(label => label.before).max() else return Stop {}
+  Stop { first, step: axis.cell_dots }
 }
 
 // Keeps `item` a gap away from everything that ends before it and is beside it.
 fn keep_clear(edit stop: Stop, item: Item, items: [Item], axis: Axis, style: Style) {
-  claim clears(stop, item, items, axis, style)
-  claim asks_as_much(stop, old stop) and stop.first == old stop.first and stop.step == old stop.step
+  claim clears(stop, item, items, axis, style) and only_asks_more(stop, old stop)
 
   for other in items {
     if other.stops.high < item.stops.low and is_beside(other, item, axis, style) {
@@ -248,6 +237,33 @@ fn keep_clear(edit stop: Stop, item: Item, items: [Item], axis: Axis, style: Sty
       stop.add(Need { from: other.stops.high, dots: other.after + gap + 1 + item.before })
     }
   }
+}
+
+// Keeps the far end of a doorway its width from the near one, with a dot more for each post.
+fn keep_wide(edit stop: Stop, doorway: Item, style: Style) {
+  claim asks(stop, doorway.stops.low, opening(doorway.has_posts, style) + 1)
+  claim only_asks_more(stop, old stop)
+
+  posts = if doorway.has_posts { 2 } else { 0 }
+  stop.add(Need { from: doorway.stops.low, dots: style.door + posts + 1 })
+}
+
+// A shifted label's middle mustn't pass what's right of it.
+fn follow_shifted_labels(edit stop: Stop, at: Size, items: [Item]) {
+  claim follows_shifted(stop, at, items) and only_asks_more(stop, old stop)
+
+  for item in items {
+    if item.is_shifted and item.stops.high < at {
+      stop.add(Need { from: item.stops.high, dots: 1 })
+    }
+  }
+}
+
+// A label's coordinate may share a dot with its neighbors, but those of two walls may not.
+fn follow_built(edit stop: Stop, at: Size, items: [Item]) {
+  claim follows_built(stop, at, items) and only_asks_more(stop, old stop)
+
+  if last_built_before(at, items) is some(from) { stop.add(Need { from, dots: 1 }) }
 }
 
 // Whether two items are so near on the other axis that they have to be kept apart on this one.

@@ -104,7 +104,19 @@ spec fn opening(has_posts: Bool, style: Style) -> Int {
   if has_posts { style.door + 2 } else { style.door }
 }
 
-spec fn constrains(
+spec fn only_asks_more(stop: Stop, earlier: Stop) -> Bool {
+  asks_as_much(stop, earlier) and stop.first == earlier.first and stop.step == earlier.step
+}
+
+spec fn puts_on_cells(item: Item, stop: Stop, at: Int, axis: Axis) -> Bool {
+  if item.stops.low == at and item.kind is :label {
+    stop.step == axis.cell_dots
+      and stop.first >= item.before
+      and (stop.first - item.before) % axis.cell_dots == 0
+  }
+}
+
+spec fn makes_room(
   item: Item,
   stop: Stop,
   at: Int,
@@ -113,15 +125,15 @@ spec fn constrains(
   style: Style,
 ) -> Bool {
   (if item.stops.low == at { clears(stop, item, items, axis, style) })
-    and (if item.stops.low == at and item.kind is :label {
-      stop.step == axis.cell_dots
-        and stop.first >= item.before
-        and (stop.first - item.before) % axis.cell_dots == 0
-    })
-    and (if item.is_shifted and item.stops.high < at { asks(stop, item.stops.high, 1) })
     and (if item.kind is :doorway and item.stops.low < at and item.stops.high == at {
       asks(stop, item.stops.low, opening(item.has_posts, style) + 1)
     })
+}
+
+spec fn follows_shifted(stop: Stop, at: Int, items: [Item]) -> Bool {
+  every item in items {
+    if item.is_shifted and item.stops.high < at { asks(stop, item.stops.high, 1) }
+  }
 }
 
 spec fn follows_built(stop: Stop, at: Int, items: [Item]) -> Bool {
@@ -131,8 +143,9 @@ spec fn follows_built(stop: Stop, at: Int, items: [Item]) -> Bool {
 }
 
 spec fn is_constrained(stop: Stop, at: Int, items: [Item], axis: Axis, style: Style) -> Bool {
-  every item in items {
-    constrains(item, stop, at, items, axis, style)
+  follows_shifted(stop, at, items) and every item in items {
+    puts_on_cells(item, stop, at, axis)
+      and makes_room(item, stop, at, items, axis, style)
       and (if is_built_at(item, at) { follows_built(stop, at, items) })
   }
 }
