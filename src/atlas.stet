@@ -10,6 +10,7 @@ import ./fitting { Settings, Sheet }
 import ./floor { Floor }
 import ./geometry { Axis, Box, Span }
 import ./layout { Figure }
+import ./layout_promises
 import ./page_promises
 import ./plan_file { Feature, Plan }
 import ./plan_promises
@@ -24,7 +25,8 @@ pub type Atlas {
   pub readonly sheets: List<Sheet>,
   pub readonly settings: Settings,
 }
-  claim page_promises.labels_have_room(@marks)
+  claim page_promises.labels_fill_cells(@marks)
+  claim page_promises.labels_stand_alone(@marks)
   claim page_promises.fit_paper(@sheets, @settings.cells, @settings.lines)
 
 pub fn make(plan: Plan, settings: Settings) -> Atlas {
@@ -65,7 +67,7 @@ pub fn make(plan: Plan, settings: Settings) -> Atlas {
     promises.keeps_labels_in_room(room, features, best.boxes, settings.gap)
   } by {
     walls_enclose(room, plan.features, features)
-    labels_keep_to_room(room, features, best.boxes, settings.gap, settings.door)
+    labels_keep_to_room(room, features, best.boxes, settings.gap)
   }
 
   Atlas { title: plan.title, marks, floor: Floor(features), sheets: best.sheets, settings }

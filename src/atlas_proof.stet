@@ -1,6 +1,13 @@
 // Why what's promised of the layout is true of the finished maps.
 part of atlas
 
+// A step toward `doorways_can_be_felt`, which adds the posts and the width.
+spec fn doorways_end_on_walls(marks: [Mark]) -> Bool {
+  every doorway in marks {
+    if doorway.kind is :doorway { page_promises.has_walls_only_at_ends(doorway.dots, marks) }
+  }
+}
+
 // A doorway's ends keep their order with those of the walls that they're on.
 proof fn ends_are_drawn(features: [Feature], boxes: [Box], marks: [Mark]) {
   require boxes.size == features.size, marks.size == features.size
@@ -9,8 +16,9 @@ proof fn ends_are_drawn(features: [Feature], boxes: [Box], marks: [Mark]) {
   }
 
   require promises.is_sound(features)
-  require promises.keeps_order(features, boxes), promises.keeps_doorways_open(features, boxes)
-  claim page_promises.doorways_have_ends(marks)
+  require promises.keeps_order(features, boxes),
+    layout_promises.keeps_doorways_open(features, boxes)
+  claim doorways_end_on_walls(marks)
 }
 
 // No wall has a dot inside a doorway, and nor has another doorway, so only its own posts are there.
@@ -23,15 +31,14 @@ proof fn posts_are_drawn(
   door: Int,
 ) {
   require marks.size == features.size,
-    promises.features_of(figures) == features,
+    layout_promises.features_of(figures) == features,
     gap >= 1,
     door >= 1
   require promises.is_sound(features),
     plan_promises.doors_are_apart(features),
     plan_promises.doors_are_lines(features)
-  require promises.is_faithful(features, boxes, gap, door)
-  require promises.keeps_room_for_posts(figures, boxes, door)
-  require page_promises.doorways_have_ends(marks)
+  require layout_promises.is_laid_out(figures, boxes, gap, door)
+  require doorways_end_on_walls(marks)
   require every i in 0..marks.size {
     marks[i].kind == features[i].kind
       and marks[i].dots == boxes[i]
@@ -82,9 +89,9 @@ proof fn walls_enclose(room: Box, written: [Feature], features: [Feature]) {
   claim is_enclosed(room, features)
 }
 
-proof fn labels_keep_to_room(room: Box, features: [Feature], boxes: [Box], gap: Int, door: Int) {
+proof fn labels_keep_to_room(room: Box, features: [Feature], boxes: [Box], gap: Int) {
   require is_enclosed(room, features), promises.is_sound(features), gap >= 1
-  require promises.is_faithful(features, boxes, gap, door)
+  require promises.is_faithful(features, boxes, gap)
   claim promises.keeps_labels_in_room(room, features, boxes, gap)
 
   left = side_of(room, :across, room.across.low, features)
@@ -102,9 +109,7 @@ proof fn labels_keep_to_room(room: Box, features: [Feature], boxes: [Box], gap: 
       promises.keeps_side_of_room(features[i].box, room, boxes[i], drawn, gap)
     }
   } by {
-    if features[i].kind is :label {
-      label_keeps_to_room(i, room, drawn, features, boxes, gap, door)
-    }
+    if features[i].kind is :label { label_keeps_to_room(i, room, drawn, features, boxes, gap) }
   }
 }
 
@@ -136,10 +141,9 @@ proof fn label_keeps_to_room(
   features: [Feature],
   boxes: [Box],
   gap: Int,
-  door: Int,
 ) {
   require is_enclosed(room, features), promises.is_sound(features), gap >= 1
-  require promises.is_faithful(features, boxes, gap, door)
+  require promises.is_faithful(features, boxes, gap)
   require promises.is_drawn_as(room, drawn, features, boxes)
   require 0 <= i < features.size, features[i].kind is :label
   claim promises.keeps_side_of_room(features[i].box, room, boxes[i], drawn, gap)

@@ -207,7 +207,7 @@ fn check_doorway(doorway: Feature, earlier: [Feature], walls: [Feature]) {
   proved require is_line(doorway.box), every wall in walls { wall.kind is :wall }
   proved require are_lines(:doorway, earlier)
   claim succeeds
-    == (promises.is_open_between_ends(doorway.box, walls)
+    == (promises.is_sound_doorway(doorway.box, walls)
       and every other in earlier { not plan_promises.clash(other.box, doorway.box) })
 
   line = doorway.line

@@ -54,13 +54,13 @@ proof fn doorways_pass(written: [Feature], standing: [Feature], doorways: [Featu
   claim are_standing(standing, written, written)
   claim if plan_promises.is_faultless(written) { plan_promises.doors_are_apart(doorways) }
   claim if plan_promises.is_faultless(written) {
-    every doorway in doorways { promises.is_open_between_ends(doorway.box, standing) }
+    every doorway in doorways { promises.is_sound_doorway(doorway.box, standing) }
   }
 
   prove are_standing(standing, written, written)
 
   if plan_promises.is_faultless(written) {
-    prove every doorway in doorways { promises.is_open_between_ends(doorway.box, standing) } by {
+    prove every doorway in doorways { promises.is_sound_doorway(doorway.box, standing) } by {
       prove written.has(doorway)
 
       // No door opens either end of this one, so a wall stands at each.
@@ -105,12 +105,12 @@ proof fn parts_make_building(
   require are_standing(standing, written, written)
   require doorways == written.filter(feature => feature.kind is :doorway)
   require labels == written.filter(feature => feature.kind is :label)
-  require every doorway in doorways { promises.is_open_between_ends(doorway.box, standing) }
+  require every doorway in doorways { promises.is_sound_doorway(doorway.box, standing) }
   claim plan_promises.keeps_walls(written, standing + doorways + labels)
   claim plan_promises.keeps_each(:doorway, written, standing + doorways + labels)
   claim plan_promises.keeps_each(:label, written, standing + doorways + labels)
   claim every doorway in doorways {
-    promises.is_open_between_ends(doorway.box, standing + doorways + labels)
+    promises.is_sound_doorway(doorway.box, standing + doorways + labels)
   }
 
   prove plan_promises.keeps_walls(written, standing)

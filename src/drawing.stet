@@ -26,7 +26,7 @@ pub fn Mark.shows_in(self, window: Box) -> Bool {
 
 // Returns the lines of cells inside `window`.
 pub fn draw(marks: [Mark], window: Box) -> List<List<Cell>> {
-  proved require page_promises.labels_have_room(marks)
+  proved require page_promises.labels_fill_cells(marks), page_promises.labels_stand_alone(marks)
   claim page_promises.is_map_of(result, window, marks)
 
   var lines = List.filled(window.down.size(), List.filled(window.across.size(), Cell(0)))
@@ -47,7 +47,7 @@ pub fn draw(marks: [Mark], window: Box) -> List<List<Cell>> {
 fn draw_wall(edit lines: List<List<Cell>>, wall: Box, window: Box) {
   proved require fills_window(lines, window)
   claim fills_window(lines, window)
-  claim adds_dots(lines, old lines, window, wall, wall.down.high + 1, wall.across.low)
+  claim adds_dots(lines, old lines, window, (x, y) => has_point(wall, x, y))
   claim keeps_cells_outside(lines, old lines, window, wall)
 
   left = 2 * window.across.low
@@ -57,7 +57,13 @@ fn draw_wall(edit lines: List<List<Cell>>, wall: Box, window: Box) {
       wall.across.high + 1 - left,
       2 * window.across.size(),
     ) {
-      invariant adds_dots(lines, old lines, window, wall, top + y, left + x)
+      invariant adds_dots(
+        lines,
+        old lines,
+        window,
+        (dot_x, dot_y) => has_point(wall, dot_x, dot_y)
+          and comes_before(dot_x, dot_y, left + x, top + y),
+      )
       invariant keeps_cells_outside(lines, old lines, window, wall)
 
       raise(edit lines[y / 3][x / 2], x % 2, y % 3)
@@ -69,7 +75,7 @@ fn draw_posts(edit lines: List<List<Cell>>, doorway: Box, window: Box) {
   require doorway.across.is_point() != doorway.down.is_point()
   proved require fills_window(lines, window)
   claim fills_window(lines, window)
-  claim adds_posts(lines, old lines, window, doorway)
+  claim adds_dots(lines, old lines, window, (x, y) => page_promises.is_next_to_end(x, y, doorway))
   claim keeps_cells_outside(lines, old lines, window, doorway)
 
   Box { across, down } = doorway

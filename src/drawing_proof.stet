@@ -2,34 +2,25 @@
 // and no other mark falls in a label's.
 part of drawing
 
-// The wall's dots have been raised, row by row, as far as the one before `next_x` and `next_y`.
+// The raised dots are those that were raised `before`, and each one that `is_added`.
 spec fn adds_dots(
   lines: [List<Cell>],
   before: [List<Cell>],
   window: Box,
-  wall: Box,
-  next_y: Int,
-  next_x: Int,
+  is_added: fn(Int, Int) -> Bool,
 ) -> Bool {
   fills_window(lines, window)
     and fills_window(before, window)
     and every line in 0..lines.size, cell in 0..lines[line].size, column in 0..2, row in 0..3 {
       (x, y) = (2 * (window.across.low + cell) + column, 3 * (window.down.low + line) + row)
       is_raised(lines[line][cell], column, row)
-        == (is_raised(before[line][cell], column, row)
-          or (has_point(wall, x, y) and (y < next_y or (y == next_y and x < next_x))))
+        == (is_raised(before[line][cell], column, row) or is_added(x, y))
     }
 }
 
-spec fn adds_posts(lines: [List<Cell>], before: [List<Cell>], window: Box, doorway: Box) -> Bool {
-  fills_window(lines, window)
-    and fills_window(before, window)
-    and every line in 0..lines.size, cell in 0..lines[line].size, column in 0..2, row in 0..3 {
-      (x, y) = (2 * (window.across.low + cell) + column, 3 * (window.down.low + line) + row)
-      is_raised(lines[line][cell], column, row)
-        == (is_raised(before[line][cell], column, row)
-          or page_promises.is_next_to_end(x, y, doorway))
-    }
+// A wall's dots are raised row by row.
+spec fn comes_before(x: Int, y: Int, next_x: Int, next_y: Int) -> Bool {
+  y < next_y or (y == next_y and x < next_x)
 }
 
 spec fn keeps_cells_outside(

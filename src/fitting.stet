@@ -5,9 +5,9 @@ part fitting_proof
 import ./drawing { Mark }
 import ./geometry { Axis, Box, Span }
 import ./layout { Dots, Figure, Ruler, Style }
+import ./layout_promises { features_of, is_laid_out }
 import ./page_promises
 import ./pages
-import ./promises { features_of }
 
 // Each map begins with its number and a blank line.
 pub const heading_lines = 2
@@ -50,9 +50,7 @@ pub data Draft { boxes: List<Box>, columns: Division, rows: Division, sheets: Li
 pub data Division { pages: List<Span>, cut_doorways: Set<Int> }
 
 pub fn fit(figures: [Figure], settings: Settings) -> Draft {
-  claim promises.is_faithful(features_of(figures), result.boxes, settings.gap, settings.door)
-  claim promises.keeps_labels_on_cells(figures, result.boxes)
-  claim promises.keeps_room_for_posts(figures, result.boxes, settings.door)
+  claim is_laid_out(figures, result.boxes, settings.gap, settings.door)
   claim page_promises.fit_paper(result.sheets, settings.cells, settings.lines)
   claim page_promises.show_every_dot(result.sheets, features_of(figures), result.boxes)
   claim page_promises.keep_whole(
@@ -84,9 +82,7 @@ pub fn fit(figures: [Figure], settings: Settings) -> Draft {
 // The tightest layout doesn't always take the fewest pages. Spare room across can part corners that
 // would otherwise have to be parted down.
 fn fewest_pages(figures: [Figure], settings: Settings) -> Draft {
-  claim promises.is_faithful(features_of(figures), result.boxes, settings.gap, settings.door)
-  claim promises.keeps_labels_on_cells(figures, result.boxes)
-  claim promises.keeps_room_for_posts(figures, result.boxes, settings.door)
+  claim is_laid_out(figures, result.boxes, settings.gap, settings.door)
   claim is_paged(result, figures, settings)
   claim page_promises.stretches_no_doorway(
     features_of(figures),

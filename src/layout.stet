@@ -3,8 +3,9 @@ part layout_proof
 
 import ./codes { Code }
 import ./geometry { Axis, Box, Span }
+import ./layout_promises { features_of, is_laid_out, opening }
 import ./plan_file { Feature, Kind }
-import ./promises { features_of }
+import ./promises
 import ./spacing { Need, Stop, asks, asks_as_much }
 
 pub type Dots = Int where 1 <= it <= 1000
@@ -34,9 +35,7 @@ fn Style.gap_between(self, a: Kind, b: Kind, axis: Axis) -> Size {
 // Returns the dots that each figure takes up, counted from the top left of the whole drawing.
 // `choose_length` picks each axis's scale, and can try as many as it likes on the Ruler.
 pub fn arrange(figures: [Figure], style: Style, choose_length: fn(Ruler) -> Size) -> List<Box> {
-  claim promises.is_faithful(features_of(figures), result, style.gap, style.door)
-  claim promises.keeps_room_for_posts(figures, result, style.door)
-  claim promises.keeps_labels_on_cells(figures, result)
+  claim is_laid_out(figures, result, style.gap, style.door)
 
   // Things that are level with each other can only be kept apart across. Any that are still too
   // near after that, such as two corners, are kept apart down.
@@ -241,7 +240,7 @@ fn keep_clear(edit stop: Stop, item: Item, items: [Item], axis: Axis, style: Sty
 
 // Keeps the far end of a doorway its width from the near one, with a dot more for each post.
 fn keep_wide(edit stop: Stop, doorway: Item, style: Style) {
-  claim asks(stop, doorway.stops.low, opening(doorway.has_posts, style) + 1)
+  claim asks(stop, doorway.stops.low, opening(doorway.has_posts, style.door) + 1)
   claim only_asks_more(stop, old stop)
 
   posts = if doorway.has_posts { 2 } else { 0 }

@@ -99,11 +99,6 @@ spec fn clears(stop: Stop, item: Item, items: [Item], axis: Axis, style: Style) 
   every other in items { clears_one(stop, item, other, axis, style) }
 }
 
-// The fewest dots between a doorway's ends.
-spec fn opening(has_posts: Bool, style: Style) -> Int {
-  if has_posts { style.door + 2 } else { style.door }
-}
-
 spec fn only_asks_more(stop: Stop, earlier: Stop) -> Bool {
   asks_as_much(stop, earlier) and stop.first == earlier.first and stop.step == earlier.step
 }
@@ -126,7 +121,7 @@ spec fn makes_room(
 ) -> Bool {
   (if item.stops.low == at { clears(stop, item, items, axis, style) })
     and (if item.kind is :doorway and item.stops.low < at and item.stops.high == at {
-      asks(stop, item.stops.low, opening(item.has_posts, style) + 1)
+      asks(stop, item.stops.low, opening(item.has_posts, style.door) + 1)
     })
 }
 
@@ -185,7 +180,7 @@ spec fn item_is_spaced(item: Item, dots: [Int], axis: Axis, style: Style) -> Boo
   has_stops(item, dots.size)
     and dots[item.stops.low] >= 0
     and (if item.kind is :doorway and item.stops.low < item.stops.high {
-      dots[item.stops.high] - dots[item.stops.low] > opening(item.has_posts, style)
+      dots[item.stops.high] - dots[item.stops.low] > opening(item.has_posts, style.door)
     })
     and (if item.kind is :label {
       start = dots[item.stops.low] - item.before
@@ -232,9 +227,11 @@ spec fn is_at(span: Span, item: Item, dots: [Int]) -> Bool {
 }
 
 spec fn figure_is_placed(figure: Figure, drawn: Span, axis: Axis, style: Style) -> Bool {
-  (feature, door) = (figure.feature, opening(figure.has_posts, style))
+  (feature, door) = (figure.feature, opening(figure.has_posts, style.door))
   drawn.low >= 0
-    and (if feature.kind is :doorway { promises.is_wide(feature.box.span(axis), drawn, door) })
+    and (if feature.kind is :doorway {
+      layout_promises.is_wide(feature.box.span(axis), drawn, door)
+    })
     and (if feature.kind is :label {
       if axis is :across {
         promises.fills_cells(drawn, 2, figure.cells())

@@ -7,10 +7,10 @@ import ./drawing { Mark }
 import ./fitting { Settings, Sheet }
 import ./geometry { Box, Span }
 import ./plan_file { Feature }
-import ./promises { has_point, touch }
+import ./promises { has_point }
 
 // The finished maps have a mark for each of the building's `features`, and keep every promise to
-// the reader who chose `settings`.
+// the reader who chose `settings`. Those that hold for any Atlas at all are claimed by its type.
 pub spec fn is_atlas_of(maps: Atlas, features: [Feature], settings: Settings) -> Bool {
   boxes = maps.marks.map(mark => mark.dots)
   maps.settings == settings
@@ -18,33 +18,14 @@ pub spec fn is_atlas_of(maps: Atlas, features: [Feature], settings: Settings) ->
     and (every i in 0..features.size {
       maps.marks[i].kind == features[i].kind and maps.marks[i].name == features[i].name
     })
-    and promises.is_faithful(features, boxes, settings.gap, settings.door)
+    and promises.is_faithful(features, boxes, settings.gap)
     and show_every_dot(maps.sheets, features, boxes)
     and keep_whole(maps.sheets, features, boxes, settings.cells, settings.lines)
-    and doorways_have_ends(maps.marks)
     and doorways_can_be_felt(features, maps.marks, settings.door)
     and labels_are_whole(maps)
-    and labels_stand_alone(maps.marks)
     and codes_tell_names_apart(maps.marks)
     and codes_are_true(maps.marks)
     and numbers_are_as_asked(maps.marks, settings)
-}
-
-// Every doorway has a wall's dot at each end, and none between them.
-pub spec fn doorways_have_ends(marks: [Mark]) -> Bool {
-  every doorway in marks {
-    if doorway.kind is :doorway {
-      has_wall_dot(doorway.dots.across.low, doorway.dots.down.low, marks)
-        and has_wall_dot(doorway.dots.across.high, doorway.dots.down.high, marks)
-        and every wall in marks {
-          not (wall.kind is :wall and promises.obstructs(wall.dots, doorway.dots))
-        }
-    }
-  }
-}
-
-spec fn has_wall_dot(x: Int, y: Int, marks: [Mark]) -> Bool {
-  any wall in marks { wall.kind is :wall and has_point(wall.dots, x, y) }
 }
 
 // A doorway's two ends are raised, and so is one more dot inside each if it runs from wall to wall.
@@ -53,17 +34,30 @@ pub spec fn doorways_can_be_felt(features: [Feature], marks: [Mark], width: Int)
   marks.size == features.size and every i in 0..features.size {
     if features[i].kind is :doorway {
       raised = if promises.is_wall_to_wall(features[i].box, features) { 2 } else { 1 }
-      is_open_between(raised, marks[i].dots, marks, width)
+      has_walls_only_at_ends(marks[i].dots, marks)
+        and is_raised_only_near_ends(raised, marks[i].dots, marks, width)
     }
   }
 }
 
+pub spec fn has_walls_only_at_ends(doorway: Box, marks: [Mark]) -> Bool {
+  has_wall_dot(doorway.across.low, doorway.down.low, marks)
+    and has_wall_dot(doorway.across.high, doorway.down.high, marks)
+    and every wall in marks {
+      not (wall.kind is :wall and promises.obstructs(wall.dots, doorway))
+    }
+}
+
+spec fn has_wall_dot(x: Int, y: Int, marks: [Mark]) -> Bool {
+  any wall in marks { wall.kind is :wall and has_point(wall.dots, x, y) }
+}
+
 // Just the first and the last few dots of the doorway are `raised`.
-pub spec fn is_open_between(raised: Int, doorway: Box, marks: [Mark], width: Int) -> Bool {
+spec fn is_raised_only_near_ends(raised: Int, doorway: Box, marks: [Mark], width: Int) -> Bool {
   Box { across, down } = doorway
   across.high - across.low + down.high - down.low + 1 >= width + 2 * raised
     and every x in across.low..=across.high, y in down.low..=down.high {
-      is_walled(x, y, marks)
+      has_wall_or_post(x, y, marks)
         == (x - across.low + y - down.low < raised or across.high - x + down.high - y < raised)
     }
 }
@@ -77,8 +71,23 @@ pub spec fn labels_are_whole(maps: Atlas) -> Bool {
   }
 }
 
-// Nothing else has a dot in the cell before a label or the cell after it, where it would be read as
-// one more letter.
+// Every label is on whole cells of one line, with a sign for each.
+pub spec fn labels_fill_cells(marks: [Mark]) -> Bool {
+  every label in marks {
+    if label.kind is :label { has_cell_per_sign(label) }
+  }
+}
+
+pub spec fn has_cell_per_sign(label: Mark) -> Bool {
+  label.code is some(code)
+    and label.dots.across.low >= 0
+    and label.dots.down.low >= 0
+    and promises.fills_cells(label.dots.across, 2, cells_of(code))
+    and promises.fills_cells(label.dots.down, 3, 1)
+}
+
+// Nothing else has a dot in a label's cells, or in the one before or after them, where it would be
+// read as one more sign.
 pub spec fn labels_stand_alone(marks: [Mark]) -> Bool {
   every i in 0..marks.size, j in 0..marks.size {
     (label, other) = (marks[i].dots, marks[j].dots)
@@ -263,7 +272,7 @@ pub const too_many_maps = 10_000_000
 
 pub spec fn is_map_of(lines: [List<Cell>], window: Box, marks: [Mark]) -> Bool {
   fills_window(lines, window)
-    and raises_walls(lines, window, marks)
+    and raises_walls_and_posts(lines, window, marks)
     and spells_labels(lines, window, marks)
 }
 
@@ -272,34 +281,16 @@ pub spec fn fills_window(lines: [List<Cell>], window: Box) -> Bool {
     and every line in lines { line.size == window.across.high - window.across.low + 1 }
 }
 
-// Every label is on whole cells with a sign for each, and touches nothing else.
-pub spec fn labels_have_room(marks: [Mark]) -> Bool {
-  (every label in marks {
-    if label.kind is :label { has_cell_per_sign(label) }
-  })
-    and every i in 0..marks.size, j in 0..marks.size {
-      if marks[i].kind is :label and i != j { not touch(marks[i].dots, marks[j].dots) }
-    }
-}
-
-pub spec fn has_cell_per_sign(label: Mark) -> Bool {
-  label.code is some(code)
-    and label.dots.across.low >= 0
-    and label.dots.down.low >= 0
-    and promises.fills_cells(label.dots.across, 2, cells_of(code))
-    and promises.fills_cells(label.dots.down, 3, 1)
-}
-
 // Apart from the cells of whole labels, a dot is raised just where a wall or a post is.
-pub spec fn raises_walls(lines: [List<Cell>], window: Box, marks: [Mark]) -> Bool {
+pub spec fn raises_walls_and_posts(lines: [List<Cell>], window: Box, marks: [Mark]) -> Bool {
   every line in 0..lines.size, cell in 0..lines[line].size, column in 0..2, row in 0..3 {
     (x, y) = (2 * (window.across.low + cell) + column, 3 * (window.down.low + line) + row)
     is_in_whole_label(x, y, window, marks)
-      or is_raised(lines[line][cell], column, row) == is_walled(x, y, marks)
+      or is_raised(lines[line][cell], column, row) == has_wall_or_post(x, y, marks)
   }
 }
 
-pub spec fn is_walled(x: Int, y: Int, marks: [Mark]) -> Bool {
+pub spec fn has_wall_or_post(x: Int, y: Int, marks: [Mark]) -> Bool {
   any mark in marks {
     (mark.kind is :wall and has_point(mark.dots, x, y))
       or (mark.kind is :doorway and mark.has_posts and is_next_to_end(x, y, mark.dots))

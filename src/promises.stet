@@ -1,17 +1,13 @@
 // What a drawing promises its reader. `features` is the building, and `boxes` has the dots that
 // each feature takes up. These share no logic with the code that they judge.
 import ./geometry { Axis, Box, Span }
-import ./layout { Figure }
-import ./page_promises
 import ./plan_file { Feature }
-
-pub spec fn features_of(figures: [Figure]) -> [Feature] { figures.map(figure => figure.feature) }
 
 // What the rest take for granted of the building. Every doorway is open and has a wall at each
 // end, and every label is a point that touches nothing else.
 pub spec fn is_sound(features: [Feature]) -> Bool {
   (every feature in features {
-    if feature.kind is :doorway { is_open_between_ends(feature.box, features) }
+    if feature.kind is :doorway { is_sound_doorway(feature.box, features) }
   })
     and labels_are_alone(features)
     and are_straight(features)
@@ -28,7 +24,8 @@ pub spec fn are_straight(features: [Feature]) -> Bool {
   }
 }
 
-pub spec fn is_open_between_ends(doorway: Box, features: [Feature]) -> Bool {
+// No wall is in the doorway, and one is at each of its ends.
+pub spec fn is_sound_doorway(doorway: Box, features: [Feature]) -> Bool {
   (every wall in features { not (wall.kind is :wall and obstructs(wall.box, doorway)) })
     and has_wall_at(doorway.across.low, doorway.down.low, features)
     and has_wall_at(doorway.across.high, doorway.down.high, features)
@@ -68,19 +65,16 @@ pub spec fn has_point(box: Box, x: Int, y: Int) -> Bool {
   box.across.low <= x <= box.across.high and box.down.low <= y <= box.down.high
 }
 
-// All of the promises below about a whole drawing, apart from the size of its labels and the room
-// for posts.
-pub spec fn is_faithful(features: [Feature], boxes: [Box], gap: Int, door: Int) -> Bool {
+// The drawing keeps the building's joints, gaps and order. What a reader feels of each doorway and
+// label is in page_promises.stet.
+pub spec fn is_faithful(features: [Feature], boxes: [Box], gap: Int) -> Bool {
   boxes.size == features.size
     and (every box in boxes { box.across.low >= 0 and box.down.low >= 0 })
     and keeps_joints(features, boxes)
     and keeps_gaps(features, boxes, gap)
-    and keeps_cells_beside_labels(features, boxes)
     and keeps_order(features, boxes)
     and never_reverses(features, boxes)
     and keeps_label_order(features, boxes)
-    and keeps_doorways(features, boxes, door)
-    and keeps_doorways_open(features, boxes)
 }
 
 // Walls and doorways that meet in the building meet in the drawing.
@@ -98,15 +92,6 @@ pub spec fn keeps_gaps(features: [Feature], boxes: [Box], gap: Int) -> Bool {
     touch(features[i].box, features[j].box)
       or apart(boxes[i].across, boxes[j].across, gap)
       or apart(boxes[i].down, boxes[j].down, gap)
-  }
-}
-
-// What doesn't meet a label is off its line, or has two blank columns between them.
-pub spec fn keeps_cells_beside_labels(features: [Feature], boxes: [Box]) -> Bool {
-  every i in 0..features.size, j in 0..features.size {
-    if features[i].kind is :label and not touch(features[i].box, features[j].box) {
-      apart(boxes[i].across, boxes[j].across, 2) or apart(boxes[i].down, boxes[j].down, 0)
-    }
   }
 }
 
@@ -168,47 +153,6 @@ pub spec fn has_label_at(x: Int, parity: Int, features: [Feature], columns: [Spa
   }
 }
 
-// A doorway has `width` dots between its ends.
-pub spec fn keeps_doorways(features: [Feature], boxes: [Box], width: Int) -> Bool {
-  every i in 0..features.size {
-    if features[i].kind is :doorway {
-      is_wide(features[i].box.across, boxes[i].across, width)
-        and is_wide(features[i].box.down, boxes[i].down, width)
-    }
-  }
-}
-
-// One that `has_posts` has two more.
-pub spec fn keeps_room_for_posts(figures: [Figure], boxes: [Box], width: Int) -> Bool {
-  every i in 0..figures.size {
-    if figures[i].feature.kind is :doorway and figures[i].has_posts {
-      is_wide(figures[i].feature.box.across, boxes[i].across, width + 2)
-        and is_wide(figures[i].feature.box.down, boxes[i].down, width + 2)
-    }
-  }
-}
-
-// A wall that leaves a doorway open in the building has no dot in the opening.
-pub spec fn keeps_doorways_open(features: [Feature], boxes: [Box]) -> Bool {
-  every i in 0..features.size, j in 0..features.size {
-    if features[i].kind is :doorway
-        and features[j].kind is :wall
-        and obstructs(boxes[j], boxes[i]) {
-      obstructs(features[j].box, features[i].box)
-    }
-  }
-}
-
-// Each label takes up a whole cell for each of its signs, on one line.
-pub spec fn keeps_labels_on_cells(figures: [Figure], boxes: [Box]) -> Bool {
-  every i in 0..figures.size {
-    if figures[i].code is some(code) {
-      fills_cells(boxes[i].across, 2, page_promises.cells_of(code))
-        and fills_cells(boxes[i].down, 3, 1)
-    }
-  }
-}
-
 pub spec fn is_built(feature: Feature) -> Bool { feature.kind is :wall | :doorway }
 
 pub spec fn touch(a: Box, b: Box) -> Bool {
@@ -267,10 +211,6 @@ pub spec fn obstructs(wall: Box, doorway: Box) -> Bool {
 
 spec fn enters(wall: Span, doorway: Span) -> Bool {
   doorway.low < doorway.high and doorway.low < wall.high and wall.low < doorway.high
-}
-
-pub spec fn is_wide(real: Span, drawn: Span, width: Int) -> Bool {
-  real.low == real.high or drawn.high - drawn.low > width
 }
 
 pub spec fn fills_cells(drawn: Span, cell_dots: Int, cells: Int) -> Bool {
