@@ -81,7 +81,7 @@ test "on the shortest page, one label beside a doorway can make it too long" {
   (lines, pages) = each((5, 2), (6, 1))
   maps = atlas_of(plan, Settings { lines, door: 5 })
   hatch = maps.marks.first_where(mark => mark.name == "Hatch") else panic("it's lost")
-  expect maps.sheets.count(sheet => hatch.shows_in(sheet.window)) == pages
+  expect maps.sheets.count(sheet => drawing.shows(sheet.window, hatch.kind, hatch.dots)) == pages
 }
 
 fn code_of(name: Str, maps: Atlas) -> Text {

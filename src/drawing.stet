@@ -20,8 +20,8 @@ pub data Mark {
 
 // Windows are measured in cells. Part of a label would read as some other label, so one that the
 // window cuts is left out.
-pub fn Mark.shows_in(self, window: Box) -> Bool {
-  if @kind is :label { window.contains(@dots.in_cells()) } else { window.meets(@dots.in_cells()) }
+pub fn shows(window: Box, kind: Kind, dots: Box) -> Bool {
+  if kind is :label { window.contains(dots.in_cells()) } else { window.meets(dots.in_cells()) }
 }
 
 // Returns the lines of cells inside `window`.
@@ -33,7 +33,7 @@ pub fn draw(marks: [Mark], window: Box) -> List<List<Cell>> {
   for done, mark in marks {
     invariant page_promises.is_map_of(lines, window, marks[..done])
 
-    if not mark.shows_in(window) { continue }
+    if not shows(window, mark.kind, mark.dots) { continue }
     match mark.kind {
       :wall => draw_wall(edit lines, mark.dots, window)
       :label => write_label(edit lines, mark, window)

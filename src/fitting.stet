@@ -2,7 +2,7 @@
 // spread out, as near to scale as those pages allow.
 part fitting_proof
 
-import ./drawing { Mark }
+import ./drawing
 import ./geometry { Axis, Box, Span }
 import ./layout { Dots, Figure, Ruler, Style }
 import ./layout_promises { features_of, is_laid_out }
@@ -178,8 +178,7 @@ fn draft(figures: [Figure], take boxes: List<Box>, settings: Settings) -> Draft 
 
   columns = divide(figures, boxes.map(box => box.across), :across, settings)
   rows = divide(figures, boxes.map(box => box.down), :down, settings)
-  marks = List.filled_by(figures.size, i => Mark { kind: figures[i].feature.kind, dots: boxes[i] })
-  sheets = sheets_for(marks, columns.pages, rows.pages)
+  sheets = sheets_for(figures, boxes, columns.pages, rows.pages)
   Draft { boxes, columns, rows, sheets }
 }
 
@@ -222,25 +221,29 @@ fn divide(figures: [Figure], dots: [Span], axis: Axis, settings: Settings) -> Di
 
 // Lists the sheets in reading order. One with nothing on it, as beside an L-shaped building, is
 // left out.
-fn sheets_for(marks: [Mark], columns: [Span], rows: [Span]) -> List<Sheet> {
+fn sheets_for(figures: [Figure], boxes: [Box], columns: [Span], rows: [Span]) -> List<Sheet> {
+  proved require boxes.size == figures.size
   claim every sheet in result {
     columns.has(sheet.window.across) and rows.has(sheet.window.down)
   }
 
   claim every down in rows, across in columns {
-    if shows_any(marks, across, down) { has_sheet(result, across, down) }
+    if shows_any(figures, boxes, across, down) { has_sheet(result, across, down) }
   }
 
+  indexes = List.filled_by(boxes.size, i => Size(i))
   var sheets = List<Sheet>()
   for row, down in rows {
-    level = marks.filter(mark => mark.dots.in_cells().down.overlaps(down))
+    level = indexes.filter(i => boxes[i].in_cells().down.overlaps(down))
     for column, across in columns {
       invariant every i in 0..column {
-        if shows_any(marks, columns[i], down) { has_sheet(sheets, columns[i], down) }
+        if shows_any(figures, boxes, columns[i], down) { has_sheet(sheets, columns[i], down) }
       }
 
       window = Box { across, down }
-      if level.any(mark => mark.shows_in(window)) { sheets.push(Sheet { row, column, window }) }
+      if level.any(i => drawing.shows(window, figures[i].feature.kind, boxes[i])) {
+        sheets.push(Sheet { row, column, window })
+      }
     }
   }
 

@@ -1,5 +1,5 @@
 // Why more pages lose nothing. Each axis is divided so that it keeps its promises (`is_divided`),
-// and a row and a column that have any mark in common make a sheet.
+// and a row and a column that have any figure in common make a sheet.
 part of fitting
 
 spec fn is_in_page(dot: Int, page: Span, axis: Axis) -> Bool {
@@ -66,8 +66,10 @@ spec fn has_sheet(sheets: [Sheet], across: Span, down: Span) -> Bool {
   any sheet in sheets { sheet.window.across == across and sheet.window.down == down }
 }
 
-spec fn shows_any(marks: [Mark], across: Span, down: Span) -> Bool {
-  any mark in marks { mark.shows_in(Box { across, down }) }
+spec fn shows_any(figures: [Figure], boxes: [Box], across: Span, down: Span) -> Bool {
+  any i in 0..figures.size {
+    drawing.shows(Box { across, down }, figures[i].feature.kind, boxes[i])
+  }
 }
 
 proof fn pages_have_dots(split: [Span], last: Int, axis: Axis) {

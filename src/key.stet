@@ -45,7 +45,7 @@ fn doorway_entry(doorway: Doorway, maps: Atlas) -> Text {
   mark = maps.marks[doorway.feature]
   name = if doorway.name == "" { "Doorway" } else { doorway.name[..] }
   var entry = "{name}: {places(mark, maps.sheets)}."
-  for index, side in sides_of(mark) { entry += " {side.title}: {doorway.sides[index].name}." }
+  for index, side in side_words(mark) { entry += " {side.title}: {doorway.sides[index].name}." }
 
   entry
 }
@@ -75,7 +75,7 @@ fn first_step(start: Passage, maps: Atlas) -> Text {
   name = start.to(floor).name
   if not spelling.read_alike(name, start.from(floor).name) { return "Go through to {name}." }
 
-  side = sides_of(maps.marks[floor.doorways[start.doorway].feature])[start.side]
+  side = side_words(maps.marks[floor.doorways[start.doorway].feature])[start.side]
   "Go through to {name}, toward the map's {side.edge}."
 }
 
@@ -83,16 +83,28 @@ fn section(heading: Str, lines: [Text]) -> List<Text> {
   if lines.is_empty() { [] } else { ["", heading] + lines }
 }
 
-table Side | rows: Int | columns: Int | title: Str | edge: Str | axis: Axis {
-  left     | 0         | -1           | "Left"     | "left"    | :across
-  right    | 0         | 1            | "Right"    | "right"   | :across
-  above    | -1        | 0            | "Above"    | "top"     | :down
-  below    | 1         | 0            | "Below"    | "bottom"  | :down
+// What the key calls a side of a doorway, and the edge of the map that it faces.
+table SideWords | title: Str | edge: Str {
+  left          | "Left"     | "left"
+  right         | "Right"    | "right"
+  above         | "Above"    | "top"
+  below         | "Below"    | "bottom"
 }
 
 // They're in the same order as the floor's sides of that doorway.
-fn sides_of(doorway: Mark) -> List<Side> {
-  Side.all.filter(side => side.axis != doorway.dots.direction())
+fn side_words(doorway: Mark) -> [SideWords; 2] {
+  match doorway.dots.direction() {
+    :across => [:above, :below]
+    :down => [:left, :right]
+  }
+}
+
+// Where one map is from another.
+table Neighbor | rows: Int | columns: Int | title: Str | axis: Axis {
+  left         | 0         | -1           | "Left"     | :across
+  right        | 0         | 1            | "Right"    | :across
+  above        | -1        | 0            | "Above"    | :down
+  below        | 1         | 0            | "Below"    | :down
 }
 
 // Describes each sheet's place and its neighbors.
@@ -101,9 +113,9 @@ fn joins(sheets: [Sheet]) -> List<Text> {
   List.filled_by(sheets.size, index => {
     sheet = sheets[index]
     var line = "Map {index + 1}: row {sheet.row + 1}, column {sheet.column + 1}."
-    for side in Side.all {
-      next = indexes.get((sheet.row + side.rows, sheet.column + side.columns)) else continue
-      line += " {side.title}: map {next + 1}{overlap(sheet, sheets[next], side.axis)}."
+    for neighbor in Neighbor.all {
+      next = indexes.get((sheet.row + neighbor.rows, sheet.column + neighbor.columns)) else continue
+      line += " {neighbor.title}: map {next + 1}{overlap(sheet, sheets[next], neighbor.axis)}."
     }
 
     line

@@ -33,7 +33,9 @@ pub data Path { passages: List<Passage>, effort: Effort = Effort {} }
 
 fn Path.last(self) -> Passage { @passages[@passages.size - 1] }
 
-// The better of two paths has the smaller rank.
+// The better of two paths has the smaller rank. A tie goes to the first doorway that differs. Every
+// path starts through the same one, so the first passages differ only in their side, which is
+// compared last.
 fn Path.rank(self) -> (Int, Effort, [Passage], Passage) {
   (@passages.size, @effort, @passages[1..], @passages[0])
 }

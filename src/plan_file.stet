@@ -21,7 +21,7 @@ pub data Feature {
   name: Text = "",
   line: Int = 0,
   is_room_name: Bool = false,
-}
+} where kind is :label or not is_room_name
 
 // `rooms` has the outline of every room, named or not.
 pub data Plan { title: Text?, features: List<Feature>, rooms: List<Box> }
@@ -96,7 +96,7 @@ fn read_lines(lines: [List<Str>]) -> Plan {
   plan
 }
 
-// Moves each label that covers a room to a point on that room's own floor.
+// Moves each room's name, which covers its room so far, to a point on that room's own floor.
 fn place_names(edit features: List<Feature>, outlines: [Box]) {
   claim features.size == old features.size
   claim if succeeds {
@@ -108,7 +108,7 @@ fn place_names(edit features: List<Feature>, outlines: [Box]) {
   claim if fails { plan_promises.has_filled_room(old features, outlines) }
 
   for edit feature in features {
-    if feature.kind is :label and not feature.box.is_point() {
+    if feature.is_room_name {
       feature.box = rooms.place_name(feature.box, outlines) else fail Mistake {
         line: feature.line,
         message: "the room {feature.name} has no floor of its own, since inner rooms fill it",

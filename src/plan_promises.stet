@@ -107,14 +107,12 @@ pub spec fn places_names(written: Plan, plan: Plan) -> Bool {
 
 // Inner rooms fill some room that has a name.
 pub spec fn has_filled_room(written: [Feature], rooms: [Box]) -> Bool {
-  any name in written {
-    name.kind is :label and steps(name.box) > 0 and promises.is_filled(name.box, rooms)
-  }
+  any name in written { name.is_room_name and promises.is_filled(name.box, rooms) }
 }
 
-// A label that covers a room is that room's name, and moves to its own floor. Nothing else changes.
+// A room's name covers that room as it's written, and moves to its own floor. Nothing else changes.
 pub spec fn is_placed(placed: Feature, written: Feature, rooms: [Box]) -> Bool {
-  if written.kind is :label and steps(written.box) > 0 {
+  if written.is_room_name {
     placed == Feature { ..written, box: placed.box }
       and promises.stays_in_room(placed.box, written.box, rooms)
       and promises.stays_off_walls(placed.box, written.box, rooms)
