@@ -63,6 +63,7 @@ pub fn make(plan: Plan, settings: Settings) -> Atlas {
   prove marks.map(mark => mark.dots) == best.boxes
   proof ends_are_drawn(features, best.boxes, marks)
   proof posts_are_drawn(features, figures, best.boxes, marks, settings.gap, settings.door)
+  proof labels_are_true(figures, marks, settings)
   prove every room in plan.rooms {
     promises.keeps_labels_in_room(room, features, best.boxes, settings.gap)
   } by {
@@ -75,14 +76,25 @@ pub fn make(plan: Plan, settings: Settings) -> Atlas {
 
 fn figures_for(features: [Feature], settings: Settings) -> List<Figure> {
   proved require plan_promises.doors_are_lines(features)
+  claim layout_promises.features_of(result) == features
+  claim every figure in result {
+    figure.has_posts
+      == (figure.feature.kind is :doorway
+        and promises.is_wall_to_wall(figure.feature.box, features))
+  }
+
+  claim are_labeled(result, settings)
 
   names = features.filter(feature => feature.kind is :label).map(label => label.name)
   chosen = codes.choose(names, settings.numbers, settings.cells)
-  features.map(feature => Figure {
+  figures = features.map(feature => Figure {
     feature,
     code: if feature.kind is :label { chosen.get(feature.name) } else { none },
     has_posts: building.needs_posts(feature, features),
   })
+
+  proof names_are_the_labels(names, figures)
+  figures
 }
 
 // Returns the lines of the page for the sheet at `index`.

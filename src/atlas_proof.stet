@@ -60,6 +60,60 @@ proof fn posts_are_drawn(
   }
 }
 
+spec fn are_labeled(figures: [Figure], settings: Settings) -> Bool {
+  every figure in figures {
+    name = figure.feature.name
+    if figure.code is some(code) {
+      page_promises.cells_of(code) >= 2
+        and page_promises.cells_of(code) <= settings.cells
+        and page_promises.is_true_to(code, name)
+        and (code is :number(_))
+          == (settings.numbers
+            and page_promises.has_number(name, settings.cells - 1)
+            and not figures.any(
+              other => other.feature.kind is :label
+                and page_promises.share_number(name, other.feature.name)
+            ))
+        and every other in figures {
+          if other.code is some(other_code) {
+            (name == other.feature.name) == page_promises.feel_alike(code, other_code)
+          }
+        }
+    }
+  }
+}
+
+proof fn names_are_the_labels(names: [Text], figures: [Figure]) {
+  require every figure in figures {
+    if figure.feature.kind is :label { names.has(figure.feature.name) }
+  }
+
+  require every name in names {
+    any figure in figures {
+      figure.feature.kind is :label and figure.feature.name == name
+    }
+  }
+
+  claim every name in names {
+    names.any(other => page_promises.share_number(name, other)) == figures.any(
+      other => other.feature.kind is :label and page_promises.share_number(name, other.feature.name)
+    )
+  }
+}
+
+proof fn labels_are_true(figures: [Figure], marks: [Mark], settings: Settings) {
+  require are_labeled(figures, settings), marks.size == figures.size
+  require every i in 0..marks.size {
+    marks[i].kind == figures[i].feature.kind
+      and marks[i].name == figures[i].feature.name
+      and marks[i].code == figures[i].code
+  }
+
+  claim page_promises.codes_tell_names_apart(marks)
+  claim page_promises.codes_are_true(marks)
+  claim page_promises.numbers_are_as_asked(marks, settings)
+}
+
 spec fn is_built_on(bit: Box, features: [Feature]) -> Bool {
   any feature in features {
     promises.is_built(feature) and promises.covers(feature.box, bit)

@@ -55,11 +55,16 @@ pub fn choose(names: [Text], uses_numbers: Bool, line_cells: Size) -> Map<Text, 
   others = Set.of(names.filter(name => not numbered.has(name)))
   size = letters_for(others.size)
   lettered = assign(in_turn(others, size, uses_numbers), size)
-
-  var codes = Map<Text, Code>()
-  for name, digits in numbered { codes[name] = :number(digits) }
-  for name, letters in lettered { codes[name] = :letters(letters) }
+  codes = Map.of(names, name => (name, code_of(name, numbered, lettered)))
+  proof codes_differ(codes, names, line_cells - 1, numbered, lettered)
   codes
+}
+
+fn code_of(name: Str, numbered: Map<Text, Text>, lettered: Map<Text, Text>) -> Code {
+  claim is_from(result, name, numbered, lettered)
+
+  if numbered.get(name) is some(digits) { return :number(digits) }
+  :letters(lettered.get(name) else panic("every name has a number or letters"))
 }
 
 // Codes have two letters, unless that many `names` would run out of them.
