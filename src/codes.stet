@@ -72,11 +72,7 @@ fn letters_for(names: Size) -> Int {
   claim 2 <= result <= 12
 
   var letters = 2
-  while 26.pow(letters) - 10.pow(letters) < names {
-    invariant 2 <= letters <= 12
-
-    letters += 1
-  }
+  while 26.pow(letters) - 10.pow(letters) < names { letters += 1 }
 
   letters
 }

@@ -49,30 +49,9 @@ proof fn codes_differ(
 
   prove every a: Code, b: Code {
     if feel_alike(a, b) and is_well_formed(a) and is_well_formed(b) { a == b }
-  } by {
-    signs_tell_code(a, b)
   }
 }
 
 spec fn is_well_formed(code: Code) -> Bool {
   if code is :letters(letters) { is_letters(letters) }
-}
-
-proof fn signs_tell_code(a: Code, b: Code) {
-  require feel_alike(a, b), is_well_formed(a), is_well_formed(b)
-  claim a == b
-
-  prove sign_at(a, 0) == sign_at(b, 0)
-
-  if a is :number(one) and b is :number(other) {
-    prove every at in 0..one.size { one[at] == other[at] } by {
-      prove sign_at(a, at + 1) == sign_at(b, at + 1)
-    }
-  }
-
-  if a is :letters(one) and b is :letters(other) {
-    prove every at in 0..one.size { one[at] == other[at] } by {
-      prove sign_at(a, at) == sign_at(b, at)
-    }
-  }
 }

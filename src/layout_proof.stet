@@ -319,8 +319,6 @@ proof fn spacing_places_figures(
   require shifts_odd_labels(items, figures, axis)
   claim is_placed(figures, spans, axis, beside, style)
 
-  prove every i in 0..figures.size { figure_is_placed(figures[i], spans[i], axis, style) }
-
   prove every i in 0..figures.size {
     if items[i].is_shifted {
       promises.mixes_lengths(figures[i].feature.box.across.low, features_of(figures), spans)

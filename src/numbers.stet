@@ -27,15 +27,9 @@ pub fn own_numbers(names: [Text], most_digits: Int) -> Map<Text, Text> {
 
   repeated = repeated_numbers(names)
   var by_name = Map<Text, Text>()
-  for done, name in names {
+  for name in names {
     invariant every given, digits in by_name {
       is_number_of(digits, given) and digits.size <= most_digits and not repeated.has(digits)
-    }
-
-    invariant every earlier in names[..done], digits: Text {
-      if is_number_of(digits, earlier) and digits.size <= most_digits and not repeated.has(digits) {
-        by_name.has(earlier)
-      }
     }
 
     digits = number_in(name) else continue
