@@ -1,9 +1,8 @@
 import ./geometry { Axis }
 import ./plan_file
+import ./plans { atlas_of, building_of, mark_named }
 
 const small = Settings { cells: 12, lines: 7 }
-
-fn atlas_of(text: Str, settings: Settings) -> Atlas { make(plan_file.parse(text), settings) }
 
 // A row of rooms, each with a door in its bottom wall.
 fn terrace(rooms: Int) -> Text {
@@ -11,7 +10,7 @@ fn terrace(rooms: Int) -> Text {
 }
 
 test "a plan gets more pages only when it needs them" {
-  expect atlas_of(terrace(3), Settings {}).sheets.size == 1
+  expect atlas_of(terrace(3)).sheets.size == 1
   expect atlas_of(terrace(3), small).sheets.map(sheet => (sheet.row, sheet.column))
     == [(0, 0), (0, 1)]
 }
@@ -47,9 +46,9 @@ test "a heading gives the number of maps if there's room" {
 }
 
 test "a small plan fills the page, and keeps its shape" {
-  expect atlas_of("room 0 0 10 5", Settings {}).sheets[0].window == Box.between(0, 0, 39, 13)
-  expect atlas_of("room 0 0 5 10", Settings {}).sheets[0].window == Box.between(0, 0, 17, 22)
-  expect atlas_of("wall 0 0 0 5", Settings {}).sheets[0].window == Box.between(0, 0, 0, 22)
+  expect atlas_of("room 0 0 10 5").sheets[0].window == Box.between(0, 0, 39, 13)
+  expect atlas_of("room 0 0 5 10").sheets[0].window == Box.between(0, 0, 17, 22)
+  expect atlas_of("wall 0 0 0 5").sheets[0].window == Box.between(0, 0, 0, 22)
 }
 
 test "spreading out never makes a doorway too wide for a page" {
@@ -68,7 +67,7 @@ test "spare room across is used to save a page down" {
 
 test "a doorway that no page can hold stays open over the edges" {
   maps = atlas_of("{terrace(8)}\nroom 0 1 8 2\ndoor 0.1 2 7.9 2 Loading bay", small)
-  bay = maps.marks.first_where(mark => mark.name == "Loading bay") else panic("it's lost")
+  bay = mark_named("Loading bay", maps)
   expect bay.dots.in_cells().across.size() > 12
   for cell in bay.dots.in_cells().across.low..=bay.dots.in_cells().across.high {
     expect maps.sheets.any(sheet => sheet.window.contains(Box.point(cell, bay.dots.down.low / 3)))
@@ -80,19 +79,19 @@ test "on the shortest page, one label beside a doorway can make it too long" {
   plan = "wall 0 0 0 4\nwall 5 0.5 6 0.5\ndoor 0 1 0 2 Hatch\nlabel 3 2 Desk"
   (lines, pages) = each((5, 2), (6, 1))
   maps = atlas_of(plan, Settings { lines, door: 5 })
-  hatch = maps.marks.first_where(mark => mark.name == "Hatch") else panic("it's lost")
+  hatch = mark_named("Hatch", maps)
   expect maps.sheets.count(sheet => drawing.shows(sheet.window, hatch.kind, hatch.dots)) == pages
 }
 
 fn code_of(name: Str, maps: Atlas) -> Text {
-  code = maps.marks.first_where(mark => mark.name == name)?.code else panic("it's lost")
+  code = mark_named(name, maps).code else panic("a label has a code")
   code.signs()
 }
 
 test "numbered names don't count toward the 576 that two letters are enough for" {
   labels = List.filled_by(576, i => "label {i % 24} {i / 24} Room {i}")
   plan = "room -2 -2 -1 -1 Robing\n{labels.join("\n")}"
-  expect code_of("Robing", atlas_of(plan, Settings {})).size == 3
+  expect code_of("Robing", atlas_of(plan)).size == 3
   expect code_of("Robing", atlas_of(plan, Settings { numbers: true })) == "ro"
 }
 
@@ -148,8 +147,8 @@ test "a name is drawn on its room's own floor, and is refused only if there's no
     return
   }
 
-  features = building.assemble(plan_file.parse(text).features)
-  name = maps.marks.first_where(mark => mark.name == "Hall") else panic("it's lost")
+  features = building_of(text)
+  name = mark_named("Hall", maps)
   expect hall.drawn(features, maps).contains(name.dots)
   for room in inner { expect not room.drawn(features, maps).meets(name.dots) }
 }

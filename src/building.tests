@@ -1,13 +1,7 @@
-import ./plan_file
+import ./plans { building_of, refusal }
 
 fn walls_of(text: Str) -> List<Box> {
-  features = assemble(plan_file.parse(text).features)
-  features.filter(feature => feature.kind is :wall).map(wall => wall.box)
-}
-
-fn refusal(text: Str) -> Text {
-  _ = walls_of(text) catch Mistake(mistake) { return "{mistake.line}: {mistake.message}" }
-  "accepted"
+  building_of(text).filter(feature => feature.kind is :wall).map(wall => wall.box)
 }
 
 test "two rooms share one wall, and a door opens it for both" {

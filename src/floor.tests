@@ -1,7 +1,4 @@
-import ./building
-import ./plan_file
-
-fn floor_of(text: Str) -> Floor { Floor(building.assemble(plan_file.parse(text).features)) }
+import ./plans { floor_of }
 
 // The names of the first doorway's sides.
 fn sides(text: Str) -> List<Text> { floor_of(text).doorways[0].sides.map(side => side.name) }

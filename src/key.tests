@@ -1,12 +1,12 @@
 import ./fitting { Cells, Settings }
 import ./geometry { Box }
-import ./plan_file
+import ./plans { atlas_of }
 
 fn sheet(row: Int, column: Int, window: Box) -> Sheet { Sheet { row, column, window } }
 
 test "the key of a single map" {
-  plan = plan_file.parse("title Shed\nroom 0 0 4 3 Tools\ndoor 1 3 2 3 Way in")
-  expect entries(atlas.make(plan, Settings { cells: 12, lines: 5 })) == [
+  plan = "title Shed\nroom 0 0 4 3 Tools\ndoor 1 3 2 3 Way in"
+  expect entries(atlas_of(plan, Settings { cells: 12, lines: 5 })) == [
     "Shed",
     "1 map, 1 doorway. Not to scale.",
     "Raised lines are walls. Doorways are breaks in them.",
@@ -23,8 +23,8 @@ test "the key of a single map" {
 // Each label's entry, up to its place, for names that are written down the page in this order.
 fn numbered_labels(names: [Str], cells: Cells = 40) -> List<Text> {
   labels = List.filled_by(names.size, i => "label 1 {i} {names[i]}")
-  plan = plan_file.parse("wall 0 0 0 1\n{labels.join("\n")}")
-  lines = entries(atlas.make(plan, Settings { cells, numbers: true }))
+  plan = "wall 0 0 0 1\n{labels.join("\n")}"
+  lines = entries(atlas_of(plan, Settings { cells, numbers: true }))
   lines.last_items(names.size).map(line => Text(line.cut(',').0))
 }
 
@@ -42,8 +42,8 @@ test "numbers go from the lowest, then the shortest, and before letters" {
 }
 
 test "entries with the same number are in the file's order" {
-  plan = plan_file.parse("wall 0 0 0 1\nlabel 9 0 Ward 9\nlabel 1 0 Ward 9\nlabel 5 0 Ward 9")
-  lines = entries(atlas.make(plan, Settings { cells: 12, numbers: true })).last_items(3)
+  plan = "wall 0 0 0 1\nlabel 9 0 Ward 9\nlabel 1 0 Ward 9\nlabel 5 0 Ward 9"
+  lines = entries(atlas_of(plan, Settings { cells: 12, numbers: true })).last_items(3)
   expect lines == [
     "9: Ward 9, line 3, cells 11 to 12.",
     "9: Ward 9, line 3, cells 3 to 4.",
@@ -92,7 +92,7 @@ test "a doorway that two maps have is listed on the one with wall beyond its end
     door 4.8 2 5.8 2 Hatch
     door 4.6 6 5.6 6
     """
-  maps = atlas.make(plan_file.parse(plan), Settings { cells: 12, lines: 12 })
+  maps = atlas_of(plan, Settings { cells: 12, lines: 12 })
   expect entries(maps).filter(entry => entry.starts_with("Hatch"))
     == ["Hatch: map 2, line 5, cells 2 to 4. Above: Office. Below: Store."]
 }
@@ -118,7 +118,7 @@ test "a long doorway isn't listed on a map that only repeats one of its ends" {
 // The first step from the doorway between two rooms, into the one on the right.
 fn first_step_between(left: Str, right: Str) -> Text {
   plan = "room 0 0 4 4 {left}\nroom 4 0 8 4 {right}\ndoor 4 1 4 2 Door\nlabel 7 1 Desk"
-  maps = atlas.make(plan_file.parse(plan), Settings {})
+  maps = atlas_of(plan)
   entries(maps, routes.find(maps.floor, "Door", ["Desk"])).last_items(2)[0]
 }
 

@@ -1,16 +1,15 @@
 // Which label each name gets.
 import server/scenarios
-import ./atlas
 import ./fitting { Settings }
 import ./key
-import ./plan_file
+import ./plans { atlas_of }
 import ./running { expect_run, printed }
 
 // The label of each name, on the narrowest page. The doorway's name has a number too.
 fn labels_of(names: [Text], numbers: Bool) -> Map<Text, Text> {
   lines = List.filled_by(names.size, i => "label 1 {i} {names[i]}")
-  plan = plan_file.parse("wall 0 0 0 1\ndoor 0 0.4 0 0.6 Gate 7\n{lines.join("\n")}")
-  entries = key.entries(atlas.make(plan, Settings { cells: 12, numbers }))
+  plan = "wall 0 0 0 1\ndoor 0 0.4 0 0.6 Gate 7\n{lines.join("\n")}"
+  entries = key.entries(atlas_of(plan, Settings { cells: 12, numbers }))
   Map.of(names, name => {
     entry = entries.first_where(line => line.contains(": {name}, ")) else panic("it's lost")
     (name, Text(entry.cut(':').0))

@@ -1,9 +1,9 @@
 import ./building
-import ./plan_file
+import ./plans { building_of }
 
 // Here a label has a cell for each letter of its name.
 fn boxes_of(text: Str, length: Size = 0) -> List<Box> {
-  features = building.assemble(plan_file.parse(text).features)
+  features = building_of(text)
   figures = features.map(feature => Figure {
     feature,
     code: if feature.kind is :label { :letters(feature.name) } else { none },

@@ -3,7 +3,7 @@ import tasks
 import server/scenarios { CommandResult, run_command, start_command }
 import ./braille
 import ./geometry { Axis }
-import ./running
+import ./running { with_tool }
 import ./spelling
 
 const hut = """
@@ -15,12 +15,10 @@ const hut = """
   label 5 1 Stove
   """
 
-fn with_tool(scene: fn()) {
-  scenarios.run(main, autostart: false, files: [("hut", hut)], scene)
-}
+const files: [(Str, [u8])] = [("hut", hut)]
 
 test "reads a file, or standard input" with scenarios {
-  with_tool(() => {
+  with_tool(files, () => {
     from_file = run_command("hut")
     expect from_file.exit_code == 0 and from_file.stdout.contains("br: Bunk room, ")
     expect from_file.stdout.contains("⠃⠗")
@@ -29,7 +27,7 @@ test "reads a file, or standard input" with scenarios {
 }
 
 test "--brf has the same maps, after a key in braille, and keeps to the page" with scenarios {
-  with_tool(() => {
+  with_tool(files, () => {
     brf = run_command("hut --brf --cells 12 --lines 6").stdout
     expect brf.starts_with(",HUT\r\n") and brf.ends_with("\r\n\u{c}")
     pages = brf.trim_suffix("\u{c}").split('\u{c}').map(page => page.lines())
@@ -67,7 +65,7 @@ test "a plan with a mistake exits with 1, and prints no pages" with scenarios {
 }
 
 test "a wrong option or a missing file exits with 2" with scenarios {
-  with_tool(() => {
+  with_tool(files, () => {
     expect run_command("x")
       == CommandResult { exit_code: 2, stderr: "touchplan: \"x\": no such file or folder\n" }
     expect run_command("hut --gap 0").exit_code == 2
@@ -92,7 +90,7 @@ test "damaged input doesn't hang or crash the program" (position: u16, new_byte:
 }
 
 test "a reader that goes away ends the tool with 141" with scenarios {
-  with_tool(() => {
+  with_tool(files, () => {
     process = start_command("hut")
     process.close_output()
     expect process.wait_for_exit(1m) == 141
@@ -147,7 +145,7 @@ test "--gap and --door reach the dots of a BRF file too" with scenarios {
 }
 
 test "the page has to hold a doorway that's as wide as the gap" with scenarios {
-  with_tool(() => {
+  with_tool(files, () => {
     (page, widest) = each(("--lines 5", 5), ("--cells 12", 21))
     expect run_command("hut {page} --gap {widest}").exit_code == 0
     expect run_command("hut {page} --gap {widest + 1}").stderr.contains("too small for one doorway")
@@ -174,7 +172,7 @@ test "a BRF file has the whole key and every map, however many pages they take" 
   })
 }
 
-fn refusal(arguments: Str, plan: Str = hut) -> (Int, Text) {
+fn failed_run(arguments: Str, plan: Str = hut) -> (Int, Text) {
   outcome = run_command(arguments, input: plan)
   expect outcome.stdout == ""
   (outcome.exit_code, outcome.stderr.trim_prefix("touchplan: ").trim_end())
@@ -182,26 +180,27 @@ fn refusal(arguments: Str, plan: Str = hut) -> (Int, Text) {
 
 test "a route that can't be given is refused, by the name at fault" with scenarios {
   with_tool(() => {
-    expect refusal("--from 'Way in'") == (2, "--from Way in needs a --to")
-    expect refusal("--to Stove") == (2, "--to Stove needs a --from")
-    expect refusal("--from Hatch --to Stove") == (2, "no doorway is named Hatch")
-    expect refusal("--from 'Way in' --to Stove --to Loft") == (2, "no room or label is named Loft")
-    expect refusal("--from 'Way in' --to Stove", hut + "\ndoor 1 0 2 0 Way in")
+    expect failed_run("--from 'Way in'") == (2, "--from Way in needs a --to")
+    expect failed_run("--to Stove") == (2, "--to Stove needs a --from")
+    expect failed_run("--from Hatch --to Stove") == (2, "no doorway is named Hatch")
+    expect failed_run("--from 'Way in' --to Stove --to Loft")
+      == (2, "no room or label is named Loft")
+    expect failed_run("--from 'Way in' --to Stove", hut + "\ndoor 1 0 2 0 Way in")
       == (2, "more than one doorway is named Way in")
-    expect refusal("--from Gate --to Stove", hut + "\nwall 0 9 4 9\ndoor 1 9 2 9 Gate")
+    expect failed_run("--from Gate --to Stove", hut + "\nwall 0 9 4 9\ndoor 1 9 2 9 Gate")
       == (1, "the doorway Gate has the same space on both sides")
-    expect refusal("--from 'Way in' --to Stove --to Shed", hut + "\nroom 8 0 9 1 Shed")
+    expect failed_run("--from 'Way in' --to Stove --to Shed", hut + "\nroom 8 0 9 1 Shed")
       == (1, "there's no route to Shed")
   })
 }
 
 test "a mistake in the plan is reported before a fault in a name" with scenarios {
   with_tool(() => {
-    expect refusal("--from Hatch --to Loft", hut + "\nlabel 0 0 Post")
+    expect failed_run("--from Hatch --to Loft", hut + "\nlabel 0 0 Post")
       == (1, "line 7: the label Post is on a wall, so give it another place")
-    expect refusal("--from Hatch --to Loft --brf", hut + "\nlabel 1 1 門")
+    expect failed_run("--from Hatch --to Loft --brf", hut + "\nlabel 1 1 門")
       == (1, "--brf has no braille for 門, so respell that name")
-    expect refusal("--brf --from Hatch --to Loft", "room 0 0 4 3 Straße")
+    expect failed_run("--brf --from Hatch --to Loft", "room 0 0 4 3 Straße")
       == (1, "--brf has no braille for ß, so respell that name")
   })
 }
@@ -259,7 +258,7 @@ test "a file may have a byte-order mark and CR LF, and its crack and its door ar
 
 test "a page that's too small for a doorway is a wrong option" with scenarios {
   with_tool(() => {
-    (exit_code, message) = refusal("--lines 5 --door 6", "room 0 0 4 3 Hall")
+    (exit_code, message) = failed_run("--lines 5 --door 6", "room 0 0 4 3 Hall")
     expect exit_code == 2 and message.contains("too small for one doorway")
   })
 }

@@ -3,10 +3,9 @@
 // lines of a plan it accepts.
 import random
 import server/scenarios { run_command }
-import ./building
-import ./main
-import ./plan_file
+import ./plans { building_of }
 import ./reading { Dot, Table }
+import ./running { with_tool }
 
 // A plan is drawn on a grid. Walls are on every fourth line, and doors and labels are on any.
 const grid_lines = 25
@@ -162,7 +161,7 @@ fn sketch(
   for stroke in strokes {
     var longer = plan
     longer.add(stroke)
-    _ = building.assemble(plan_file.parse(longer.text).features) catch _ { continue }
+    _ = building_of(longer.text) catch _ { continue }
     plan = longer
   }
 
@@ -426,8 +425,6 @@ fn measure(plan: Sketch, options: Options) -> Table {
 
   maps
 }
-
-fn with_tool(scene: fn()) { scenarios.run(main.main, autostart: false, scene) }
 
 test "the printed dots of any ragged plan keep the rules" (
   grid: Grid,

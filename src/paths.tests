@@ -1,9 +1,8 @@
-import ./building
-import ./plan_file
+import ./plans { floor_of }
 
 // The names of the doorways on the best path from the one called In to a label called Goal.
 fn doorways(text: Str) -> Text {
-  floor = Floor(building.assemble(plan_file.parse(text).features))
+  floor = floor_of(text)
   start = floor.doorways.find_where(doorway => doorway.name == "In") else panic("no start")
   best = best_paths(floor, start)
   path = best_to("Goal", floor, best) else return "no path"

@@ -1,9 +1,6 @@
-fn boxes(text: Str) -> List<Box> { parse(text).features.map(feature => feature.box) }
+import ./plans { refusal }
 
-fn refusal(text: Str) -> Text {
-  _ = parse(text) catch mistake { return "{mistake.line}: {mistake.message}" }
-  "accepted"
-}
+fn boxes(text: Str) -> List<Box> { parse(text).features.map(feature => feature.box) }
 
 test "a wall can turn corners, and its ends can come in either order" {
   expect boxes("wall 2.5 0 -1 0 -1 0.001")

@@ -4,7 +4,7 @@ import ./atlas { Atlas }
 import ./fitting { Settings }
 import ./geometry { Box }
 import ./output
-import ./plan_file
+import ./plans { atlas_of, mark_named }
 import ./reading { Dot, Table }
 import ./running { expect_run, printed }
 import ./squares { Line, Site, Square }
@@ -109,8 +109,8 @@ test "a door that ends on the lone dot between two other doors has no posts" wit
 // Each page is the narrowest that the command allows for that width.
 test "no plan is refused for its posts, even if they run on over the page" {
   (cells, door, map_count) = each((12, 21, 2), (502, 1000, 1))
-  maps = atlas.make(plan_file.parse("room 0 0 9 1\ndoor 0 0.5 9 0.5"), Settings { cells, door })
-  doorway = maps.marks.first_where(mark => mark.kind is :doorway) else panic("it's lost")
+  maps = atlas_of("room 0 0 9 1\ndoor 0 0.5 9 0.5 Arch", Settings { cells, door })
+  doorway = mark_named("Arch", maps)
   blanks = doorway.dots.across.size() - 4
   expect blanks >= door and feel(doorway.dots, printed_dots(maps)) == "oo{" ".repeat(blanks)}oo"
   expect maps.sheets.size == map_count
@@ -150,10 +150,10 @@ fn feel(line: Box, dots: Set<Dot>) -> Text {
 }
 
 fn feel_doorways(site: Site, settings: Settings) {
-  maps = atlas.make(plan_file.parse(site.text), settings)
+  maps = atlas_of(site.text, settings)
   dots = printed_dots(maps)
   for door in site.doors {
-    mark = maps.marks.first_where(mark => mark.name == door.name) else panic("it's lost")
+    mark = mark_named(door.name, maps)
     felt = feel(mark.dots, dots)
     end = if square_ends(door, site) == 2 { "oo" } else { "o" }
     blanks = felt.count(" ")

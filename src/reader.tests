@@ -1,9 +1,8 @@
 // Reads the finished pages as a person would, knowing only what's printed, and compares what a
 // finger finds there with the building. It shares no logic with the program.
-import ./atlas
 import ./fitting { Settings }
 import ./output
-import ./plan_file
+import ./plans { atlas_of }
 import ./reading { Dot, Table }
 
 type Edge = wall | door | early_door | whole_door | open
@@ -125,7 +124,7 @@ fn reachable_groups(walls: Set<Dot>, starts: [Dot], finger: Int) -> List<Int> {
 fn first_alike(groups: [Int]) -> List<Int?> { groups.map(group => groups.find(group)) }
 
 fn explore(block: Block, settings: Settings) {
-  printed = output.as_text(atlas.make(plan_file.parse(block.plan()), settings))
+  printed = output.as_text(atlas_of(block.plan(), settings))
   reading.expect_maps_fit(printed, settings.cells, settings.lines)
 
   // Each label reads as the key says. Once they're lifted off, only walls are left.

@@ -1,60 +1,55 @@
-import ./building
-import ./plan_file { Mistake }
+import ./plans { building_of, refusal }
 
-// Where the first name of the plan is, in thousandths, or why the plan is refused.
-fn outcome(text: Str) -> Text {
-  features = building.assemble(plan_file.parse(text).features) catch Mistake(mistake) {
-    return "{mistake.line}: {mistake.message}"
-  }
-
-  name = features.first_where(feature => feature.kind is :label) else return "no name"
+// Where the first name of the plan is, in thousandths.
+fn name_at(text: Str) -> Text {
+  name = building_of(text).first_where(feature => feature.kind is :label) else return "no name"
   "{name.box.across.low} {name.box.down.low}"
 }
 
 test "a name takes the larger side of the lifts, which the toilets change" {
   office = "room 0 0 30 20 Open office\nroom 11 7 16 13 Lifts"
-  expect outcome(office) == "23000 3500"
-  expect outcome("{office}\nroom 16 7 20 13 Toilets") == "5500 3500"
+  expect name_at(office) == "23000 3500"
+  expect name_at("{office}\nroom 16 7 20 13 Toilets") == "5500 3500"
 }
 
 test "a name leaves a middle that's on an inner room's edge, corner or doorway" {
-  expect outcome("room 0 0 4 4 Hall\nroom 2 0 4 4") == "1000 2000"
-  expect outcome("room 0 0 4 4 Hall\nroom 0 0 2 2") == "3000 1000"
-  expect outcome("room 0 0 4 4 Hall\nroom 2 0 4 4\ndoor 2 1 2 3") == "1000 2000"
+  expect name_at("room 0 0 4 4 Hall\nroom 2 0 4 4") == "1000 2000"
+  expect name_at("room 0 0 4 4 Hall\nroom 0 0 2 2") == "3000 1000"
+  expect name_at("room 0 0 4 4 Hall\nroom 2 0 4 4\ndoor 2 1 2 3") == "1000 2000"
 }
 
 test "the same corners, a partial overlap and loose walls make no inner room" {
   other = each("room 4 4 0 0", "room 1 1 5 3", "wall 1 1 3 1 3 3 1 3 1 1", "room -1 -1 5 5")
-  expect outcome("room 0 0 4 4 Hall\n{other}") == "2000 2000"
+  expect name_at("room 0 0 4 4 Hall\n{other}") == "2000 2000"
 }
 
 test "a room within an inner room cuts the floor too" {
-  expect outcome("room 0 0 9 9 Hall\nroom 0 0 9 6") == "4500 7500"
-  expect outcome("room 0 0 9 9 Hall\nroom 0 0 9 6\nroom 1 1 2 2") == "5500 7500"
+  expect name_at("room 0 0 9 9 Hall\nroom 0 0 9 6") == "4500 7500"
+  expect name_at("room 0 0 9 9 Hall\nroom 0 0 9 6\nroom 1 1 2 2") == "5500 7500"
 }
 
 test "a name that has moved is refused just where a label would be" {
   office = "room 0 0 30 20 Office\nroom 11 7 20 13"
-  expect outcome(office) == "5500 3500"
-  expect outcome("{office}\nwall 5.5 0 5.5 5").starts_with("1: the label Office is on a wall")
-  expect outcome("{office}\nlabel 5.5 3.5 Desk").starts_with("3: the label Desk is on a label")
-  expect outcome("label 5.5 3.5 Desk\n{office}").starts_with("2: the label Office is on a label")
+  expect name_at(office) == "5500 3500"
+  expect refusal("{office}\nwall 5.5 0 5.5 5").starts_with("1: the label Office is on a wall")
+  expect refusal("{office}\nlabel 5.5 3.5 Desk").starts_with("3: the label Desk is on a label")
+  expect refusal("label 5.5 3.5 Desk\n{office}").starts_with("2: the label Office is on a label")
 }
 
 test "a filled room is refused only if it's named, and once every line is read" {
   halves = "room 0 0 1 2\nroom 1 0 2 2"
-  expect outcome("{halves}\nroom 0 0 2 2") == "no name"
-  expect outcome("door 7 7 8 7\n{halves}\nroom 0 0 2 2 Flat").starts_with("4: the room Flat has no")
-  expect outcome("{halves}\nroom 0 0 2 2 Flat\nwindow").starts_with("4: expected title")
+  expect name_at("{halves}\nroom 0 0 2 2") == "no name"
+  expect refusal("door 7 7 8 7\n{halves}\nroom 0 0 2 2 Flat").starts_with("4: the room Flat has no")
+  expect refusal("{halves}\nroom 0 0 2 2 Flat\nwindow").starts_with("4: expected title")
 }
 
 test "the thinnest floor is still floor" {
-  expect outcome("room 0 0 1 1 Hall\nroom 0 0 0.998 1") == "999 500"
-  expect outcome("room 0 0 1 1 Hall\nroom 0 0 0.999 1").starts_with("1: the label Hall is on a")
+  expect name_at("room 0 0 1 1 Hall\nroom 0 0 0.998 1") == "999 500"
+  expect refusal("room 0 0 1 1 Hall\nroom 0 0 0.999 1").starts_with("1: the label Hall is on a")
 }
 
 test "the largest areas are compared exactly" {
-  expect outcome("room -1e12 -1e12 1e12 1e12 Hall\nroom -1 -1e12 0.999 1e12") == "500000000000499 0"
+  expect name_at("room -1e12 -1e12 1e12 1e12 Hall\nroom -1 -1e12 0.999 1e12") == "500000000000499 0"
 }
 
 // The ticket's rule, word for word, which tries every piece against every inner room.

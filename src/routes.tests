@@ -1,7 +1,4 @@
-import ./building
-import ./plan_file
-
-fn floor_of(text: Str) -> Floor { Floor(building.assemble(plan_file.parse(text).features)) }
+import ./plans { floor_of }
 
 fn approaches(text: Str) -> List<Approach> {
   find(floor_of(text), "In", ["Goal"])[0].steps.map(step => step.approach)

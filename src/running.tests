@@ -2,10 +2,13 @@
 import server/scenarios { CommandResult, run_command }
 import ./main
 
+// Runs `scene` on a simulated machine that has the command, and the `files` with their contents.
+pub fn with_tool(files: [(Str, [u8])] = [], scene: fn()) {
+  scenarios.run(main.main, autostart: false, files: files, scene)
+}
+
 pub fn expect_run(arguments: Str, plan: Str, expected: CommandResult) {
-  scenarios.run(main.main, autostart: false, () => {
-    expect run_command(arguments, input: plan) == expected
-  })
+  with_tool(() => { expect run_command(arguments, input: plan) == expected })
 }
 
 // A full stop in `map` stands for a blank cell.

@@ -1,8 +1,8 @@
 // Buildings on squared paper, for tests. Their spaces are found by flooding the squares, which
 // shares no logic with the program. The program is only asked which lines of a plan it accepts.
 import random
-import ./building
 import ./plan_file
+import ./plans { building_of }
 
 // A corner of the grid, or the square that's right of and below that corner.
 pub type Square = (Int, Int)
@@ -155,7 +155,7 @@ pub fn random_site(seed: u64) -> Site {
   for count in 0..early + rng.below(70) {
     var longer = site
     longer.add_something(edit rng, if count < early { rng.below(4) } else { 3 + rng.below(12) })
-    _ = building.assemble(plan_file.parse(longer.text).features) catch _ { continue }
+    _ = building_of(longer.text) catch _ { continue }
     site = longer
   }
 

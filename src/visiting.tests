@@ -1,9 +1,8 @@
 // Compares what the key says with a visit to the building, square by square. It shares no logic
 // with the program.
-import ./atlas
 import ./fitting { Settings }
 import ./key
-import ./plan_file
+import ./plans { atlas_of }
 import ./routes { Refusal }
 import ./squares { Line, Name, Site, Square }
 
@@ -39,7 +38,7 @@ fn Building.side_name(self, door: Line, square: Square) -> Text {
 test "each doorway of any plan says where it leads" (seed: u64) {
   set_time_limit(120s)
   building = Building(squares.random_site(seed))
-  entries = key.entries(atlas.make(plan_file.parse(building.site.text), Settings {}))
+  entries = key.entries(atlas_of(building.site.text))
   in_order = building.doors()
   for index, entry in entries.last_items(in_order.size) {
     door = in_order[index]
@@ -228,7 +227,7 @@ fn sides_meant(first_step: Str, entry: Str) -> List<Int> {
 // Asks for a route from each doorway to each name, and returns what the key said.
 fn visit_all(site: Site) -> List<Text> {
   building = Building(site)
-  maps = atlas.make(plan_file.parse(site.text), Settings { cells: 12, lines: 7 })
+  maps = atlas_of(site.text, Settings { cells: 12, lines: 7 })
   entries = key.entries(maps)
   var said = List<Text>()
   for start, door in building.doors() {

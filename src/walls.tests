@@ -1,9 +1,8 @@
-import ./building
-import ./plan_file
+import ./plans { building_of }
 import ./squares { last_line }
 
 fn walls_of(text: Str) -> Walls {
-  features = building.assemble(plan_file.parse(text).features)
+  features = building_of(text)
   Walls(features.filter(feature => feature.kind is not :label).map(feature => feature.box))
 }
 
