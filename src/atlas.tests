@@ -1,6 +1,6 @@
 import ./geometry { Axis }
 import ./plan_file
-import ./plans { atlas_of, building_of, mark_named }
+import ./helpers/plans { atlas_of, building_of, mark_named }
 
 const small = Settings { cells: 12, lines: 7 }
 

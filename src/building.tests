@@ -1,4 +1,4 @@
-import ./plans { building_of, refusal }
+import ./helpers/plans { building_of, refusal }
 
 fn walls_of(text: Str) -> List<Box> {
   building_of(text).filter(feature => feature.kind is :wall).map(wall => wall.box)

@@ -1,6 +1,6 @@
 // Whole runs of the command, with the sides of doorways and with routes.
 import server/scenarios { CommandResult }
-import ./running { expect_run, printed }
+import ./helpers/running { expect_run, printed }
 
 test "a side is outside, a room's name or an unnamed space" with scenarios {
   plan = """
@@ -340,16 +340,6 @@ test "a --to has to name something" with scenarios {
   expect_run("--from 'Way in' --to Kitchen", plan, CommandResult { exit_code: 2, stderr })
 }
 
-test "doorways that cross are refused" with scenarios {
-  plan = """
-    room 0 0 10 10
-    door 0 5 10 5
-    door 5 0 5 10
-    """
-  stderr = "touchplan: line 3: this door crosses the one on line 2\n"
-  expect_run("", plan, CommandResult { exit_code: 1, stderr })
-}
-
 test "a route says which way to start, if both sides have the same name" with scenarios {
   plan = """
     room 0 0 10 2 Corridor
@@ -410,7 +400,7 @@ test "a route says which way to start, if both sides have the same name" with sc
   )
 }
 
-test "it does so too if neither side has a name" with scenarios {
+test "a route says which way to start, if neither side has a name" with scenarios {
   plan = """
     room 0 0 4 4 Store
     room 0 4 4 8

@@ -1,4 +1,4 @@
-import ./plans { floor_of }
+import ./helpers/plans { floor_of }
 
 // The names of the first doorway's sides.
 fn sides(text: Str) -> List<Text> { floor_of(text).doorways[0].sides.map(side => side.name) }

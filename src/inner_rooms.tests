@@ -1,6 +1,6 @@
 // Whole runs of the command, on plans that have rooms within rooms.
 import server/scenarios { CommandResult }
-import ./running { expect_run, printed }
+import ./helpers/running { expect_run, printed }
 
 test "an office that's drawn round its lifts has its name on its own floor" with scenarios {
   plan = """

@@ -1,6 +1,6 @@
 import ./fitting { Cells, Settings }
 import ./geometry { Box }
-import ./plans { atlas_of }
+import ./helpers/plans { atlas_of }
 
 fn sheet(row: Int, column: Int, window: Box) -> Sheet { Sheet { row, column, window } }
 

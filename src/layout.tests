@@ -1,5 +1,5 @@
 import ./building
-import ./plans { building_of }
+import ./helpers/plans { building_of }
 
 // Here a label has a cell for each letter of its name.
 fn boxes_of(text: Str, length: Size = 0) -> List<Box> {

@@ -3,7 +3,7 @@ import tasks
 import server/scenarios { CommandResult, run_command, start_command }
 import ./braille
 import ./geometry { Axis }
-import ./running { with_tool }
+import ./helpers/running { expect_run, with_tool }
 import ./spelling
 
 const hut = """
@@ -62,6 +62,16 @@ test "a plan with a mistake exits with 1, and prints no pages" with scenarios {
     expect run_command("binary")
       == CommandResult { exit_code: 1, stderr: "touchplan: the plan isn't UTF-8 text\n" }
   })
+}
+
+test "doorways that cross are refused" with scenarios {
+  plan = """
+    room 0 0 10 10
+    door 0 5 10 5
+    door 5 0 5 10
+    """
+  stderr = "touchplan: line 3: this door crosses the one on line 2\n"
+  expect_run("", plan, CommandResult { exit_code: 1, stderr })
 }
 
 test "a wrong option or a missing file exits with 2" with scenarios {
@@ -142,6 +152,35 @@ test "--gap and --door reach the dots of a BRF file too" with scenarios {
     map = brf.split('\u{c}').list()[1].lines().map(line => braille.from_ascii(line))
     expect blanks_along(:across, "\u{c}" + map.map(braille.to_unicode).join("\n")) == [4, 9]
   })
+}
+
+test "with --gap 1, a blank cell still parts a label from a wall on its line" with scenarios {
+  plan = """
+    room 0 0 2 8 Art
+    room 2 0 20 8 Hall
+    """
+  key = """
+    Floor plan
+    1 map, 0 doorways. Not to scale.
+    Raised lines are walls. Doorways are breaks in them.
+    Count lines from the map's heading, which is line 1.
+
+    Labels
+    ar: Art, line 6, cells 3 to 4.
+    hl: Hall, line 6, cells 14 to 15.
+    """
+  map = """
+    ⠍⠁⠏.⠼⠁.⠕⠋.⠼⠁
+
+    ⠏⠉⠉⠉⠉⠏⠉⠉⠉⠉⠉⠉⠉⠉⠉⠉⠉⠉⠉⠉⠉⠉⠉⠇
+    ⠇....⠇.................⠇
+    ⠇....⠇.................⠇
+    ⠇.⠁⠗.⠇.......⠓⠇........⠇
+    ⠇....⠇.................⠇
+    ⠇....⠇.................⠇
+    ⠓⠒⠒⠒⠒⠓⠒⠒⠒⠒⠒⠒⠒⠒⠒⠒⠒⠒⠒⠒⠒⠒⠒⠃
+    """
+  expect_run("--gap 1 --cells 24 --lines 12", plan, running.printed(key, map))
 }
 
 test "the page has to hold a doorway that's as wide as the gap" with scenarios {

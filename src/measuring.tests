@@ -3,9 +3,9 @@
 // lines of a plan it accepts.
 import random
 import server/scenarios { run_command }
-import ./plans { building_of }
-import ./reading { Dot, Table }
-import ./running { with_tool }
+import ./helpers/plans { building_of }
+import ./helpers/printout { Dot, Table }
+import ./helpers/running { with_tool }
 
 // A plan is drawn on a grid. Walls are on every fourth line, and doors and labels are on any.
 const grid_lines = 25
@@ -363,7 +363,7 @@ fn measure_label(name: Str, plan: Sketch, maps: Table, options: Options) -> Area
 // Returns the maps, so that a test can check what it has tried.
 fn measure(plan: Sketch, options: Options) -> Table {
   printed = run_command(options.text(), input: plan.text).stdout
-  reading.expect_maps_fit(printed, options.cells, options.lines)
+  printout.expect_maps_fit(printed, options.cells, options.lines)
   maps = Table(printed)
 
   // Each label reads as the key says. Once they're lifted off, only walls are left.
@@ -442,7 +442,7 @@ test "the printed dots of any ragged plan keep the rules" (
   })
 }
 
-test "so do those of any ragged plan with numbers of all lengths" (
+test "the printed dots of any ragged plan keep the rules, with numbers of all lengths" (
   grid: Grid,
   first: Stretch,
   strokes: List<Stroke>,
@@ -482,7 +482,8 @@ fn random_stroke(edit rng: random.Rng) -> Stroke {
 }
 
 // Generated inputs are mostly small, so this one counts how often it meets the hard cases.
-test "so do those of crowded plans, with every kind of page break" with scenarios {
+test "the printed dots of crowded plans keep the rules, with every kind of page break"
+    with scenarios {
   set_time_limit(120s)
   with_tool(() => {
     var rng = random.new(1), left_out = 0, overlapping = 0, cut_doorways = 0, inner_rooms = 0
@@ -515,7 +516,8 @@ fn has_mixed_column(plan: Sketch, maps: Table) -> Bool {
   }
 }
 
-test "so do those of crowded plans, with numbers that fill a line or are too long" with scenarios {
+test "the printed dots of crowded plans keep the rules, with numbers that fill a line or are too long"
+    with scenarios {
   set_time_limit(120s)
   with_tool(() => {
     var rng = random.new(2), mixed = 0, full_lines = 0, lettered = 0

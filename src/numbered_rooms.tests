@@ -1,6 +1,6 @@
 // Whole runs of the command, on plans whose rooms have numbers.
 import server/scenarios { CommandResult }
-import ./running { expect_run, printed }
+import ./helpers/running { expect_run, printed }
 
 test "rooms are labeled by their numbers" with scenarios {
   plan = """
@@ -36,7 +36,8 @@ test "rooms are labeled by their numbers" with scenarios {
   expect_run("--numbers --cells 20 --lines 9", plan, printed(key, map))
 }
 
-test "without the option, the same rooms have letters in the same places" with scenarios {
+test "without --numbers, rooms have letters just where their one-digit numbers would be"
+    with scenarios {
   plan = """
     title Annex
     room 0 0 4 3 Room 7

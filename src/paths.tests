@@ -1,4 +1,4 @@
-import ./plans { floor_of }
+import ./helpers/plans { floor_of }
 
 // The names of the doorways on the best path from the one called In to a label called Goal.
 fn doorways(text: Str) -> Text {

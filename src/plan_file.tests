@@ -1,4 +1,4 @@
-import ./plans { refusal }
+import ./helpers/plans { refusal }
 
 fn boxes(text: Str) -> List<Box> { parse(text).features.map(feature => feature.box) }
 

@@ -4,10 +4,10 @@ import ./atlas { Atlas }
 import ./fitting { Settings }
 import ./geometry { Box }
 import ./output
-import ./plans { atlas_of, mark_named }
-import ./reading { Dot, Table }
-import ./running { expect_run, printed }
-import ./squares { Line, Site, Square }
+import ./helpers/plans { atlas_of, mark_named }
+import ./helpers/printout { Dot, Table }
+import ./helpers/running { expect_run, printed }
+import ./helpers/squares { Line, Site, Square }
 
 test "a door across a corridor has posts" with scenarios {
   plan = """
@@ -33,7 +33,7 @@ test "a door across a corridor has posts" with scenarios {
   expect_run("", plan, printed(key, map))
 }
 
-test "so does a door that's a whole wall, but not one with a corner at just one end"
+test "a door that's a whole wall has posts, and one with a corner at just one end has none"
     with scenarios {
   plan = """
     room 0 0 4 3 Lounge
@@ -176,7 +176,7 @@ test "every doorway has posts just if it runs from wall to wall, and its width i
   feel_doorways(squares.random_site(seed), settings)
 }
 
-test "so does every doorway of these, which have every kind of end" {
+test "posts go just where they should, in plans that have every kind of end to a doorway" {
   set_time_limit(120s)
   sites = List.filled_by(40, seed => squares.random_site(u64(seed)))
   for site in sites { feel_doorways(site, Settings {}) }

@@ -1,4 +1,4 @@
-import ./plans { building_of, refusal }
+import ./helpers/plans { building_of, refusal }
 
 // Where the first name of the plan is, in thousandths.
 fn name_at(text: Str) -> Text {
@@ -52,7 +52,7 @@ test "the largest areas are compared exactly" {
   expect name_at("room -1e12 -1e12 1e12 1e12 Hall\nroom -1 -1e12 0.999 1e12") == "500000000000499 0"
 }
 
-// The ticket's rule, word for word, which tries every piece against every inner room.
+// README.md's rule for a room's name, word for word. It tries every piece against every inner room.
 fn model(room: Box, rooms: [Box]) -> Box? {
   inner = rooms.filter(other => other != room and is_within(other, room))
   if not inner.any(other => is_within(middle_of(room), other)) { return middle_of(room) }

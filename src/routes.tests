@@ -1,4 +1,4 @@
-import ./plans { floor_of }
+import ./helpers/plans { floor_of }
 
 fn approaches(text: Str) -> List<Approach> {
   find(floor_of(text), "In", ["Goal"])[0].steps.map(step => step.approach)

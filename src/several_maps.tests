@@ -1,6 +1,6 @@
 // Whole runs of the command, on plans that take more than one map.
 import server/scenarios
-import ./running { expect_run, printed }
+import ./helpers/running { expect_run, printed }
 
 test "maps overlap where one cut would split a doorway, and the key says by how much"
     with scenarios {

@@ -2,9 +2,9 @@
 // with the program.
 import ./fitting { Settings }
 import ./key
-import ./plans { atlas_of }
+import ./helpers/plans { atlas_of }
 import ./routes { Refusal }
-import ./squares { Line, Name, Site, Square }
+import ./helpers/squares { Line, Name, Site, Square }
 
 // A site, with the space of each of its squares, and the borders that are shut.
 data Building { site: Site, spaces: Map<Square, Int>, shut: Set<(Square, Square)> }
@@ -264,7 +264,7 @@ test "every route in any plan is the best that a walker can find" (seed: u64) {
 }
 
 // Most generated routes are short, so this one counts how often it meets the harder cases.
-test "so is every route in these, which have every kind of step" {
+test "every route is the best that a walker can find, in plans that have every kind of step" {
   set_time_limit(120s)
   said = List.filled_by(60, seed => visit_all(squares.random_site(u64(seed)))).join([])
   for words in [

@@ -1,5 +1,5 @@
-import ./plans { building_of }
-import ./squares { last_line }
+import ./helpers/plans { building_of }
+import ./helpers/squares { last_line }
 
 fn walls_of(text: Str) -> Walls {
   features = building_of(text)

@@ -1,7 +1,7 @@
 // Buildings on squared paper, for tests. Their spaces are found by flooding the squares, which
 // shares no logic with the program. The program is only asked which lines of a plan it accepts.
 import random
-import ./plan_file
+import ../plan_file
 import ./plans { building_of }
 
 // A corner of the grid, or the square that's right of and below that corner.

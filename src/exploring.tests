@@ -2,8 +2,8 @@
 // finger finds there with the building. It shares no logic with the program.
 import ./fitting { Settings }
 import ./output
-import ./plans { atlas_of }
-import ./reading { Dot, Table }
+import ./helpers/plans { atlas_of }
+import ./helpers/printout { Dot, Table }
 
 type Edge = wall | door | early_door | whole_door | open
 type Width = Int where 1 <= it <= 40
@@ -125,7 +125,7 @@ fn first_alike(groups: [Int]) -> List<Int?> { groups.map(group => groups.find(gr
 
 fn explore(block: Block, settings: Settings) {
   printed = output.as_text(atlas_of(block.plan(), settings))
-  reading.expect_maps_fit(printed, settings.cells, settings.lines)
+  printout.expect_maps_fit(printed, settings.cells, settings.lines)
 
   // Each label reads as the key says. Once they're lifted off, only walls are left.
   maps = Table(printed)

@@ -1,10 +1,10 @@
 // Helps tests to take a plan's text as far through the program as they need.
-import ./atlas { Atlas }
-import ./building
-import ./drawing { Mark }
-import ./fitting { Settings }
-import ./floor { Floor }
-import ./plan_file { Feature, Mistake }
+import ../atlas { Atlas }
+import ../building
+import ../drawing { Mark }
+import ../fitting { Settings }
+import ../floor { Floor }
+import ../plan_file { Feature, Mistake }
 
 pub fn building_of(text: Str) -> List<Feature> { building.assemble(plan_file.parse(text).features) }
 

@@ -1,6 +1,6 @@
 // Helps tests to compare a whole run of the command with what it should print.
 import server/scenarios { CommandResult, run_command }
-import ./main
+import ../main
 
 // Runs `scene` on a simulated machine that has the command, and the `files` with their contents.
 pub fn with_tool(files: [(Str, [u8])] = [], scene: fn()) {
