@@ -323,7 +323,7 @@ fn Area.middle_column(self) -> Int { @left + @cells() }
 
 // Rule 3, for the label at `spot`. Its middle dot is on the same side of each landmark as it is. If
 // it has an odd number of cells, it may be one dot right of what it's in line with.
-fn measure_order(spot: Area, drawn: Area, scale: Scale) {
+fn measure_order_with_walls(spot: Area, drawn: Area, scale: Scale) {
   axes = [
     (scale.across, spot.left, drawn.middle_column(), drawn.cells() % 2),
     (scale.down, spot.top, drawn.top + 1, 0),
@@ -360,6 +360,56 @@ fn measure_label(name: Str, plan: Sketch, maps: Table, options: Options) -> Area
   drawn
 }
 
+// Rule 5. A label is clear of the other `labels`, and of the walls and doorways that are `built`.
+fn measure_clearance(labels: [Area], built: [Area], gap: Int) {
+  for index, label in labels {
+    others = built + labels[..index]
+    expect others.all(other => label.blanks_to(other) >= gap)
+
+    // However small the gap is, the cells before and after it are blank.
+    with_neighbors = Area { ..label, left: label.left - 2, right: label.right + 2 }
+    expect others.all(other => with_neighbors.blanks_to(other) >= 0)
+  }
+}
+
+// Rule 3, among the labels at `spots`, each of which is `drawn` there.
+fn measure_label_order(spots: [Area], drawn: [Area], scale: Scale) {
+  for index, spot in spots {
+    measure_order_with_walls(spot, drawn[index], scale)
+    for other, other_spot in spots {
+      (own, others) = (drawn[index], drawn[other])
+      play = if spot.left == other_spot.left { own.cells() % 2 - others.cells() % 2 } else { 0 }
+      expect spot.left > other_spot.left or own.middle_column() <= others.middle_column() + play
+      expect spot.top > other_spot.top or own.top <= others.top
+    }
+  }
+}
+
+// Rule 5. Each of the plan's labels is `drawn` in just the rooms that its point is in.
+fn measure_labels_in_rooms(plan: Sketch, drawn: [Area], scale: Scale) {
+  for index, spot in plan.labels {
+    for (room, _) in plan.rooms {
+      expect scale.drawn(room).contains(drawn[index]) == room.contains(spot)
+    }
+  }
+}
+
+// Rule 5. The `name` of a room is in it, and clear of the rooms within it.
+fn measure_room_name(room: Area, name: Area, plan: Sketch, scale: Scale) {
+  expect scale.drawn(room).contains(name.grown(1))
+  for (other, _) in plan.rooms {
+    if other != room and room.contains(other) { expect scale.drawn(other).blanks_to(name) >= 0 }
+  }
+}
+
+// A map is only blank if one of the `doors` runs over it.
+fn measure_blank_maps(maps: Table, doors: [Area]) {
+  for index in 0..maps.maps.size {
+    expect not maps.dots_on(index).is_empty()
+      or doors.any(door => door.blanks_to(page_area(maps, index)) < 0)
+  }
+}
+
 // Returns the maps, so that a test can check what it has tried.
 fn measure(plan: Sketch, options: Options) -> Table {
   printed = run_command(options.text(), input: plan.text).stdout
@@ -385,44 +435,11 @@ fn measure(plan: Sketch, options: Options) -> Table {
   doors = plan.doors.map(door => scale.drawn(door))
   for index, door in doors { measure_door("Door {index}", door, dots, maps, options) }
 
-  // Rule 5. A label is clear of everything else, and is in just the rooms that its point is in.
-  built = walls.map(wall => scale.drawn(wall)) + doors
-  for index, label in labels {
-    expect (built + labels[..index]).all(other => label.blanks_to(other) >= options.gap)
-
-    // However small the gap is, the cells before and after it are blank.
-    with_neighbors = Area { ..label, left: label.left - 2, right: label.right + 2 }
-    expect (built + labels[..index]).all(other => with_neighbors.blanks_to(other) >= 0)
-  }
-
-  for index, spot in plan.labels {
-    measure_order(spot, spots[index], scale)
-    for other, other_spot in plan.labels {
-      (own, others) = (spots[index], spots[other])
-      play = if spot.left == other_spot.left { own.cells() % 2 - others.cells() % 2 } else { 0 }
-      expect spot.left > other_spot.left or own.middle_column() <= others.middle_column() + play
-      expect spot.top > other_spot.top or own.top <= others.top
-    }
-
-    for (room, _) in plan.rooms {
-      expect scale.drawn(room).contains(spots[index]) == room.contains(spot)
-    }
-  }
-
-  // Rule 5, for rooms' names.
-  for (room, name) in names {
-    expect scale.drawn(room).contains(name.grown(1))
-    for (other, _) in plan.rooms {
-      if other != room and room.contains(other) { expect scale.drawn(other).blanks_to(name) >= 0 }
-    }
-  }
-
-  // A map is only blank if a doorway runs over it.
-  for index in 0..maps.maps.size {
-    expect not maps.dots_on(index).is_empty()
-      or doors.any(door => door.blanks_to(page_area(maps, index)) < 0)
-  }
-
+  measure_clearance(labels, walls.map(wall => scale.drawn(wall)) + doors, options.gap)
+  measure_label_order(plan.labels, spots, scale)
+  measure_labels_in_rooms(plan, spots, scale)
+  for (room, name) in names { measure_room_name(room, name, plan, scale) }
+  measure_blank_maps(maps, doors)
   maps
 }
 
