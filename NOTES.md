@@ -10,8 +10,8 @@
 5. I can read every label. It's in the key, and on whole cells, clear of everything else, with a
    whole blank cell between it and anything on its line. It's in its own room, and a room's name is
    never in a room within that one.
-6. More pages lose me nothing. Every wall is on them, and every doorway that a page can hold is whole
-   on one, with both of its sides.
+6. More pages lose me nothing. Every wall is on them, and every doorway that a page can hold is
+   whole on one, with both of its sides.
 7. No page is wider or longer than my paper.
 8. A label on the map stands for just one name. If it's a number, it's the very number in that name.
 9. A named room that has floor of its own is never refused for having none.
@@ -44,9 +44,9 @@ These are the ones that neither SPEC.md nor README.md gives.
 - Pages meet edge to edge, and end early to avoid cutting a doorway or a label. If that earlier cut
   would split another, they overlap, and the key says by how much.
 - A doorway runs on over a page's edge if the ends of walls and the labels alongside it take more
-  room than a page has. That's measured in whole cells, as the tightest layout draws it, even if some
-  other layout would fit it (rule 6). The key follows it along one row or column of maps, and skips
-  any map that only repeats one of its ends.
+  room than a page has. That's measured in whole cells, as the tightest layout draws it, even if
+  some other layout would fit it (rule 6). The key follows it along one row or column of maps, and
+  skips any map that only repeats one of its ends.
 - Where there's room, the map that the key names for a doorway has two more dots of wall beyond each
   of its ends. Scale comes first, so spreading can stretch a very wide doorway until an end is one
   dot at the edge.
